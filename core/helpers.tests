@@ -1,0 +1,7 @@
+import ./spans { Span }
+
+// An id such as "lookup 2" gives the name "lookup". A parent of "" makes a root.
+pub fn span(id: Str, parent: Str, start: Int, end: Int, machine: Str = "web") -> Span {
+  (name, _) = id.cut(' ')
+  Span { id, parent: if parent == "" { none } else { parent }, name, machine, start, end }
+}

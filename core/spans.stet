@@ -1,0 +1,51 @@
+// The records that a user supplies, and the reasons why they can be refused.
+
+// One timed operation. Its times are nanoseconds on its machine's clock, from any origin.
+pub data Span {
+  id: Text,
+  parent: Text? = none,
+  name: Text,
+  // Spans with the same machine are taken to share a clock.
+  machine: Text,
+  start: Int,
+  end: Int,
+  attributes: List<(Text, Text)> = [],
+}
+
+// Each case holds a span's id.
+pub type SpanError = conflicting_id(Text) | ends_before_start(Text) | own_ancestor(Text)
+
+pub SpanError is Shown {
+  fn text(self) -> Text {
+    match self {
+      :conflicting_id(id) => "two different spans have the id {id}"
+      :ends_before_start(id) => "span {id} ends before it starts"
+      :own_ancestor(id) => "span {id} is its own ancestor"
+    }
+  }
+}
+
+// Sorts the spans by id, and drops exact repeats, which an exporter sends when it retries. All
+// later work starts from this list, so the order that the spans came in can't affect it.
+pub fn canonical(spans: [Span]) -> List<Span> {
+  var sorted = copy spans
+  sorted.sort_with(sorts_before)
+  sorted.dedup()
+  sorted
+}
+
+// Only equal spans tie, so any set of spans has just one sorted order.
+fn sorts_before(a: Span, b: Span) -> Bool {
+  if a.id != b.id { return a.id < b.id }
+  if a.parent != b.parent {
+    second = b.parent else return false
+    first = a.parent else return true
+    return first < second
+  }
+
+  if a.name != b.name { return a.name < b.name }
+  if a.machine != b.machine { return a.machine < b.machine }
+  if a.start != b.start { return a.start < b.start }
+  if a.end != b.end { return a.end < b.end }
+  a.attributes < b.attributes
+}
