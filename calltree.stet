@@ -3,9 +3,11 @@
 
 pub module
 
+import ./core/clocks
 import ./core/spans
 import ./core/trees
 
 pub type Span = spans.Span
 pub type SpanError = spans.SpanError
 pub type CallTree = trees.CallTree
+pub type Skew = clocks.Skew

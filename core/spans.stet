@@ -10,10 +10,17 @@ pub data Span {
   start: Int,
   end: Int,
   attributes: List<(Text, Text)> = [],
+  // Marks work that its parent didn't wait for, such as a queued job, and that may outlive it.
+  is_detached: Bool = false,
 }
 
-// Each case holds a span's id.
-pub type SpanError = conflicting_id(Text) | ends_before_start(Text) | own_ancestor(Text)
+// Each case holds the ids of the spans at fault.
+pub type SpanError =
+  | conflicting_id(Text)
+  | ends_before_start(Text)
+  | own_ancestor(Text)
+  // No clock errors put all of these inside their parents, so bounds on the errors would be wrong.
+  | outside_parent(List<Text>)
 
 pub SpanError is Shown {
   fn text(self) -> Text {
@@ -21,6 +28,9 @@ pub SpanError is Shown {
       :conflicting_id(id) => "two different spans have the id {id}"
       :ends_before_start(id) => "span {id} ends before it starts"
       :own_ancestor(id) => "span {id} is its own ancestor"
+      :outside_parent(ids) =>
+        "no clock error explains how {ids.join(" and ")} ran inside the parent span: "
+          + "set is_detached on work that wasn't waited for, or give a tolerance"
     }
   }
 }
@@ -47,5 +57,6 @@ fn sorts_before(a: Span, b: Span) -> Bool {
   if a.machine != b.machine { return a.machine < b.machine }
   if a.start != b.start { return a.start < b.start }
   if a.end != b.end { return a.end < b.end }
+  if a.is_detached != b.is_detached { return b.is_detached }
   a.attributes < b.attributes
 }

@@ -1,5 +1,6 @@
-// Rebuilds the call tree from the spans' parent links.
+// Rebuilds the call tree from the spans' parent links, and bounds the clocks' errors from it.
 
+import ./clocks { Clocks, Limit, Machine, Skew }
 import ./spans { Span, SpanError, canonical }
 
 // A span's place in a depth-first walk of the tree. Its descendants take the places just after it.
@@ -12,11 +13,20 @@ pub type CallTree {
   // The ids that are named as a parent but belong to no span, in ascending order.
   pub readonly missing_parents: List<Text>,
   subtree_ends: List<Position>,
+  machine_named: Map<Text, Machine>,
+  // Each span's machine, by position.
+  machines: List<Machine>,
+  clocks: Clocks,
 }
 
-pub fn CallTree.new(spans: [Span]) -> CallTree fails SpanError { rebuild(canonical(spans)) }
+// `tolerance` is how far a child may stick out of its parent, for clocks that round or drift.
+pub fn CallTree.new(spans: [Span], tolerance: Duration = 0s) -> CallTree fails SpanError {
+  require tolerance >= 0s
 
-fn rebuild(spans: [Span]) -> CallTree {
+  rebuild(canonical(spans), i128(tolerance.micros()) * 1000)
+}
+
+fn rebuild(spans: [Span], tolerance: i128) -> CallTree {
   var index_of = Map<Str, Int>()
   for index, span in spans {
     if index_of.has(span.id) { fail SpanError.conflicting_id(span.id) }
@@ -43,10 +53,24 @@ fn rebuild(spans: [Span]) -> CallTree {
     if parents[index] is some(parent) { sizes[parent] += sizes[index] }
   }
 
+  var machine_named = Map<Text, Machine>(), machines = List.filled(spans.size, 0)
+  for index in order {
+    machines[index] = machine_named.get_or_insert(spans[index].machine, machine_named.size)
+  }
+
+  var evidence = Evidence {}
+  for index in order {
+    parent = parents[index] else continue
+    evidence.add_call(spans[parent], machines[parent], spans[index], machines[index], tolerance)
+  }
+
   CallTree {
     spans: order.map(index => spans[index]),
     missing_parents,
     subtree_ends: List.filled_by(order.size, position => position + sizes[order[position]]),
+    machines: order.map(index => machines[index]),
+    clocks: evidence.to_clocks(machine_named.size),
+    machine_named,
   }
 }
 
@@ -82,7 +106,47 @@ fn depth_first_order(spans: [Span], parents: [Int?]) -> List<Int> {
   order
 }
 
+// The tightest limit that's been seen for each ordered pair of machines, and the child that set it.
+type Evidence { tightest: Map<(Machine, Machine), (i128, Text)> = Map() }
+
+// A child starts after its parent does, which limits how far ahead its clock is. It also ends
+// before its parent does, which limits how far behind.
+fn Evidence.add_call(
+  edit self,
+  parent: Span,
+  caller: Machine,
+  child: Span,
+  callee: Machine,
+  tolerance: i128,
+) {
+  @add(caller, callee, i128(child.start) - parent.start + tolerance, child.id)
+  if not child.is_detached {
+    @add(callee, caller, i128(parent.end) - child.end + tolerance, child.id)
+  }
+}
+
+fn Evidence.add(edit self, from: Machine, to: Machine, lead: i128, child: Str) {
+  if @tightest.get((from, to)) is some((known, _)) and known <= lead { return }
+  @tightest[(from, to)] = (lead, child)
+}
+
+fn Evidence.to_clocks(self, machine_count: Size) -> Clocks {
+  limits = @tightest.map(((from, to), (lead, _)) => Limit { from, to, lead })
+  Clocks(machine_count, limits) catch contradiction {
+    children = @tightest.map((_, (_, child)) => child)
+    var ids = contradiction.limits.map(index => children[index]).sorted()
+    ids.dedup()
+    fail SpanError.outside_parent(ids)
+  }
+}
+
 pub fn CallTree.is_complete(self) -> Bool { @missing_parents.is_empty() }
 
 // The position just after the last of a span's descendants.
 internal fn CallTree.subtree_end(self, position: Position) -> Position { @subtree_ends[position] }
+
+// How far the clock of `machine` may be ahead of the clock of `reference`. Returns none if either
+// of them recorded no span.
+pub fn CallTree.clock_skew(self, reference: Str, machine: Str) -> Skew? {
+  @clocks.skew(try @machine_named.get(reference), try @machine_named.get(machine))
+}

@@ -44,3 +44,59 @@ test "a very deep trace doesn't overflow the stack" {
   tree = CallTree(List.filled_by(depth, n => span("f {n}", "f {n - 1}", n, 2 * depth - n)))
   expect tree.subtree_end(0) == depth and tree.missing_parents == ["f -1"]
 }
+
+test "a call bounds the clock of the machine that it went to" {
+  tree = CallTree([span("call", "", 100, 200), span("serve", "call", 1110, 1170, "db")])
+  expect tree.clock_skew("web", "db") == Skew { least: 970, most: 1010 }
+  expect tree.clock_skew("db", "web") == Skew { least: -1010, most: -970 }
+  expect tree.clock_skew("db", "db") == Skew { least: 0, most: 0 }
+  expect tree.clock_skew("web", "cache") is none
+}
+
+test "more calls narrow the bound, and bounds add up along a chain" {
+  tree = CallTree([
+    span("call 1", "", 100, 200),
+    span("serve 1", "call 1", 1110, 1170, "api"),
+    span("call 2", "", 300, 400),
+    span("serve 2", "call 2", 1350, 1395, "api"),
+    span("query", "serve 1", 1, 59, "db"),
+  ])
+
+  expect tree.clock_skew("web", "api") == Skew { least: 995, most: 1010 }
+  expect tree.clock_skew("web", "db") == Skew { least: -116, most: -99 }
+}
+
+test "nothing bounds clocks that no call links" {
+  tree = CallTree([span("call", "", 0, 9), span("serve", "lost", 1, 2, "db")])
+  expect tree.clock_skew("web", "db") == Skew { least: none, most: none }
+}
+
+test "a child that can't fit in its parent is refused, unless it's detached" {
+  machine = each("web", "worker")
+  call = span("call", "", 0, 10)
+  job = span("job", "call", 5, 500, machine)
+  expect CallTree([call, job]) fails :outside_parent(["job"])
+
+  skew = CallTree([call, Span { ..job, is_detached: true }]).clock_skew("web", machine)
+  expect skew
+    == if machine == "web" { Skew { least: 0, most: 0 } } else { Skew { least: none, most: 5 } }
+}
+
+test "calls that disagree about a clock are all named, and no others" {
+  spans = [
+    span("call 1", "", 0, 10),
+    span("serve 1", "call 1", 1, 9, "db"),
+    span("log", "serve 1", 2, 3, "logger"),
+    span("call 2", "", 20, 30),
+    span("serve 2", "call 2", 1021, 1029, "db"),
+  ]
+
+  expect CallTree(spans) fails :outside_parent(["serve 1", "serve 2"])
+  expect CallTree(spans, 1us).clock_skew("web", "db") == Skew { least: -1, most: 1001 }
+}
+
+test "times at the ends of Int's range don't overflow" {
+  (low, high) = (Int.min_value(), Int.max_value())
+  tree = CallTree([span("call", "", low, low), span("serve", "call", high, high, "db")])
+  expect tree.clock_skew("web", "db")?.most == i128(high) - low
+}
