@@ -13,6 +13,8 @@ pub data Limit { from: Machine, to: Machine, lead: i128 }
 // How many nanoseconds one clock may be ahead of another. An end that's none is unbounded.
 pub data Skew { least: i128?, most: i128? }
 
+pub spec fn Skew.allows(self, lead: Int) -> Bool { (@least else lead) <= lead <= (@most else lead) }
+
 // Holds the indexes of limits that can't all be true.
 pub data Contradiction { limits: List<Int> }
 

@@ -2,6 +2,7 @@
 
 import ./clocks { Clocks, Limit, Machine, Skew }
 import ./spans { Span, SpanError, canonical }
+import ./timing { Certainty, Period, Relation }
 
 // A span's place in a depth-first walk of the tree. Its descendants take the places just after it.
 pub type Position = Int
@@ -149,4 +150,23 @@ internal fn CallTree.subtree_end(self, position: Position) -> Position { @subtre
 // of them recorded no span.
 pub fn CallTree.clock_skew(self, reference: Str, machine: Str) -> Skew? {
   @clocks.skew(try @machine_named.get(reference), try @machine_named.get(machine))
+}
+
+internal fn CallTree.skew_between(self, first: Position, second: Position) -> Skew {
+  @clocks.skew(@machines[first], @machines[second])
+}
+
+internal fn CallTree.judge(
+  self,
+  relation: Relation,
+  first: Position,
+  second: Position,
+) -> Certainty {
+  // Otherwise any write would count as "a write that overlaps this one".
+  if first == second { return :impossible }
+  timing.judge(relation, @period(first), @period(second), @skew_between(first, second))
+}
+
+fn CallTree.period(self, position: Position) -> Period {
+  Period { start: @spans[position].start, end: @spans[position].end }
 }

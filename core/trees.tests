@@ -100,3 +100,18 @@ test "times at the ends of Int's range don't overflow" {
   tree = CallTree([span("call", "", low, low), span("serve", "call", high, high, "db")])
   expect tree.clock_skew("web", "db")?.most == i128(high) - low
 }
+
+test "spans are compared after allowing for their clocks" {
+  // The database's clock is about 1000 ahead, so its query only looks later than the charge.
+  tree = CallTree([
+    span("checkout", "", 0, 100),
+    span("reserve", "checkout", 10, 40),
+    span("query", "reserve", 1015, 1035, "db"),
+    span("charge", "checkout", 50, 90),
+  ])
+
+  (query, charge) = (2, 3)
+  expect tree.judge(:before, query, charge) == :certain
+  expect tree.judge(:before, charge, query) == :impossible
+  expect tree.judge(:overlapping, query, query) == :impossible
+}

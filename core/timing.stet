@@ -1,0 +1,43 @@
+// Decides whether one span ran before another or alongside it, when their clocks may disagree.
+
+import ./clocks { Skew }
+
+pub type Relation = before | overlapping
+
+pub type Certainty = impossible | uncertain | certain
+
+// A span's times, on its own machine's clock.
+pub data Period { start: Int, end: Int }
+
+// What a relation means if the second span's clock is exactly `lead` ahead of the first's. Spans
+// that only touch are in order. Two instants at the same time are in neither relation, since
+// nothing shows which came first.
+pub spec fn holds(relation: Relation, first: Period, second: Period, lead: Int) -> Bool {
+  match relation {
+    :before => first.end <= second.start - lead and first.start < second.end - lead
+    :overlapping => first.start < second.end - lead and second.start - lead < first.end
+  }
+}
+
+// `skew` is how far the second span's clock may be ahead of the first's.
+pub fn judge(relation: Relation, first: Period, second: Period, skew: Skew) -> Certainty {
+  // An answer is only definite if no clock error within the bounds could reverse it.
+  claim every lead: i128 {
+    if skew.allows(lead) and result != :uncertain {
+      holds(relation, first, second, lead) == (result == :certain)
+    }
+  }
+
+  // The relation holds for just the leads from `lowest` to `highest`.
+  gap = i128(second.start) - first.end
+  reach = i128(second.end) - first.start
+  (lowest, highest) = match relation {
+    :before => (i128.min_value(), min(gap, reach - 1))
+    :overlapping => (gap + 1, reach - 1)
+  }
+
+  least = skew.least else i128.min_value()
+  most = skew.most else i128.max_value()
+  if max(least, lowest) > min(most, highest) { return :impossible }
+  if lowest <= least and most <= highest { :certain } else { :uncertain }
+}
