@@ -4,10 +4,31 @@
 pub module
 
 import ./core/clocks
+import ./core/patterns
 import ./core/spans
 import ./core/trees
+import ./core/verdicts
 
 pub type Span = spans.Span
 pub type SpanError = spans.SpanError
 pub type CallTree = trees.CallTree
 pub type Skew = clocks.Skew
+
+pub type Pattern = patterns.Pattern
+
+pub type Verdict = verdicts.Verdict
+pub type Match = verdicts.Match
+pub type Filled = verdicts.Filled
+pub type Shortfall = verdicts.Shortfall
+pub type Blocker = verdicts.Blocker
+pub type Vacancy = verdicts.Vacancy
+pub type Doubt = verdicts.Doubt
+
+// A pattern that matches a span with this name. Its role has the same name.
+pub fn op(name: Str) -> Pattern { patterns.of_one(role: name, name: name) }
+
+// A pattern that matches a span with any name.
+pub fn any_op() -> Pattern { patterns.of_one(role: "any operation", name: none) }
+
+// Searches the tree for the pattern, whose root may be filled by a span at any depth.
+pub fn check(tree: CallTree, pattern: Pattern) -> Verdict { verdicts.decide(tree, pattern) }

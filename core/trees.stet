@@ -146,6 +146,13 @@ pub fn CallTree.is_complete(self) -> Bool { @missing_parents.is_empty() }
 // The position just after the last of a span's descendants.
 internal fn CallTree.subtree_end(self, position: Position) -> Position { @subtree_ends[position] }
 
+// Picks out a span's descendants from a list of positions in ascending order.
+internal fn CallTree.under(self, ancestor: Position, positions: [Position]) -> [Position] {
+  first = positions.partition_point(position => position <= ancestor)
+  later = positions[first..]
+  later[..later.partition_point(position => position < @subtree_end(ancestor))]
+}
+
 // How far the clock of `machine` may be ahead of the clock of `reference`. Returns none if either
 // of them recorded no span.
 pub fn CallTree.clock_skew(self, reference: Str, machine: Str) -> Skew? {

@@ -1,0 +1,91 @@
+import ./core/helpers { span }
+
+fn checkout_spans() -> List<Span> {
+  [
+    span("request", "", 0, 120),
+    span("checkout", "request", 5, 110),
+    span("lookup 1", "checkout", 10, 30),
+    span("lookup 2", "checkout", 12, 25),
+    span("retry", "checkout", 35, 60),
+    span("reserve", "retry", 40, 55),
+    span("log", "checkout", 56, 58),
+    span("charge", "checkout", 70, 100),
+  ]
+}
+
+fn verdict_on(spans: [Span], pattern: Pattern) -> Verdict { check(CallTree(spans), pattern) }
+
+fn ids(found: Match) -> List<Text> { found.filled.map(filled => filled.span.id) }
+
+fn matched_ids(spans: [Span], pattern: Pattern) -> List<Text> {
+  :matched(found) = verdict_on(spans, pattern) else panic("expected a match")
+  ids(found)
+}
+
+fn mismatch(spans: [Span], pattern: Pattern) -> Shortfall {
+  :mismatched(shortfall) = verdict_on(spans, pattern) else panic("expected a mismatch")
+  shortfall
+}
+
+fn uncertainty(spans: [Span], pattern: Pattern) -> Shortfall {
+  :uncertain(shortfall) = verdict_on(spans, pattern) else panic("expected an uncertain verdict")
+  shortfall
+}
+
+test "descendants are found at any depth, among unrelated work" {
+  pattern = op("checkout").containing(op("charge").named("payment")).containing(op("reserve"))
+  :matched(found) = verdict_on(checkout_spans(), pattern) else panic("expected a match")
+  expect ids(found) == ["checkout", "charge", "reserve"]
+  expect found.span("payment")?.start == 70 and found.span("charge") is none
+}
+
+test "a span outside the parent doesn't count" {
+  shortfall =
+    mismatch(checkout_spans(), op("checkout").containing(op("retry").containing(op("log"))))
+  expect ids(shortfall.partial) == ["checkout", "retry"]
+  expect shortfall.blockers is [:absent(vacancy)]
+    and vacancy.role == "log"
+    and vacancy.under?.role == "retry"
+}
+
+test "with no span for the root, the partial match is empty" {
+  shortfall = mismatch([], op("checkout"))
+  expect shortfall.partial.filled.is_empty()
+  expect shortfall.blockers == [:absent(Vacancy { role: "checkout", under: none })]
+}
+
+test "no span fills two roles" {
+  two = op("checkout").containing(op("lookup")).containing(op("lookup"))
+  expect matched_ids(checkout_spans(), two) == ["checkout", "lookup 1", "lookup 2"]
+  expect mismatch(checkout_spans(), two.containing(op("lookup"))).blockers is [:all_taken(_)]
+  expect mismatch(checkout_spans(), op("log").containing(op("log"))).blockers is [:absent(_)]
+}
+
+test "a loose role gives up the span that a stricter one needs" {
+  spans = [
+    span("job", "", 0, 9),
+    Span { ..span("query 1", "job", 1, 2), attributes: [("rows", "3"), ("table", "stock")] },
+    span("query 2", "job", 3, 4, "db"),
+    Span { ..span("query 3", "job", 5, 6), attributes: [("table", "users")] },
+  ]
+
+  pattern = op("job")
+    .containing(any_op())
+    .containing(op("query").on("db"))
+    .containing(op("query").with_attribute("table", "stock"))
+
+  expect matched_ids(spans, pattern) == ["job", "query 3", "query 2", "query 1"]
+}
+
+test "the partial match is the deepest, and not the first" {
+  spans = [span("job 1", "", 0, 9), span("job 2", "", 10, 19), span("read", "job 2", 11, 12)]
+  pattern = op("job").containing(op("read")).containing(op("write"))
+  expect ids(mismatch(spans, pattern).partial) == ["job 2", "read"]
+}
+
+test "a required span isn't called absent while a parent is missing" {
+  spans = checkout_spans().filter(kept => kept.id != "retry")
+  shortfall = uncertainty(spans, op("checkout").containing(op("reserve")))
+  expect shortfall.blockers is [:absent(_)] and shortfall.doubts == [:missing_parents(["retry"])]
+  expect matched_ids(spans, op("checkout").containing(op("charge"))) == ["checkout", "charge"]
+}
