@@ -6,6 +6,7 @@ pub module
 import ./core/clocks
 import ./core/patterns
 import ./core/spans
+import ./core/timing
 import ./core/trees
 import ./core/verdicts
 
@@ -15,6 +16,8 @@ pub type CallTree = trees.CallTree
 pub type Skew = clocks.Skew
 
 pub type Pattern = patterns.Pattern
+pub type PatternError = patterns.PatternError
+pub type Relation = timing.Relation
 
 pub type Verdict = verdicts.Verdict
 pub type Match = verdicts.Match
@@ -22,6 +25,7 @@ pub type Filled = verdicts.Filled
 pub type Shortfall = verdicts.Shortfall
 pub type Blocker = verdicts.Blocker
 pub type Vacancy = verdicts.Vacancy
+pub type Comparison = verdicts.Comparison
 pub type Doubt = verdicts.Doubt
 
 // A pattern that matches a span with this name. Its role has the same name.

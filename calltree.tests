@@ -89,3 +89,81 @@ test "a required span isn't called absent while a parent is missing" {
   expect shortfall.blockers is [:absent(_)] and shortfall.doubts == [:missing_parents(["retry"])]
   expect matched_ids(spans, op("checkout").containing(op("charge"))) == ["checkout", "charge"]
 }
+
+test "stock is reserved before the charge, and two lookups run in parallel" {
+  pattern = op("checkout")
+    .containing_in_order([op("reserve"), op("charge")])
+    .containing_in_parallel([op("lookup"), op("lookup")])
+
+  found = matched_ids(checkout_spans(), pattern)
+  expect found == ["checkout", "reserve", "charge", "lookup 1", "lookup 2"]
+}
+
+test "a relation that's plainly broken blocks the match, and names both spans" {
+  backward = op("checkout").containing_in_order([op("charge"), op("reserve")])
+  shortfall = mismatch(checkout_spans(), backward)
+  expect ids(shortfall.partial) == ["checkout", "charge"]
+  [:mistimed(broken)] = shortfall.blockers else panic("expected one mistimed pair")
+  expect broken.first.span.id == "charge" and broken.second.span.id == "reserve"
+
+  together = op("checkout").containing_in_parallel([op("charge"), op("reserve")])
+  expect mismatch(checkout_spans(), together).blockers is [:mistimed(_)]
+}
+
+test "roles at different depths are related by name" {
+  pattern = op("checkout").containing(op("retry").containing(op("reserve"))).containing(op("log"))
+  expect verdict_on(checkout_spans(), pattern.where_before("reserve", "log")) is :matched(_)
+  expect verdict_on(checkout_spans(), pattern.where_overlapping("log", "retry")) is :matched(_)
+  expect verdict_on(checkout_spans(), pattern.where_before("retry", "log")) is :mismatched(_)
+}
+
+test "a relation has to name two different roles, each without ambiguity" {
+  pattern = op("job").containing(op("read")).containing(op("write")).containing(op("write"))
+  expect pattern.where_before("read", "sync") fails :unknown_role("sync")
+  expect pattern.where_before("read", "write") fails :ambiguous_role("write")
+  expect pattern.where_overlapping("read", "read") fails :same_role("read")
+}
+
+// Each service's clock is only known to within the slack in the call to it.
+fn remote_spans(charge_call_start: Int) -> List<Span> {
+  [
+    span("checkout", "", 0, 100),
+    span("call 1", "checkout", 10, 40),
+    span("reserve", "call 1", 5015, 5035, "stock"),
+    span("call 2", "checkout", charge_call_start, charge_call_start + 30),
+    span("charge", "call 2", -900, -880, "bank"),
+  ]
+}
+
+test "the order is judged by the bounds on the clocks, and not by the recorded times" {
+  pattern = op("checkout").containing_in_order([op("reserve"), op("charge")])
+  expect verdict_on(remote_spans(40), pattern) is :matched(_)
+  expect verdict_on(remote_spans(39), pattern) is :uncertain(_)
+  expect verdict_on(remote_spans(20), pattern) is :uncertain(_)
+  expect verdict_on(remote_spans(19), pattern) is :mismatched(_)
+
+  shortfall = uncertainty(remote_spans(39), pattern)
+  expect ids(shortfall.partial) == ["checkout", "reserve", "charge"]
+  expect shortfall.blockers.is_empty()
+  [:timing(open)] = shortfall.doubts else panic("expected one doubt")
+  expect open.skew == Skew { least: -5954, most: -5934 }
+}
+
+test "a certain match is preferred to an earlier, uncertain one" {
+  spans = remote_spans(39) + [span("charge 2", "checkout", 80, 90)]
+  pattern = op("checkout").containing_in_order([op("reserve"), op("charge")])
+  expect matched_ids(spans, pattern) == ["checkout", "reserve", "charge 2"]
+}
+
+test "a loosely bounded step doesn't hide that the steps around it are reversed" {
+  spans = [
+    span("job", "", 0, 100),
+    span("last", "job", 10, 20),
+    span("middle", "job", 0, 1, "db"),
+    span("first", "job", 50, 60),
+  ]
+
+  pattern = op("job").containing_in_order([op("first"), op("middle"), op("last")])
+  shortfall = mismatch(spans, pattern)
+  expect shortfall.blockers is [:mistimed(_)] and shortfall.doubts is [:timing(_)]
+}

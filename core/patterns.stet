@@ -2,6 +2,7 @@
 // chained, and one pattern can be a part of many others.
 
 import ./spans { Span }
+import ./timing { Relation }
 
 // A role's index in its pattern. The roles nested in it take the indexes just after it.
 pub type RoleId = Int
@@ -18,14 +19,34 @@ pub data Role {
   size: Int = 1,
 }
 
+pub data Timing { relation: Relation, first: RoleId, second: RoleId }
+
 // The first role is the root.
-pub type Pattern { internal readonly roles: List<Role> }
+pub type Pattern {
+  internal readonly roles: List<Role>,
+  internal readonly timings: List<Timing> = [],
+}
+
+// Why a timing relation was refused. Each case holds the role names at fault.
+pub type PatternError = unknown_role(Text) | ambiguous_role(Text) | same_role(Text)
+
+pub PatternError is Shown {
+  fn text(self) -> Text {
+    match self {
+      :unknown_role(name) => "the pattern has no role named {name}"
+      :ambiguous_role(name) => "several roles are named {name}: tell them apart with `named`"
+      :same_role(name) => "the role {name} can't be timed against itself"
+    }
+  }
+}
 
 pub fn Selector.accepts(self, span: Span) -> Bool {
   if @name is some(name) and name != span.name { return false }
   if @machine is some(machine) and machine != span.machine { return false }
   @attributes.all(attribute => span.attributes.has(attribute))
 }
+
+pub fn Timing.involves(self, role: RoleId) -> Bool { @first == role or @second == role }
 
 pub fn of_one(role: Str, name: Str?) -> Pattern {
   Pattern { roles: [Role { name: role, selector: Selector { name } }] }
@@ -55,11 +76,62 @@ pub fn Pattern.containing(take self, part: Pattern) -> Pattern {
   self
 }
 
+// Requires a descendant for each part, each of which ends before the later ones start.
+pub fn Pattern.containing_in_order(take self, parts: [Pattern]) -> Pattern {
+  @nest_related(:before, parts)
+  self
+}
+
+// Requires a descendant for each part, each of which overlaps all of the others.
+pub fn Pattern.containing_in_parallel(take self, parts: [Pattern]) -> Pattern {
+  @nest_related(:overlapping, parts)
+  self
+}
+
+// Requires one role's span to end before another's starts. The roles may be at any depth, and have
+// to be in the pattern already.
+pub fn Pattern.where_before(take self, first: Str, second: Str) -> Pattern fails PatternError {
+  @relate_named(:before, first, second)
+  self
+}
+
+// Requires two roles' spans to overlap. The roles are named as they are for `where_before`.
+pub fn Pattern.where_overlapping(take self, first: Str, second: Str) -> Pattern fails PatternError {
+  @relate_named(:overlapping, first, second)
+  self
+}
+
+// Relates every pair. With only neighbors, a middle span on a loosely bounded clock would hide that
+// the first and the last are plainly in the wrong order.
+fn Pattern.nest_related(edit self, relation: Relation, parts: [Pattern]) {
+  var earlier = List<RoleId>()
+  for part in parts {
+    second = @nest(part)
+    for first in earlier { @timings.push(Timing { relation, first, second }) }
+    earlier.push(second)
+  }
+}
+
+fn Pattern.relate_named(edit self, relation: Relation, first: Str, second: Str) {
+  timing = Timing { relation, first: @role_named(first), second: @role_named(second) }
+  if timing.first == timing.second { fail PatternError.same_role(first) }
+  @timings.push_unique(timing)
+}
+
+fn Pattern.role_named(self, name: Str) -> RoleId {
+  if @roles.count(role => role.name == name) > 1 { fail PatternError.ambiguous_role(name) }
+  @roles.find_where(role => role.name == name) else fail PatternError.unknown_role(name)
+}
+
 // Adds a pattern under the root, and returns the role that its own root became.
 fn Pattern.nest(edit self, part: Pattern) -> RoleId {
   top = @roles.size
   for role in part.roles {
     @roles.push(Role { ..role, parent: role.parent.map(parent => top + parent) else 0 })
+  }
+
+  for timing in part.timings {
+    @timings.push(Timing { ..timing, first: top + timing.first, second: top + timing.second })
   }
 
   @roles[0].size = @roles.size
@@ -85,5 +157,17 @@ internal fn Pattern.only(self, keep: fn(RoleId) -> Bool) -> Pattern {
     if roles[id].parent is some(parent) { roles[parent].size += roles[id].size }
   }
 
-  Pattern { roles }
+  timings = @timings.filter_map(timing => {
+    Timing {
+      ..timing,
+      first: try new_ids.get(timing.first),
+      second: try new_ids.get(timing.second),
+    }
+  })
+
+  Pattern { roles, timings }
+}
+
+internal fn Pattern.without_timings_of(self, role: RoleId) -> Pattern {
+  Pattern { ..self, timings: @timings.filter(timing => not timing.involves(role)) }
 }

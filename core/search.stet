@@ -1,6 +1,7 @@
 // Finds spans to fill a pattern's roles, by backtracking.
 
-import ./patterns { Pattern, RoleId }
+import ./patterns { Pattern, RoleId, Timing }
+import ./timing { Certainty, Standard }
 import ./trees { CallTree, Position }
 
 // The span that fills each role, if one does.
@@ -24,9 +25,9 @@ pub fn Search.new(tree: read CallTree, pattern: read Pattern) -> Search {
   Search { tree, pattern, selected }
 }
 
-pub fn Search.find(self) -> Assignment? {
+pub fn Search.find(self, standard: Standard) -> Assignment? {
   var chosen = List<Position?>.filled(@pattern.roles.size, none)
-  if @fill(0, edit chosen) { chosen } else { none }
+  if @fill(0, standard, edit chosen) { chosen } else { none }
 }
 
 // The spans of the right kind for a role, under the span that fills its parent.
@@ -35,15 +36,34 @@ pub fn Search.candidates(self, role: RoleId, chosen: [Position?]) -> [Position] 
   @tree.under(chosen[parent] else panic("a role's parent is filled first"), @selected[role])
 }
 
+// Returns none unless both of the timing's roles are filled.
+pub fn Search.judge(self, timing: Timing, chosen: [Position?]) -> Certainty? {
+  @tree.judge(timing.relation, try chosen[timing.first], try chosen[timing.second])
+}
+
 // Fills the roles from this one on, or returns false and leaves them empty.
-fn Search.fill(self, role: RoleId, edit chosen: Assignment) -> Bool {
+fn Search.fill(self, role: RoleId, standard: Standard, edit chosen: Assignment) -> Bool {
   if role == @pattern.roles.size { return true }
   for span in copy @candidates(role, chosen) {
     if chosen.has(span) { continue }
     chosen[role] = span
-    if @fill(role + 1, edit chosen) { return true }
+    if @keeps_timings(role, standard, chosen) and @fill(role + 1, standard, edit chosen) {
+      return true
+    }
+
     chosen[role] = none
   }
 
   false
+}
+
+fn Search.keeps_timings(self, role: RoleId, standard: Standard, chosen: [Position?]) -> Bool {
+  for timing in @pattern.timings {
+    if not timing.involves(role) { continue }
+    if @judge(timing, chosen) is some(certainty) and not standard.accepts(certainty) {
+      return false
+    }
+  }
+
+  true
 }

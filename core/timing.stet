@@ -6,6 +6,16 @@ pub type Relation = before | overlapping
 
 pub type Certainty = impossible | uncertain | certain
 
+// How sure a search has to be: that a match holds for all clock errors, or only that it might hold.
+pub type Standard = certain | possible
+
+pub table Standard.accepts(self, certainty: Certainty) -> Bool {
+  _         | :certain    => true
+  :possible | :uncertain  => true
+  :certain  | :uncertain  => false
+  _         | :impossible => false
+}
+
 // A span's times, on its own machine's clock.
 pub data Period { start: Int, end: Int }
 

@@ -1,8 +1,10 @@
 // Turns searches into a verdict, and works out what stood in the way of a match.
 
-import ./patterns { Pattern }
+import ./clocks { Skew }
+import ./patterns { Pattern, RoleId }
 import ./search { Assignment, Search }
 import ./spans { Span }
+import ./timing { Certainty, Relation }
 import ./trees { CallTree, Position }
 
 pub type Verdict =
@@ -32,16 +34,23 @@ pub data Shortfall {
   doubts: List<Doubt>,
 }
 
-// `under` is the parent role, which the pattern's root doesn't have.
 pub type Blocker =
   // No span is of the kind that the role asks for.
   | absent(Vacancy)
   // Some are, but they all fill other roles.
   | all_taken(Vacancy)
+  // A span could fill the next role, but no clock errors would make this relation hold.
+  | mistimed(Comparison)
 
+// A role that wasn't filled. `under` is its parent, which the pattern's root doesn't have.
 pub data Vacancy { role: Text, under: Filled? }
 
+// `skew` is how far the second span's clock may be ahead of the first's.
+pub data Comparison { relation: Relation, first: Filled, second: Filled, skew: Skew }
+
 pub type Doubt =
+  // Clock error could make this relation either hold or not.
+  | timing(Comparison)
   // Spans name these ids as their parents, so some of the trace was lost.
   | missing_parents(List<Text>)
 
@@ -52,7 +61,8 @@ pub fn Match.span(self, role: Str) -> Span? {
 
 pub fn decide(tree: CallTree, pattern: Pattern) -> Verdict {
   search = Search(tree, pattern)
-  if search.find() is some(chosen) { return :matched(match_of(search, chosen)) }
+  if search.find(:certain) is some(chosen) { return :matched(match_of(search, chosen)) }
+  if search.find(:possible) is some(chosen) { return :uncertain(shortfall_of(search, chosen, [])) }
 
   var shortfall = deepest_partial_match(tree, pattern)
   if tree.is_complete() { return :mismatched(shortfall) }
@@ -62,37 +72,58 @@ pub fn decide(tree: CallTree, pattern: Pattern) -> Verdict {
 
 // Asks for one more role at a time, until the spans can't supply it.
 fn deepest_partial_match(tree: CallTree, pattern: Pattern) -> Shortfall {
-  var partial = Match { filled: [] }, reached = Assignment()
+  var reached = Assignment()
   for role in 0..pattern.roles.size {
     stage = pattern.only(id => id <= role)
     search = Search(tree, stage)
-    chosen = search.find()
-      else return Shortfall { partial, blockers: [vacancy_blocker(search, reached)], doubts: [] }
-
-    partial = match_of(search, chosen)
-    reached = chosen
+    reached = search.find(:possible) else return blocked_at(role, search, reached + [none])
   }
 
   panic("the last stage is the whole pattern, which has no match")
 }
 
-// Says why no span can fill the role that follows those in `reached`.
-fn vacancy_blocker(search: Search, reached: [Position?]) -> Blocker {
-  role = search.pattern.roles[reached.size]
-  under = role.parent.map(parent => filled_role(search, reached, parent))
-  vacancy = Vacancy { role: role.name, under }
-  if search.candidates(reached.size, reached).is_empty() {
-    :absent(vacancy)
-  } else {
-    :all_taken(vacancy)
+// Says why the search's last role can't be filled. `reached` fills all of the others.
+fn blocked_at(role: RoleId, search: Search, reached: [Position?]) -> Shortfall {
+  untimed = search.pattern.without_timings_of(role)
+  if Search(search.tree, untimed).find(:possible) is some(chosen) {
+    blockers = comparisons(search, chosen, :impossible).map(broken => Blocker.mistimed(broken))
+    return shortfall_of(search, chosen[..role] + [none], blockers)
   }
+
+  under = search.pattern.roles[role].parent.map(parent => filled_role(search, reached, parent))
+  vacancy = Vacancy { role: search.pattern.roles[role].name, under }
+  is_absent = search.candidates(role, reached).is_empty()
+  shortfall_of(search, reached, [if is_absent { :absent(vacancy) } else { :all_taken(vacancy) }])
+}
+
+fn shortfall_of(search: Search, chosen: [Position?], take blockers: List<Blocker>) -> Shortfall {
+  doubts = comparisons(search, chosen, :uncertain).map(open => Doubt.timing(open))
+  Shortfall { partial: match_of(search, chosen), blockers, doubts }
+}
+
+// The timings between filled roles that have this certainty.
+fn comparisons(search: Search, chosen: [Position?], certainty: Certainty) -> List<Comparison> {
+  search.pattern.timings.filter_map(timing => {
+    if search.judge(timing, chosen) != certainty { return none }
+    Comparison {
+      relation: timing.relation,
+      first: filled_role(search, chosen, timing.first),
+      second: filled_role(search, chosen, timing.second),
+      skew: search.tree.skew_between(try chosen[timing.first], try chosen[timing.second]),
+    }
+  })
 }
 
 fn match_of(search: Search, chosen: [Position?]) -> Match {
-  Match { filled: List.filled_by(chosen.size, role => filled_role(search, chosen, role)) }
+  var filled = List<Filled>()
+  for role, position in chosen {
+    if position is not none { filled.push(filled_role(search, chosen, role)) }
+  }
+
+  Match { filled }
 }
 
-fn filled_role(search: Search, chosen: [Position?], role: Int) -> Filled {
+fn filled_role(search: Search, chosen: [Position?], role: RoleId) -> Filled {
   position = chosen[role] else panic("only a role that was filled is reported")
   Filled { role: search.pattern.roles[role].name, span: search.tree.spans[position] }
 }
