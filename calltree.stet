@@ -26,6 +26,7 @@ pub type Shortfall = verdicts.Shortfall
 pub type Blocker = verdicts.Blocker
 pub type Vacancy = verdicts.Vacancy
 pub type Comparison = verdicts.Comparison
+pub type Sighting = verdicts.Sighting
 pub type Doubt = verdicts.Doubt
 
 // A pattern that matches a span with this name. Its role has the same name.

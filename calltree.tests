@@ -167,3 +167,65 @@ test "a loosely bounded step doesn't hide that the steps around it are reversed"
   shortfall = mismatch(spans, pattern)
   expect shortfall.blockers is [:mistimed(_)] and shortfall.doubts is [:timing(_)]
 }
+
+test "a forbidden descendant blocks the match, but one elsewhere doesn't" {
+  pattern = op("checkout").without(op("refund")).containing(op("charge"))
+  elsewhere = checkout_spans() + [span("refund", "request", 111, 115)]
+  expect matched_ids(elsewhere, pattern) == ["checkout", "charge"]
+
+  shortfall = mismatch(checkout_spans() + [span("refund", "retry", 56, 59)], pattern)
+  expect ids(shortfall.partial) == ["checkout", "charge"]
+  [:forbidden(seen)] = shortfall.blockers else panic("expected one sighting")
+  expect ids(seen.found) == ["refund"] and seen.under.span.id == "checkout"
+}
+
+test "a forbidden span can't hide by filling a required role" {
+  spans = [
+    span("job", "", 0, 9),
+    Span { ..span("query", "job", 1, 2), attributes: [("error", "1")] },
+  ]
+  pattern = op("job").containing(op("query")).without(any_op().with_attribute("error", "1"))
+  expect mismatch(spans, pattern).blockers is [:forbidden(_)]
+}
+
+test "nothing is ruled out while a parent is missing" {
+  spans = checkout_spans() + [span("log 2", "lost", 500, 501)]
+  shortfall = uncertainty(spans, op("checkout").without(op("refund")))
+  expect shortfall.blockers.is_empty() and shortfall.doubts == [:missing_parents(["lost"])]
+
+  // The lost spans could include another checkout, with no retry.
+  expect uncertainty(spans, op("checkout").without(op("retry"))).blockers is [:forbidden(_)]
+}
+
+test "a timing narrows what's forbidden" {
+  pattern =
+    op("checkout").containing(op("reserve")).without(op("charge")).where_before("charge", "reserve")
+
+  expect verdict_on(remote_spans(40), pattern) is :matched(_)
+  expect verdict_on(remote_spans(40) + [span("charge 0", "checkout", 1, 9)], pattern)
+    is :mismatched(_)
+
+  shortfall = uncertainty(remote_spans(40) + [span("charge 0", "checkout", 1, 15)], pattern)
+  expect shortfall.doubts is [:maybe_forbidden(_), :timing(_)]
+}
+
+test "a forbidden part may be a whole pattern" {
+  no_parallel_lookups =
+    op("request").without(op("checkout").containing_in_parallel([op("lookup"), op("lookup")]))
+
+  expect verdict_on(checkout_spans(), no_parallel_lookups) is :mismatched(_)
+  one_lookup = checkout_spans().filter(kept => kept.id != "lookup 2")
+  expect verdict_on(one_lookup, no_parallel_lookups) is :matched(_)
+}
+
+test "forbidding the lack of something says that it always happens" {
+  every_retry_reserves = op("checkout").without(op("retry").without(op("reserve")))
+  expect verdict_on(checkout_spans(), every_retry_reserves) is :matched(_)
+  idle_retry = checkout_spans() + [span("retry 2", "checkout", 61, 62)]
+  expect verdict_on(idle_retry, every_retry_reserves) is :mismatched(_)
+}
+
+test "roles in separate forbidden parts can't be compared" {
+  pattern = op("job").without(op("read")).without(op("write"))
+  expect pattern.where_before("read", "write") fails :separately_forbidden("read", "write")
+}

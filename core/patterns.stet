@@ -17,6 +17,8 @@ pub data Role {
   parent: RoleId? = none,
   // Counts this role and all that are nested in it.
   size: Int = 1,
+  // The top role of the innermost forbidden part that holds this role, or 0 if it's required.
+  scope: RoleId = 0,
 }
 
 pub data Timing { relation: Relation, first: RoleId, second: RoleId }
@@ -28,7 +30,12 @@ pub type Pattern {
 }
 
 // Why a timing relation was refused. Each case holds the role names at fault.
-pub type PatternError = unknown_role(Text) | ambiguous_role(Text) | same_role(Text)
+pub type PatternError =
+  | unknown_role(Text)
+  | ambiguous_role(Text)
+  | same_role(Text)
+  // Each forbidden part is looked for by itself, so these two roles are never filled together.
+  | separately_forbidden(Text, Text)
 
 pub PatternError is Shown {
   fn text(self) -> Text {
@@ -36,6 +43,8 @@ pub PatternError is Shown {
       :unknown_role(name) => "the pattern has no role named {name}"
       :ambiguous_role(name) => "several roles are named {name}: tell them apart with `named`"
       :same_role(name) => "the role {name} can't be timed against itself"
+      :separately_forbidden(first, second) =>
+        "the roles {first} and {second} are in separate forbidden parts, so they can't be compared"
     }
   }
 }
@@ -73,6 +82,17 @@ pub fn Pattern.with_attribute(take self, key: Str, value: Str) -> Pattern {
 // Requires a descendant, at any depth, that matches `part`.
 pub fn Pattern.containing(take self, part: Pattern) -> Pattern {
   _ = @nest(part)
+  self
+}
+
+// Forbids any descendant that matches `part`, even one that fills a required role. A timing that
+// mentions one of the part's roles narrows what's forbidden, as in "no charge before the reserve".
+pub fn Pattern.without(take self, part: Pattern) -> Pattern {
+  top = @nest(part)
+  for edit role in @roles[top..] {
+    if role.scope == 0 { role.scope = top }
+  }
+
   self
 }
 
@@ -115,6 +135,9 @@ fn Pattern.nest_related(edit self, relation: Relation, parts: [Pattern]) {
 fn Pattern.relate_named(edit self, relation: Relation, first: Str, second: Str) {
   timing = Timing { relation, first: @role_named(first), second: @role_named(second) }
   if timing.first == timing.second { fail PatternError.same_role(first) }
+
+  (a, b) = (@roles[timing.first].scope, @roles[timing.second].scope)
+  if not @is_within(max(a, b), min(a, b)) { fail PatternError.separately_forbidden(first, second) }
   @timings.push_unique(timing)
 }
 
@@ -127,7 +150,8 @@ fn Pattern.role_named(self, name: Str) -> RoleId {
 fn Pattern.nest(edit self, part: Pattern) -> RoleId {
   top = @roles.size
   for role in part.roles {
-    @roles.push(Role { ..role, parent: role.parent.map(parent => top + parent) else 0 })
+    parent = role.parent.map(inner => top + inner) else 0
+    @roles.push(Role { ..role, parent, scope: if role.scope == 0 { 0 } else { top + role.scope } })
   }
 
   for timing in part.timings {
@@ -143,11 +167,11 @@ internal fn Pattern.is_within(self, role: RoleId, top: RoleId) -> Bool {
   top <= role < top + @roles[top].size
 }
 
-// The pattern that has only the roles which `keep` accepts. It has to accept their parents too.
-internal fn Pattern.only(self, keep: fn(RoleId) -> Bool) -> Pattern {
+// The pattern that has only the first `count` required roles, and forbids nothing.
+internal fn Pattern.first_required(self, count: Int) -> Pattern {
   var new_ids = Map<RoleId, RoleId>(), roles = List<Role>()
   for id, role in @roles {
-    if not keep(id) { continue }
+    if role.scope != 0 or roles.size == count { continue }
     new_ids[id] = roles.size
     parent = role.parent.map(parent => new_ids.get(parent) else panic("a role's parent is kept"))
     roles.push(Role { ..role, parent, size: 1 })

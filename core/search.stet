@@ -1,5 +1,6 @@
 // Finds spans to fill a pattern's roles, by backtracking.
 
+import ./goals { Ban, Goal, goal_for }
 import ./patterns { Pattern, RoleId, Timing }
 import ./timing { Certainty, Standard }
 import ./trees { CallTree, Position }
@@ -12,6 +13,8 @@ pub type Search {
   pub readonly pattern: read Pattern,
   // The spans that each role's selector accepts, in ascending order.
   selected: List<List<Position>>,
+  // The goal that each role is the top of.
+  pub readonly goals: List<Goal>,
 }
 
 pub fn Search.new(tree: read CallTree, pattern: read Pattern) -> Search {
@@ -22,12 +25,18 @@ pub fn Search.new(tree: read CallTree, pattern: read Pattern) -> Search {
     }
   }
 
-  Search { tree, pattern, selected }
+  goals = List.filled_by(pattern.roles.size, role => goal_for(pattern, role))
+  Search { tree, pattern, selected, goals }
 }
 
 pub fn Search.find(self, standard: Standard) -> Assignment? {
-  var chosen = List<Position?>.filled(@pattern.roles.size, none)
-  if @fill(0, standard, edit chosen) { chosen } else { none }
+  @find_under(0, standard, List<Position?>.filled(@pattern.roles.size, none))
+}
+
+// Fills the scope that starts at `top`. `outer` fills the roles that it needs of enclosing scopes.
+pub fn Search.find_under(self, top: RoleId, standard: Standard, outer: [Position?]) -> Assignment? {
+  var chosen = copy outer
+  if @fill(@goals[top], 0, standard, edit chosen) { chosen } else { none }
 }
 
 // The spans of the right kind for a role, under the span that fills its parent.
@@ -41,13 +50,14 @@ pub fn Search.judge(self, timing: Timing, chosen: [Position?]) -> Certainty? {
   @tree.judge(timing.relation, try chosen[timing.first], try chosen[timing.second])
 }
 
-// Fills the roles from this one on, or returns false and leaves them empty.
-fn Search.fill(self, role: RoleId, standard: Standard, edit chosen: Assignment) -> Bool {
-  if role == @pattern.roles.size { return true }
+// Fills the goal's roles after the first `done`, or returns false and leaves them empty.
+fn Search.fill(self, goal: Goal, done: Int, standard: Standard, edit chosen: Assignment) -> Bool {
+  role = goal.roles.get(done) else return true
   for span in copy @candidates(role, chosen) {
-    if chosen.has(span) { continue }
+    if goal.roles.any(other => chosen[other] == span) { continue }
     chosen[role] = span
-    if @keeps_timings(role, standard, chosen) and @fill(role + 1, standard, edit chosen) {
+    if @keeps_conditions(goal, role, standard, chosen)
+        and @fill(goal, done + 1, standard, edit chosen) {
       return true
     }
 
@@ -57,13 +67,31 @@ fn Search.fill(self, role: RoleId, standard: Standard, edit chosen: Assignment) 
   false
 }
 
-fn Search.keeps_timings(self, role: RoleId, standard: Standard, chosen: [Position?]) -> Bool {
-  for timing in @pattern.timings {
+// Tests the conditions that `role` was the last to be filled for.
+fn Search.keeps_conditions(
+  self,
+  goal: Goal,
+  role: RoleId,
+  standard: Standard,
+  chosen: [Position?],
+) -> Bool {
+  for timing in goal.timings {
     if not timing.involves(role) { continue }
     if @judge(timing, chosen) is some(certainty) and not standard.accepts(certainty) {
       return false
     }
   }
 
-  true
+  goal.bans.all(ban => {
+    is_due = ban.needs.has(role) and ban.needs.all(need => chosen[need] is not none)
+    not is_due or @keeps_ban(ban, standard, chosen)
+  })
+}
+
+fn Search.keeps_ban(self, ban: Ban, standard: Standard, chosen: [Position?]) -> Bool {
+  match standard {
+    // A lost span could be the forbidden one.
+    :certain => @tree.is_complete() and @find_under(ban.top, :possible, chosen) is none
+    :possible => @find_under(ban.top, :certain, chosen) is none
+  }
 }

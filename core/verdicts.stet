@@ -1,6 +1,7 @@
 // Turns searches into a verdict, and works out what stood in the way of a match.
 
 import ./clocks { Skew }
+import ./goals { Ban }
 import ./patterns { Pattern, RoleId }
 import ./search { Assignment, Search }
 import ./spans { Span }
@@ -41,6 +42,8 @@ pub type Blocker =
   | all_taken(Vacancy)
   // A span could fill the next role, but no clock errors would make this relation hold.
   | mistimed(Comparison)
+  // Something forbidden certainly happened.
+  | forbidden(Sighting)
 
 // A role that wasn't filled. `under` is its parent, which the pattern's root doesn't have.
 pub data Vacancy { role: Text, under: Filled? }
@@ -48,9 +51,14 @@ pub data Vacancy { role: Text, under: Filled? }
 // `skew` is how far the second span's clock may be ahead of the first's.
 pub data Comparison { relation: Relation, first: Filled, second: Filled, skew: Skew }
 
+// A match of a forbidden part, under the role that forbids it.
+pub data Sighting { found: Match, under: Filled }
+
 pub type Doubt =
   // Clock error could make this relation either hold or not.
   | timing(Comparison)
+  // Something forbidden may have happened. The doubts that follow say why that's open.
+  | maybe_forbidden(Sighting)
   // Spans name these ids as their parents, so some of the trace was lost.
   | missing_parents(List<Text>)
 
@@ -61,32 +69,46 @@ pub fn Match.span(self, role: Str) -> Span? {
 
 pub fn decide(tree: CallTree, pattern: Pattern) -> Verdict {
   search = Search(tree, pattern)
-  if search.find(:certain) is some(chosen) { return :matched(match_of(search, chosen)) }
-  if search.find(:possible) is some(chosen) { return :uncertain(shortfall_of(search, chosen, [])) }
+  if search.find(:certain) is some(chosen) { return :matched(match_of(search, 0, chosen)) }
 
-  var shortfall = deepest_partial_match(tree, pattern)
-  if tree.is_complete() { return :mismatched(shortfall) }
-  shortfall.doubts.push(:missing_parents(tree.missing_parents))
-  :uncertain(shortfall)
+  var shortfall = match search.find(:possible) {
+    some(chosen) => shortfall_of(search, chosen, [])
+    none => deepest_partial_match(search)
+  }
+
+  if not tree.is_complete() {
+    shortfall.doubts.push(:missing_parents(tree.missing_parents))
+    return :uncertain(shortfall)
+  }
+
+  if shortfall.blockers.is_empty() { :uncertain(shortfall) } else { :mismatched(shortfall) }
 }
 
-// Asks for one more role at a time, until the spans can't supply it.
-fn deepest_partial_match(tree: CallTree, pattern: Pattern) -> Shortfall {
+// Asks for one more required role at a time, until the spans can't supply it. If they supply all of
+// them, then something forbidden is in the way.
+fn deepest_partial_match(whole: Search) -> Shortfall {
+  required = whole.goals[0].roles
   var reached = Assignment()
-  for role in 0..pattern.roles.size {
-    stage = pattern.only(id => id <= role)
-    search = Search(tree, stage)
+  for role in 0..required.size {
+    stage = whole.pattern.first_required(role + 1)
+    search = Search(whole.tree, stage)
     reached = search.find(:possible) else return blocked_at(role, search, reached + [none])
   }
 
-  panic("the last stage is the whole pattern, which has no match")
+  var chosen = List<Position?>.filled(whole.pattern.roles.size, none)
+  for index, role in required { chosen[role] = reached[index] }
+  blockers = whole.goals[0].bans.filter_map(ban => {
+    Blocker.forbidden(sighting(whole, ban, try whole.find_under(ban.top, :certain, chosen)))
+  })
+
+  shortfall_of(whole, chosen, blockers)
 }
 
 // Says why the search's last role can't be filled. `reached` fills all of the others.
 fn blocked_at(role: RoleId, search: Search, reached: [Position?]) -> Shortfall {
   untimed = search.pattern.without_timings_of(role)
   if Search(search.tree, untimed).find(:possible) is some(chosen) {
-    blockers = comparisons(search, chosen, :impossible).map(broken => Blocker.mistimed(broken))
+    blockers = comparisons(search, 0, chosen, :impossible).map(broken => Blocker.mistimed(broken))
     return shortfall_of(search, chosen[..role] + [none], blockers)
   }
 
@@ -97,13 +119,37 @@ fn blocked_at(role: RoleId, search: Search, reached: [Position?]) -> Shortfall {
 }
 
 fn shortfall_of(search: Search, chosen: [Position?], take blockers: List<Blocker>) -> Shortfall {
-  doubts = comparisons(search, chosen, :uncertain).map(open => Doubt.timing(open))
-  Shortfall { partial: match_of(search, chosen), blockers, doubts }
+  Shortfall { partial: match_of(search, 0, chosen), blockers, doubts: doubts_in(search, 0, chosen) }
 }
 
-// The timings between filled roles that have this certainty.
-fn comparisons(search: Search, chosen: [Position?], certainty: Certainty) -> List<Comparison> {
-  search.pattern.timings.filter_map(timing => {
+// What clock error leaves open about the spans that were chosen for the scope at `top`.
+fn doubts_in(search: Search, top: RoleId, chosen: [Position?]) -> List<Doubt> {
+  var doubts = comparisons(search, top, chosen, :uncertain).map(open => Doubt.timing(open))
+  for ban in search.goals[top].bans {
+    if search.find_under(ban.top, :certain, chosen) is not none { continue }
+    suspects = search.find_under(ban.top, :possible, chosen) else continue
+    doubts.push(:maybe_forbidden(sighting(search, ban, suspects)))
+    doubts.append(doubts_in(search, ban.top, suspects))
+  }
+
+  doubts
+}
+
+fn sighting(search: Search, ban: Ban, chosen: [Position?]) -> Sighting {
+  Sighting {
+    found: match_of(search, ban.top, chosen),
+    under: filled_role(search, chosen, ban.parent),
+  }
+}
+
+// The timings of the scope at `top` that are between filled roles and have this certainty.
+fn comparisons(
+  search: Search,
+  top: RoleId,
+  chosen: [Position?],
+  certainty: Certainty,
+) -> List<Comparison> {
+  search.goals[top].timings.filter_map(timing => {
     if search.judge(timing, chosen) != certainty { return none }
     Comparison {
       relation: timing.relation,
@@ -114,13 +160,9 @@ fn comparisons(search: Search, chosen: [Position?], certainty: Certainty) -> Lis
   })
 }
 
-fn match_of(search: Search, chosen: [Position?]) -> Match {
-  var filled = List<Filled>()
-  for role, position in chosen {
-    if position is not none { filled.push(filled_role(search, chosen, role)) }
-  }
-
-  Match { filled }
+fn match_of(search: Search, top: RoleId, chosen: [Position?]) -> Match {
+  roles = search.goals[top].roles.filter(role => chosen[role] is not none)
+  Match { filled: roles.map(role => filled_role(search, chosen, role)) }
 }
 
 fn filled_role(search: Search, chosen: [Position?], role: RoleId) -> Filled {
