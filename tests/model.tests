@@ -1,0 +1,151 @@
+// A slow, plain model of matching, written from the spec's words. It tries every clock error and
+// every way to fill the roles, and uses nothing of the package's but its Span record.
+
+import calltree { Span }
+
+// Truth has three values, so that "and" is min, "or" is max, and "not" subtracts from `yes`.
+pub const no = 0
+pub const maybe = 1
+pub const yes = 2
+
+pub const machines: List<Text> = ["web", "api", "db"]
+
+// A pattern as plain lists. Each node comes before those that are nested in it.
+pub data Sketch { nodes: List<Node>, rules: List<Rule> }
+pub data Node { name: Text?, parent: Int?, is_forbidden: Bool }
+pub data Rule { is_order: Bool, first: Int, second: Int }
+
+// `leads` has every amount that the second machine's clock could be ahead of the first's.
+pub data World { spans: List<Span>, leads: Map<(Text, Text), Set<Int>> }
+
+// Holds a span's index for each node that's filled.
+pub type Choice = List<Int?>
+
+// All that can be known from the spans alone. The generated times are so small that an error of 50
+// is as good as an unbounded one.
+pub fn observed(spans: [Span]) -> World {
+  var calls = List<(Span, Int, Span, Int)>()
+  for child in spans {
+    parent = spans.first_where(span => span.id == child.parent) else continue
+    calls.push((parent, machine_of(parent), child, machine_of(child)))
+  }
+
+  var allowed = List<[Int; 3]>()
+  for api in -50..=50 {
+    for db in -50..=50 {
+      errors = [0, api, db]
+      fits = calls.all(((parent, caller, child, callee)) => {
+        parent.start - errors[caller] <= child.start - errors[callee]
+          and (child.is_detached or child.end - errors[callee] <= parent.end - errors[caller])
+      })
+
+      if fits { allowed.push(errors) }
+    }
+  }
+
+  with_errors(spans, allowed)
+}
+
+pub fn with_errors(spans: [Span], allowed: [[Int; 3]]) -> World {
+  var leads = Map<(Text, Text), Set<Int>>()
+  for a, from in machines {
+    for b, to in machines {
+      leads[(from, to)] = Set.of(allowed.map(errors => errors[b] - errors[a]))
+    }
+  }
+
+  World { spans, leads }
+}
+
+fn machine_of(span: Span) -> Int { machines.find(span.machine) else panic("an unknown machine") }
+
+pub fn World.is_complete(self) -> Bool {
+  @spans.all(child => child.parent is none or @spans.any(span => span.id == child.parent))
+}
+
+pub fn World.is_under(self, span: Span, ancestor: Span) -> Bool {
+  parent = @spans.first_where(other => other.id == span.parent) else return false
+  parent.id == ancestor.id or @is_under(parent, ancestor)
+}
+
+pub fn World.timing(self, is_order: Bool, a: Span, b: Span) -> Int {
+  if a.id == b.id { return no }
+  leads = @leads.get((a.machine, b.machine)) else panic("an unknown machine")
+  holding = leads.count(lead => {
+    (start, end) = (b.start - lead, b.end - lead)
+    is_same_instant = a.start == a.end and start == end and a.start == start
+    if is_order { a.end <= start and not is_same_instant } else { a.start < end and start < a.end }
+  })
+
+  if holding == 0 { no } else if holding == leads.size { yes } else { maybe }
+}
+
+// The nearest forbidden node at or above this one, or else the root.
+pub fn Sketch.top_of(self, node: Int) -> Int {
+  parent = @nodes[node].parent else return node
+  if @nodes[node].is_forbidden { node } else { @top_of(parent) }
+}
+
+pub fn Sketch.members(self, top: Int) -> List<Int> {
+  List.filled_by(@nodes.size, node => node).filter(node => @top_of(node) == top)
+}
+
+pub fn Sketch.empty_choice(self) -> Choice { List<Int?>.filled(@nodes.size, none) }
+
+// Whether the part at `top` happened. Lost spans could always have matched it.
+pub fn happened(world: World, sketch: Sketch, top: Int, outer: Choice) -> Int {
+  var best = if world.is_complete() { no } else { maybe }
+  for choice in placements(world, sketch, sketch.members(top), outer) {
+    best = max(best, min(timed(world, sketch, choice, top), clean(world, sketch, choice, top)))
+  }
+
+  best
+}
+
+// Every way to give the nodes different spans, with the right names and nesting.
+pub fn placements(world: World, sketch: Sketch, nodes: [Int], outer: Choice) -> List<Choice> {
+  node = nodes.last() else return [outer]
+  var choices = List<Choice>()
+  for earlier in placements(world, sketch, nodes[..nodes.size - 1], outer) {
+    for index, span in world.spans {
+      if nodes.any(other => earlier[other] == index) { continue }
+      if sketch.nodes[node].name is some(name) and name != span.name { continue }
+      if sketch.nodes[node].parent is some(parent) {
+        if not world.is_under(span, world.spans[earlier[parent] else panic("unfilled")]) {
+          continue
+        }
+      }
+
+      var choice = copy earlier
+      choice[node] = index
+      choices.push(choice)
+    }
+  }
+
+  choices
+}
+
+// Whether the rules between filled nodes hold. A rule belongs to the innermost part that it names.
+pub fn timed(world: World, sketch: Sketch, choice: Choice, top: Int) -> Int {
+  var truth = yes
+  for rule in sketch.rules {
+    if max(sketch.top_of(rule.first), sketch.top_of(rule.second)) != top { continue }
+    first = choice[rule.first] else continue
+    second = choice[rule.second] else continue
+    truth = min(truth, world.timing(rule.is_order, world.spans[first], world.spans[second]))
+  }
+
+  truth
+}
+
+// Whether nothing happened that the part at `top` forbids.
+pub fn clean(world: World, sketch: Sketch, choice: Choice, top: Int) -> Int {
+  var truth = yes
+  for index, node in sketch.nodes {
+    if node.is_forbidden and node.parent is some(parent) and sketch.top_of(parent) == top {
+      truth = min(truth, yes - happened(world, sketch, index, choice))
+    }
+  }
+
+  truth
+}
