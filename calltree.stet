@@ -37,3 +37,18 @@ pub fn any_op() -> Pattern { patterns.of_one(role: "any operation", name: none) 
 
 // Searches the tree for the pattern, whose root may be filled by a span at any depth.
 pub fn check(tree: CallTree, pattern: Pattern) -> Verdict { verdicts.decide(tree, pattern) }
+
+// Holds a verdict that's either uncertain or a mismatch.
+pub data NoMatch { verdict: Verdict }
+
+pub NoMatch is Shown {
+  fn text(self) -> Text { "{@verdict}" }
+}
+
+// For a test that should only pass on a certain match. Its failure explains itself.
+pub fn assert_match(tree: CallTree, pattern: Pattern) -> ignorable Match fails NoMatch {
+  match check(tree, pattern) {
+    :matched(found) => found
+    verdict => fail NoMatch { verdict }
+  }
+}

@@ -229,3 +229,45 @@ test "roles in separate forbidden parts can't be compared" {
   pattern = op("job").without(op("read")).without(op("write"))
   expect pattern.where_before("read", "write") fails :separately_forbidden("read", "write")
 }
+
+test "an assertion fails unless the match is certain" {
+  pattern = op("checkout").containing_in_order([op("reserve"), op("charge")])
+  expect assert_match(CallTree(remote_spans(40)), pattern).span("charge")?.machine == "bank"
+  expect assert_match(CallTree(remote_spans(39)), pattern) fails NoMatch { verdict: :uncertain(_) }
+  expect assert_match(CallTree(remote_spans(19)), pattern) fails NoMatch { verdict: :mismatched(_) }
+}
+
+fn last_line(spans: [Span], pattern: Pattern) -> Text {
+  "{verdict_on(spans, pattern)}".cut_last('\n').1 else panic("expected several lines")
+}
+
+test "each blocker is put into words" {
+  spans = [span("job", "", 0, 9), span("read 1", "job", 1, 2), span("write 1", "job", 3, 4)]
+  expect last_line(spans, op("sync")) == "  blocked: found no span for sync"
+  expect last_line(spans, op("job").containing(op("read")).containing(op("read")))
+    == "  blocked: every span found for read under job (span job on web) fills another role"
+  expect last_line(spans, op("job").containing_in_order([op("write"), op("read")]))
+    == "  blocked: write (span write 1 on web) doesn't end before read (span read 1 on web) starts"
+  expect last_line(spans, op("job").without(op("write")))
+    == "  blocked: job (span job on web) contains the forbidden write (span write 1 on web)"
+}
+
+test "each doubt is put into words" {
+  spans = [
+    span("job", "", 0, 9),
+    span("read", "job", 1, 2),
+    Span { ..span("write", "job", 3, 4, "db"), is_detached: true },
+    span("log", "x7", 5, 6),
+  ]
+
+  pattern = op("job").containing(op("read")).without(op("write")).where_overlapping("read", "write")
+  expect "{verdict_on(spans, pattern)}".lines() == [
+    "uncertain",
+    "  job (span job on web)",
+    "  read (span read on web)",
+    "  in doubt: job (span job on web) may contain the forbidden write (span write on db)",
+    "  in doubt: read (span read on web) may or may not overlap write (span write on db), "
+      + "as the clock of db minus that of web is at most 3 ns",
+    "  in doubt: spans were lost, including x7",
+  ]
+}

@@ -1,5 +1,7 @@
 // Turns searches into a verdict, and works out what stood in the way of a match.
 
+part wording
+
 import ./clocks { Skew }
 import ./goals { Ban }
 import ./patterns { Pattern, RoleId }

@@ -1,0 +1,81 @@
+// Puts a verdict into words, for the output of a test.
+
+part of verdicts
+
+pub Verdict is Shown {
+  fn text(self) -> Text {
+    match self {
+      :matched(found) => report("matched", found, [])
+      :uncertain(shortfall) => report("uncertain", shortfall.partial, shortfall.reasons())
+      :mismatched(shortfall) => report("mismatched", shortfall.partial, shortfall.reasons())
+    }
+  }
+}
+
+fn report(heading: Str, found: Match, reasons: [Text]) -> Text {
+  var text: Text = heading
+  for line in found.filled.map(filled => "{filled}") + reasons { text.add("\n  {line}") }
+  text
+}
+
+fn Shortfall.reasons(self) -> List<Text> {
+  @blockers.map(blocker => "blocked: {blocker}") + @doubts.map(doubt => "in doubt: {doubt}")
+}
+
+pub Filled is Shown {
+  fn text(self) -> Text { "{@role} (span {@span.id} on {@span.machine})" }
+}
+
+pub Match is Shown {
+  fn text(self) -> Text { @filled.map(filled => "{filled}").join(", ") }
+}
+
+pub Blocker is Shown {
+  fn text(self) -> Text {
+    match self {
+      :absent(vacancy) => "found no span for {vacancy.wording()}"
+      :all_taken(vacancy) => "every span found for {vacancy.wording()} fills another role"
+      :mistimed(pair) => "{pair.first} doesn't {pair.wording()}"
+      :forbidden(seen) => "{seen.under} contains the forbidden {seen.found}"
+    }
+  }
+}
+
+pub Doubt is Shown {
+  fn text(self) -> Text {
+    match self {
+      :timing(pair) => "{pair.first} may or may not {pair.wording()}, as {pair.clocks()}"
+      :maybe_forbidden(seen) => "{seen.under} may contain the forbidden {seen.found}"
+      :missing_parents(ids) => "spans were lost, including {ids.join(", ")}"
+    }
+  }
+}
+
+fn Vacancy.wording(self) -> Text {
+  if @under is some(parent) { "{@role} under {parent}" } else { @role }
+}
+
+// What the first span is meant to do.
+fn Comparison.wording(self) -> Text {
+  match @relation {
+    :before => "end before {@second} starts"
+    :overlapping => "overlap {@second}"
+  }
+}
+
+fn Comparison.clocks(self) -> Text {
+  difference = match (@skew.least, @skew.most) {
+    (some(least), some(most)) => "between {amount(least)} and {amount(most)}"
+    (some(least), none) => "at least {amount(least)}"
+    (none, some(most)) => "at most {amount(most)}"
+    (none, none) => "unknown"
+  }
+
+  "the clock of {@second.span.machine} minus that of {@first.span.machine} is {difference}"
+}
+
+// Uses the largest unit that loses nothing.
+fn amount(nanoseconds: i128) -> Text {
+  if nanoseconds % 1_000_000 == 0 { return "{nanoseconds / 1_000_000} ms" }
+  if nanoseconds % 1000 == 0 { "{nanoseconds / 1000} us" } else { "{nanoseconds} ns" }
+}
