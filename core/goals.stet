@@ -37,6 +37,11 @@ pub fn goal_for(pattern: Pattern, top: RoleId) -> Goal {
   Goal { roles, timings, bans }
 }
 
+// Whether any span that the top role's selector accepts will do.
+pub fn Goal.is_unconditional(self) -> Bool {
+  @roles.size == 1 and @timings.is_empty() and @bans.is_empty()
+}
+
 // Whether a role is filled by the goal for `top`, or before that goal is searched.
 fn is_in_reach(pattern: Pattern, top: RoleId, role: RoleId) -> Bool {
   (scope, top_scope) = (pattern.roles[role].scope, pattern.roles[top].scope)

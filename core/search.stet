@@ -1,4 +1,5 @@
-// Finds spans to fill a pattern's roles, by backtracking.
+// Finds spans to fill a pattern's roles, by backtracking. The problem is NP-complete, so the search
+// is arranged to find out early, and only once, that some part of a pattern can't be matched.
 
 import ./goals { Ban, Goal, goal_for }
 import ./patterns { Pattern, RoleId, Timing }
@@ -7,6 +8,12 @@ import ./trees { CallTree, Position }
 
 // The span that fills each role, if one does.
 pub type Assignment = List<Position?>
+
+// The spans that may still fill each of a goal's roles, in ascending order.
+pub type Options = List<List<Position>>
+
+// What stays the same throughout the search for one goal, and what that search has learned.
+type Attempt { goal: read Goal, standard: Standard, dead_ends: List<Int> }
 
 pub type Search {
   pub readonly tree: read CallTree,
@@ -35,14 +42,39 @@ pub fn Search.find(self, standard: Standard) -> Assignment? {
 
 // Fills the scope that starts at `top`. `outer` fills the roles that it needs of enclosing scopes.
 pub fn Search.find_under(self, top: RoleId, standard: Standard, outer: [Position?]) -> Assignment? {
-  var chosen = copy outer
-  if @fill(@goals[top], 0, standard, edit chosen) { chosen } else { none }
+  roles = @goals[top].roles
+  var options = Options.filled(@pattern.roles.size, [])
+  for role in roles {
+    options[role] = @under_parent(top, outer, @selected[role])
+    if options[role].is_empty() { return none }
+  }
+
+  // From the inside out, drop each span that can't fill its role even with no rivals. Otherwise it
+  // would be tried again for every way to fill the roles around it.
+  for role in reverse roles[1..] {
+    if @goals[role].is_unconditional() { continue }
+    var attempt = @attempt(role, standard)
+    options[role] = options[role].filter(span => {
+      @fill_with(edit attempt, role, span, options, outer) is not none
+    })
+  }
+
+  var attempt = @attempt(top, standard)
+  for span in options[top] {
+    if @fill_with(edit attempt, top, span, options, outer) is some(chosen) { return chosen }
+  }
+
+  none
 }
 
 // The spans of the right kind for a role, under the span that fills its parent.
 pub fn Search.candidates(self, role: RoleId, chosen: [Position?]) -> [Position] {
-  parent = @pattern.roles[role].parent else return @selected[role]
-  @tree.under(chosen[parent] else panic("a role's parent is filled first"), @selected[role])
+  @under_parent(role, chosen, @selected[role])
+}
+
+fn Search.under_parent(self, role: RoleId, chosen: [Position?], spans: [Position]) -> [Position] {
+  parent = @pattern.roles[role].parent else return spans
+  @tree.under(chosen[parent] else panic("a role's parent is filled first"), spans)
 }
 
 // Returns none unless both of the timing's roles are filled.
@@ -50,21 +82,65 @@ pub fn Search.judge(self, timing: Timing, chosen: [Position?]) -> Certainty? {
   @tree.judge(timing.relation, try chosen[timing.first], try chosen[timing.second])
 }
 
-// Fills the goal's roles after the first `done`, or returns false and leaves them empty.
-fn Search.fill(self, goal: Goal, done: Int, standard: Standard, edit chosen: Assignment) -> Bool {
-  role = goal.roles.get(done) else return true
-  for span in copy @candidates(role, chosen) {
-    if goal.roles.any(other => chosen[other] == span) { continue }
-    chosen[role] = span
-    if @keeps_conditions(goal, role, standard, chosen)
-        and @fill(goal, done + 1, standard, edit chosen) {
-      return true
+fn Search.attempt(self, top: RoleId, standard: Standard) -> Attempt {
+  Attempt { goal: @goals[top], standard, dead_ends: List.filled(@pattern.roles.size, 0) }
+}
+
+// Gives a span to a role, and then fills the rest of the goal.
+fn Search.fill_with(
+  self,
+  edit attempt: Attempt,
+  role: RoleId,
+  span: Position,
+  options: Options,
+  earlier: [Position?],
+) -> Assignment? {
+  var chosen = copy earlier
+  chosen[role] = span
+  if not @keeps_conditions(attempt.goal, role, attempt.standard, chosen) { return none }
+
+  var left = Options.filled(options.size, [])
+  for other in attempt.goal.roles {
+    left[other] = if other == role {
+      [span]
+    } else if @pattern.is_within(other, role) {
+      @tree.under(span, options[other])
+    } else {
+      options[other].filter(option => option != span)
     }
 
-    chosen[role] = none
+    if left[other].is_empty() { return none }
   }
 
-  false
+  @fill_rest(edit attempt, left, chosen)
+}
+
+fn Search.fill_rest(
+  self,
+  edit attempt: Attempt,
+  take options: Options,
+  chosen: [Position?],
+) -> Assignment? {
+  loop {
+    // The role is picked anew after each dead end, since the real trouble may be with another.
+    role = @next_role(attempt, options, chosen) else return chosen
+    span = try options[role].first()
+    if @fill_with(edit attempt, role, span, options, chosen) is some(found) { return found }
+    attempt.dead_ends[role] += 1
+    _ = options[role].remove(0)
+    if options[role].is_empty() { return none }
+  }
+}
+
+// Of the roles whose parents are filled, picks the one that's likeliest to fail.
+fn Search.next_role(self, attempt: Attempt, options: Options, chosen: [Position?]) -> RoleId? {
+  ready = attempt.goal.roles.filter(role => {
+    chosen[role] is none
+      and @pattern.roles[role].parent is some(parent)
+      and chosen[parent] is not none
+  })
+
+  ready.min_by(role => (-attempt.dead_ends[role], options[role].size))
 }
 
 // Tests the conditions that `role` was the last to be filled for.

@@ -1,0 +1,41 @@
+// Everyday patterns that plain backtracking would take years to refute.
+
+import calltree { CallTree, Pattern, Span, Verdict, check, op }
+import ../core/helpers { span }
+
+// Makes `count` spans under "job", each starting `step` after the last.
+fn series(name: Str, count: Size, step: Int, length: Int) -> List<Span> {
+  List.filled_by(count, n => span("{name} {n}", "job", n * step, n * step + length))
+}
+
+fn verdict_on(spans: [Span], pattern: Pattern) -> Verdict {
+  check(CallTree(spans + [span("job", "", 0, 1_000_000)]), pattern)
+}
+
+// How many roles the deepest partial match fills, if the verdict is a mismatch.
+fn mismatch_depth(spans: [Span], pattern: Pattern) -> Int? {
+  if verdict_on(spans, pattern) is :mismatched(shortfall) {
+    shortfall.partial.filled.size
+  } else {
+    none
+  }
+}
+
+fn job_with(count: Int, part: Pattern) -> Pattern {
+  var pattern = op("job")
+  for _ in 0..count { pattern = pattern.containing(part) }
+  pattern
+}
+
+test "roles that have nothing to do with a failure aren't tried in every combination" {
+  spans = series("log", 100, 10, 5) + series("read", 200, 10, 5)
+  pattern = job_with(8, op("log")).containing_in_parallel([op("read"), op("read")])
+  expect mismatch_depth(spans, pattern) == 10
+}
+
+test "a part that never matches isn't tried for every way to fill the others" {
+  spans = series("item", 100, 10, 9)
+    + List.filled_by(100, n => span("read {n}", "item {n}", n * 10, n * 10 + 1))
+  pattern = job_with(8, op("item")).containing(op("item").without(op("read")))
+  expect mismatch_depth(spans, pattern) == 10
+}
