@@ -1,6 +1,7 @@
 // Splits a pattern into goals, each of which is one search's work.
 
 import ./patterns { Pattern, RoleId, Timing }
+import ./timing { Relation }
 
 // Roles to fill together with different spans, and the conditions on them. A condition may also
 // mention a role of an enclosing scope, which is filled before the search starts.
@@ -9,7 +10,17 @@ pub data Goal {
   roles: List<RoleId>,
   timings: List<Timing>,
   bans: List<Ban>,
+  // For each role, the ways in which its span limits those of the goal's other roles.
+  links: List<List<Link>>,
 }
+
+// An indirect link passes over a role that's tied in the same way to both of its ends. The links
+// through that role do most of its work, so it's only followed from a role with one option left.
+pub data Link { target: RoleId, tie: Tie, is_indirect: Bool = false }
+
+// What the target's span has to be to the other. The Bool is whether it comes first in the
+// relation.
+pub type Tie = contains | is_under | timed(Relation, Bool)
 
 // A forbidden part of the pattern. It can be looked for once the roles in `needs` are filled.
 pub data Ban { top: RoleId, parent: RoleId, needs: List<RoleId> }
@@ -34,7 +45,32 @@ pub fn goal_for(pattern: Pattern, top: RoleId) -> Goal {
       and is_in_reach(pattern, top, timing.second)
   })
 
-  Goal { roles, timings, bans }
+  Goal { links: links_among(pattern, roles, timings), roles, timings, bans }
+}
+
+fn links_among(pattern: Pattern, roles: [RoleId], timings: [Timing]) -> List<List<Link>> {
+  var links = List.filled(pattern.roles.size, List<Link>())
+  for role in roles[1..] {
+    parent = pattern.roles[role].parent else panic("only the root has no parent")
+    links[role].push(Link { target: parent, tie: :contains })
+    links[parent].push(Link { target: role, tie: :is_under })
+  }
+
+  all = Set.of(timings)
+  for timing in timings {
+    Timing { relation, first, second } = timing
+    if not roles.has(first) or not roles.has(second) { continue }
+    is_indirect = roles.any(middle => {
+      first < middle < second
+        and all.has(Timing { relation, first, second: middle })
+        and all.has(Timing { relation, first: middle, second })
+    })
+
+    links[second].push(Link { target: first, tie: :timed(relation, true), is_indirect })
+    links[first].push(Link { target: second, tie: :timed(relation, false), is_indirect })
+  }
+
+  links
 }
 
 // Whether any span that the top role's selector accepts will do.

@@ -1,7 +1,10 @@
 // Finds spans to fill a pattern's roles, by backtracking. The problem is NP-complete, so the search
 // is arranged to find out early, and only once, that some part of a pattern can't be matched.
 
-import ./goals { Ban, Goal, goal_for }
+part pruning
+
+import graph
+import ./goals { Ban, Goal, Tie, goal_for }
 import ./patterns { Pattern, RoleId, Timing }
 import ./timing { Certainty, Standard }
 import ./trees { CallTree, Position }
@@ -112,24 +115,34 @@ fn Search.fill_with(
     if left[other].is_empty() { return none }
   }
 
+  shrunk = attempt.goal.roles.filter(other => @pattern.is_within(other, role))
+  if not @prune(attempt, edit left, shrunk) { return none }
   @fill_rest(edit attempt, left, chosen)
 }
 
 fn Search.fill_rest(
   self,
   edit attempt: Attempt,
-  take options: Options,
+  options: Options,
   chosen: [Position?],
 ) -> Assignment? {
-  loop {
-    // The role is picked anew after each dead end, since the real trouble may be with another.
-    role = @next_role(attempt, options, chosen) else return chosen
-    span = try options[role].first()
-    if @fill_with(edit attempt, role, span, options, chosen) is some(found) { return found }
-    attempt.dead_ends[role] += 1
-    _ = options[role].remove(0)
-    if options[role].is_empty() { return none }
+  role = @next_role(attempt, options, chosen) else return chosen
+  spans = options[role]
+  if @fill_with(edit attempt, role, spans[0], options, chosen) is some(found) { return found }
+  attempt.dead_ends[role] += 1
+
+  // The other spans are tried a half at a time. Pruning can often refuse a whole half, and the role
+  // is picked anew for each, since the real trouble may be with another.
+  middle = (spans.size + 1) / 2
+  for half in [spans[1..middle], spans[middle..]] {
+    if half.is_empty() { continue }
+    var left = copy options
+    left[role] = half
+    if not @prune(attempt, edit left, [role]) { continue }
+    if @fill_rest(edit attempt, left, chosen) is some(found) { return found }
   }
+
+  none
 }
 
 // Of the roles whose parents are filled, picks the one that's likeliest to fail.

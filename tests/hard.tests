@@ -39,3 +39,15 @@ test "a part that never matches isn't tried for every way to fill the others" {
   pattern = job_with(8, op("item")).containing(op("item").without(op("read")))
   expect mismatch_depth(spans, pattern) == 10
 }
+
+test "thirty roles can't share twenty-nine spans" {
+  expect mismatch_depth(series("read", 29, 10, 5), job_with(30, op("read"))) == 30
+  expect verdict_on(series("read", 30, 10, 5), job_with(30, op("read"))) is :matched(_)
+}
+
+test "ten batches don't have eleven steps in order" {
+  spans = List.filled_by(300, n => span("read {n}", "job", n / 30 * 10, n / 30 * 10 + 5))
+  expect mismatch_depth(spans, op("job").containing_in_order(List.filled(11, op("read")))) == 11
+  expect verdict_on(spans, op("job").containing_in_order(List.filled(10, op("read"))))
+    is :matched(_)
+}

@@ -1,0 +1,73 @@
+// Drops options that can't be in any match, so that the search needn't try them. The search checks
+// every condition for itself, so leaving an option in only costs time.
+
+part of search
+
+// Follows the links from each role whose options have shrunk, until nothing more can be dropped.
+// Returns false if that shows that the goal can't be met.
+fn Search.prune(self, attempt: Attempt, edit options: Options, shrunk: [RoleId]) -> Bool {
+  var pending = Deque.of(copy shrunk)
+  while pending.pop_front() is some(source) {
+    for link in attempt.goal.links[source] {
+      if link.is_indirect and options[source].size > 1 { continue }
+      kept = @supported(link.tie, attempt.standard, options[link.target], options[source])
+      if kept.is_empty() { return false }
+      if kept.size == options[link.target].size { continue }
+      options[link.target] = kept
+      if not pending.has(link.target) { pending.push_back(link.target) }
+    }
+  }
+
+  has_enough_spans(attempt.goal.roles, options)
+}
+
+// The targets that are tied in this way to at least one of the sources.
+fn Search.supported(
+  self,
+  tie: Tie,
+  standard: Standard,
+  targets: [Position],
+  sources: [Position],
+) -> List<Position> {
+  match tie {
+    :contains => targets.filter(target => not @tree.under(target, sources).is_empty())
+    :is_under => @under_any(sources, targets)
+    :timed(relation, is_first) => targets.filter(target => sources.any(source => {
+      (first, second) = if is_first { (target, source) } else { (source, target) }
+      standard.accepts(@tree.judge(relation, first, second))
+    }))
+  }
+}
+
+fn Search.under_any(self, ancestors: [Position], spans: [Position]) -> List<Position> {
+  var found = List<Position>(), covered_to = 0
+  for ancestor in ancestors {
+    if ancestor < covered_to { continue }
+    found.extend(@tree.under(ancestor, spans))
+    covered_to = @tree.subtree_end(ancestor)
+  }
+
+  found
+}
+
+// Whether each role can have a span to itself. Backtracking would take 19! steps to see that 20
+// roles can't share 19 spans.
+fn has_enough_spans(roles: [RoleId], options: Options) -> Bool {
+  // A role with as many options as there are roles has one left, whatever the others take.
+  scarce = roles.filter(role => options[role].size < roles.size)
+  if scarce.all(role => options[role].size == 1) {
+    return Set.of(scarce.map(role => options[role][0])).size == scarce.size
+  }
+
+  var node_of = Map<Position, Int>(), edges = List<(Int, Int)>()
+  for node, role in scarce {
+    for span in options[role] {
+      edges.push((node, node_of.get_or_insert(span, scarce.size + node_of.size)))
+    }
+  }
+
+  network = graph.Network.undirected(scarce.size + node_of.size, edges)
+    else panic("each edge joins a role's node to a span's")
+
+  network.maximum_matching()[..scarce.size].all(partner => partner is not none)
+}
