@@ -21,11 +21,13 @@ pub data Contradiction { limits: List<Int> }
 pub type Clocks {
   // leads[from][to] is the most that the clock of `to` can be ahead of the clock of `from`.
   leads: List<List<i128?>>,
+  // An error for each clock, such that together they keep all of the limits.
+  pub readonly plausible_errors: List<i128>,
 }
 
 pub fn Clocks.new(count: Size, limits: [Limit]) -> Clocks fails Contradiction {
-  check_consistent(count, limits)
-  Clocks { leads: List.filled_by(count, from => leads_over(from, count, limits)) }
+  plausible_errors = errors_within(count, limits)
+  Clocks { leads: List.filled_by(count, from => leads_over(from, count, limits)), plausible_errors }
 }
 
 // How far the clock of `to` may be ahead of the clock of `from`.
@@ -44,7 +46,7 @@ fn leads_over(from: Machine, count: Size, limits: [Limit]) -> List<i128?> {
 }
 
 // Consistent limits settle in fewer rounds than there are machines (Bellman-Ford).
-fn check_consistent(count: Size, limits: [Limit]) {
+fn errors_within(count: Size, limits: [Limit]) -> List<i128> {
   var leads = List<i128?>.filled(count, 0), reasons = List<Int?>.filled(count, none)
   var unsettled: Machine? = none
   for _ in 0..count {
@@ -55,6 +57,8 @@ fn check_consistent(count: Size, limits: [Limit]) {
   if unsettled is some(machine) {
     fail Contradiction { limits: cycle_behind(machine, reasons, limits) }
   }
+
+  leads.map(lead => lead else panic("every machine starts with a lead"))
 }
 
 // Applies each limit, and returns the last machine whose lead fell. The limits are in the tree's

@@ -28,6 +28,9 @@ test "the bounds are exactly what trying every clock error gives" (
     return
   }
 
+  guess = clocks.plausible_errors
+  expect limits.all(limit => guess[limit.to] - guess[limit.from] <= limit.lead)
+
   for from in 0..3 {
     for to in 0..3 {
       most = allowed.map(errors => errors[to] - errors[from]).max() else panic("none is allowed")

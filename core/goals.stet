@@ -2,6 +2,7 @@
 
 import ./patterns { Pattern, RoleId, Timing }
 import ./timing { Relation }
+import ./twins { twins_among }
 
 // Roles to fill together with different spans, and the conditions on them. A condition may also
 // mention a role of an enclosing scope, which is filled before the search starts.
@@ -20,7 +21,7 @@ pub data Link { target: RoleId, tie: Tie, is_indirect: Bool = false }
 
 // What the target's span has to be to the other. The Bool is whether it comes first in the
 // relation.
-pub type Tie = contains | is_under | timed(Relation, Bool)
+pub type Tie = contains | is_under | timed(Relation, Bool) | earlier_twin | later_twin
 
 // A forbidden part of the pattern. It can be looked for once the roles in `needs` are filled.
 pub data Ban { top: RoleId, parent: RoleId, needs: List<RoleId> }
@@ -39,7 +40,7 @@ pub fn goal_for(pattern: Pattern, top: RoleId) -> Goal {
     }
   }
 
-  timings = pattern.timings.filter(timing => {
+  timings = pattern.timings.keys().filter(timing => {
     (roles.has(timing.first) or roles.has(timing.second))
       and is_in_reach(pattern, top, timing.first)
       and is_in_reach(pattern, top, timing.second)
@@ -56,14 +57,18 @@ fn links_among(pattern: Pattern, roles: [RoleId], timings: [Timing]) -> List<Lis
     links[parent].push(Link { target: role, tie: :is_under })
   }
 
-  all = Set.of(timings)
+  for (earlier, later) in twins_among(pattern, roles) {
+    links[later].push(Link { target: earlier, tie: :earlier_twin })
+    links[earlier].push(Link { target: later, tie: :later_twin })
+  }
+
   for timing in timings {
     Timing { relation, first, second } = timing
     if not roles.has(first) or not roles.has(second) { continue }
     is_indirect = roles.any(middle => {
       first < middle < second
-        and all.has(Timing { relation, first, second: middle })
-        and all.has(Timing { relation, first: middle, second })
+        and pattern.has_timing(Timing { relation, first, second: middle })
+        and pattern.has_timing(Timing { relation, first: middle, second })
     })
 
     links[second].push(Link { target: first, tie: :timed(relation, true), is_indirect })

@@ -26,7 +26,7 @@ pub data Timing { relation: Relation, first: RoleId, second: RoleId }
 // The first role is the root.
 pub type Pattern {
   internal readonly roles: List<Role>,
-  internal readonly timings: List<Timing> = [],
+  internal readonly timings: Set<Timing> = Set(),
 }
 
 // Why a timing relation was refused. Each case holds the role names at fault.
@@ -127,7 +127,7 @@ fn Pattern.nest_related(edit self, relation: Relation, parts: [Pattern]) {
   var earlier = List<RoleId>()
   for part in parts {
     second = @nest(part)
-    for first in earlier { @timings.push(Timing { relation, first, second }) }
+    for first in earlier { @timings.add(Timing { relation, first, second }) }
     earlier.push(second)
   }
 }
@@ -138,7 +138,7 @@ fn Pattern.relate_named(edit self, relation: Relation, first: Str, second: Str) 
 
   (a, b) = (@roles[timing.first].scope, @roles[timing.second].scope)
   if not @is_within(max(a, b), min(a, b)) { fail PatternError.separately_forbidden(first, second) }
-  @timings.push_unique(timing)
+  @timings.add(timing)
 }
 
 fn Pattern.role_named(self, name: Str) -> RoleId {
@@ -155,7 +155,7 @@ fn Pattern.nest(edit self, part: Pattern) -> RoleId {
   }
 
   for timing in part.timings {
-    @timings.push(Timing { ..timing, first: top + timing.first, second: top + timing.second })
+    @timings.add(Timing { ..timing, first: top + timing.first, second: top + timing.second })
   }
 
   @roles[0].size = @roles.size
@@ -165,6 +165,12 @@ fn Pattern.nest(edit self, part: Pattern) -> RoleId {
 // Whether `role` is `top` or is nested in it.
 internal fn Pattern.is_within(self, role: RoleId, top: RoleId) -> Bool {
   top <= role < top + @roles[top].size
+}
+
+// An overlap counts whichever way round it was given.
+internal fn Pattern.has_timing(self, timing: Timing) -> Bool {
+  reversed = Timing { ..timing, first: timing.second, second: timing.first }
+  @timings.has(timing) or (timing.relation == :overlapping and @timings.has(reversed))
 }
 
 // The pattern that has only the first `count` required roles, and forbids nothing.
@@ -189,7 +195,7 @@ internal fn Pattern.first_required(self, count: Int) -> Pattern {
     }
   })
 
-  Pattern { roles, timings }
+  Pattern { roles, timings: Set.of(timings) }
 }
 
 internal fn Pattern.without_timings_of(self, role: RoleId) -> Pattern {

@@ -1,5 +1,6 @@
-// Drops options that can't be in any match, so that the search needn't try them. The search checks
-// every condition for itself, so leaving an option in only costs time.
+// Drops options that the search needn't try, because they can't be in a match or would only repeat
+// one with twins swapped. The search checks every condition for itself, so leaving an option in
+// only costs time.
 
 part of search
 
@@ -32,6 +33,14 @@ fn Search.supported(
   match tie {
     :contains => targets.filter(target => not @tree.under(target, sources).is_empty())
     :is_under => @under_any(sources, targets)
+    :earlier_twin => {
+      latest = sources.map(source => @tree.start_rank(source)).max() else return []
+      targets.filter(target => @tree.start_rank(target) < latest)
+    }
+    :later_twin => {
+      earliest = sources.map(source => @tree.start_rank(source)).min() else return []
+      targets.filter(target => @tree.start_rank(target) > earliest)
+    }
     :timed(relation, is_first) => targets.filter(target => sources.any(source => {
       (first, second) = if is_first { (target, source) } else { (source, target) }
       standard.accepts(@tree.judge(relation, first, second))

@@ -145,15 +145,18 @@ fn Search.fill_rest(
   none
 }
 
-// Of the roles whose parents are filled, picks the one that's likeliest to fail.
+// Of the roles that are ready to be filled, picks the one that's likeliest to fail.
 fn Search.next_role(self, attempt: Attempt, options: Options, chosen: [Position?]) -> RoleId? {
-  ready = attempt.goal.roles.filter(role => {
-    chosen[role] is none
-      and @pattern.roles[role].parent is some(parent)
-      and chosen[parent] is not none
-  })
-
+  ready = attempt.goal.roles.filter(role => is_ready(attempt.goal, role, chosen))
   ready.min_by(role => (-attempt.dead_ends[role], options[role].size))
+}
+
+// A role waits for its parent, and for its later twin. Spans that overlap one that started after
+// them also overlap each other, so filling the last twin first leaves nothing to search for.
+fn is_ready(goal: Goal, role: RoleId, chosen: [Position?]) -> Bool {
+  chosen[role] is none and goal.links[role].all(link => {
+    link.tie is not :contains | :later_twin or chosen[link.target] is not none
+  })
 }
 
 // Tests the conditions that `role` was the last to be filled for.

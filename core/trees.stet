@@ -18,6 +18,7 @@ pub type CallTree {
   // Each span's machine, by position.
   machines: List<Machine>,
   clocks: Clocks,
+  start_ranks: List<Int>,
 }
 
 // `tolerance` is how far a child may stick out of its parent, for clocks that round or drift.
@@ -65,14 +66,28 @@ fn rebuild(spans: [Span], tolerance: i128) -> CallTree {
     evidence.add_call(spans[parent], machines[parent], spans[index], machines[index], tolerance)
   }
 
+  machine_clocks = evidence.to_clocks(machine_named.size)
+  starts = order.map(index => spans[index].start - machine_clocks.plausible_errors[machines[index]])
+
   CallTree {
     spans: order.map(index => spans[index]),
     missing_parents,
     subtree_ends: List.filled_by(order.size, position => position + sizes[order[position]]),
     machines: order.map(index => machines[index]),
-    clocks: evidence.to_clocks(machine_named.size),
+    clocks: machine_clocks,
+    start_ranks: ranks(starts),
     machine_named,
   }
+}
+
+// Where each time would be in sorted order. No two get the same rank.
+fn ranks(times: [i128]) -> List<Int> {
+  var by_time = List.filled_by(times.size, index => index)
+  by_time.sort_with((a, b) => times[a] < times[b])
+
+  var rank_of = List.filled(times.size, 0)
+  for rank, index in by_time { rank_of[index] = rank }
+  rank_of
 }
 
 // Lists the spans' indexes. It doesn't recurse, since a trace may be of any depth.
@@ -145,6 +160,9 @@ pub fn CallTree.is_complete(self) -> Bool { @missing_parents.is_empty() }
 
 // The position just after the last of a span's descendants.
 internal fn CallTree.subtree_end(self, position: Position) -> Position { @subtree_ends[position] }
+
+// Orders all spans by a guess at their true starts. It only guides the search, and decides nothing.
+internal fn CallTree.start_rank(self, position: Position) -> Int { @start_ranks[position] }
 
 // Picks out a span's descendants from a list of positions in ascending order.
 internal fn CallTree.under(self, ancestor: Position, positions: [Position]) -> [Position] {

@@ -51,3 +51,10 @@ test "ten batches don't have eleven steps in order" {
   expect verdict_on(spans, op("job").containing_in_order(List.filled(10, op("read"))))
     is :matched(_)
 }
+
+test "a pool of nineteen workers never runs twenty reads at once" {
+  spans = series("read", 300, 10, 190)
+  expect mismatch_depth(spans, op("job").containing_in_parallel(List.filled(20, op("read")))) == 20
+  expect verdict_on(spans, op("job").containing_in_parallel(List.filled(19, op("read"))))
+    is :matched(_)
+}

@@ -1,0 +1,46 @@
+// Finds roles that are interchangeable, such as the twenty lookups in "twenty lookups in parallel".
+// Any match can be rearranged to give them their spans in order of time, so the search tries only
+// that arrangement, and not all 20! of them.
+
+import ./patterns { Pattern, RoleId, Timing }
+
+// Pairs each of these roles with the nearest earlier one that it could swap places with, if any.
+// The earlier role is first in each pair.
+pub fn twins_among(pattern: Pattern, roles: [RoleId]) -> List<(RoleId, RoleId)> {
+  var twins = List<(RoleId, RoleId)>()
+  for index, later in roles {
+    if roles[..index].last_where(earlier => can_swap(pattern, earlier, later)) is some(earlier) {
+      twins.push((earlier, later))
+    }
+  }
+
+  twins
+}
+
+// Whether the pattern means the same after two roles swap places, with all that's nested in them.
+fn can_swap(pattern: Pattern, a: RoleId, b: RoleId) -> Bool {
+  size = pattern.roles[a].size
+  if pattern.roles[a].parent != pattern.roles[b].parent or size != pattern.roles[b].size {
+    return false
+  }
+
+  swap = Swap { a, b, size }
+  for offset in 0..size {
+    (role, other) = (pattern.roles[a + offset], pattern.roles[b + offset])
+    if role.selector != other.selector or swap.of(role.scope) != other.scope { return false }
+    if role.parent.map(parent => swap.of(parent)) != other.parent { return false }
+  }
+
+  pattern.timings.all(timing => {
+    image = Timing { ..timing, first: swap.of(timing.first), second: swap.of(timing.second) }
+    image == timing or pattern.has_timing(image)
+  })
+}
+
+// Exchanges the `size` roles that start at `a` with those that start at `b`.
+type Swap { a: RoleId, b: RoleId, size: Int }
+
+fn Swap.of(self, role: RoleId) -> RoleId {
+  if @a <= role < @a + @size { return role - @a + @b }
+  if @b <= role < @b + @size { role - @b + @a } else { role }
+}
