@@ -41,10 +41,8 @@ fn Search.supported(
       earliest = sources.map(source => @tree.start_rank(source)).min() else return []
       targets.filter(target => @tree.start_rank(target) > earliest)
     }
-    :timed(relation, is_first) => targets.filter(target => sources.any(source => {
-      (first, second) = if is_first { (target, source) } else { (source, target) }
-      standard.accepts(@tree.judge(relation, first, second))
-    }))
+    :timed(relation, is_first) =>
+      Pairing { tree: @tree, relation, is_first, standard }.paired(targets, sources)
   }
 }
 

@@ -5,6 +5,7 @@ part pruning
 
 import graph
 import ./goals { Ban, Goal, Tie, goal_for }
+import ./partners { Pairing }
 import ./patterns { Pattern, RoleId, Timing }
 import ./timing { Certainty, Standard }
 import ./trees { CallTree, Position }
@@ -126,7 +127,7 @@ fn Search.fill_rest(
   options: Options,
   chosen: [Position?],
 ) -> Assignment? {
-  role = @next_role(attempt, options, chosen) else return chosen
+  role = @next_role(attempt, options, chosen) else return copy chosen
   spans = options[role]
   if @fill_with(edit attempt, role, spans[0], options, chosen) is some(found) { return found }
   attempt.dead_ends[role] += 1

@@ -192,6 +192,8 @@ internal fn CallTree.judge(
   timing.judge(relation, @period(first), @period(second), @skew_between(first, second))
 }
 
-fn CallTree.period(self, position: Position) -> Period {
+internal fn CallTree.machine_of(self, position: Position) -> Machine { @machines[position] }
+
+internal fn CallTree.period(self, position: Position) -> Period {
   Period { start: @spans[position].start, end: @spans[position].end }
 }
