@@ -1,0 +1,104 @@
+// Checks patterns against large traces, and prints how long each took.
+
+import calltree { CallTree, Pattern, Span, any_op, check, op }
+import random
+
+const size = 10_000
+
+fn span(name: Str, number: Int, parent: Str?, start: Int, end: Int, machine: Str = "web") -> Span {
+  Span { id: "{name} {number}", parent, name, machine, start, end }
+}
+
+fn job() -> List<Span> { [span("job", 0, none, 0, 1 << 50)] }
+
+fn build(title: Str, spans: [Span]) -> CallTree {
+  began = Clock.monotonic()
+  tree = CallTree(spans)
+  Console.print("{title}: {spans.size} spans, built in {Clock.monotonic() - began}")
+  tree
+}
+
+fn confirm(title: Str, tree: CallTree, pattern: Pattern, expected: Str) {
+  began = Clock.monotonic()
+  verdict = "{check(tree, pattern)}"
+  if not verdict.starts_with(expected) { panic("{title} should be {expected}, but is {verdict}") }
+  Console.print("  {title}: {expected} in {Clock.monotonic() - began}")
+}
+
+fn reads_at_once(count: Size) -> Pattern {
+  op("job").containing_in_parallel(List.filled(count, op("read")))
+}
+
+// Only the last checkout reserves before it charges.
+fn many_checkouts() {
+  var spans = List<Span>()
+  for n in 0..size {
+    (id, at) = ("checkout {n}", n * 100)
+    (reserve_at, charge_at) = if n == size - 1 { (at + 10, at + 50) } else { (at + 50, at + 10) }
+    spans.push(span("checkout", n, none, at, at + 99))
+    spans.push(span("call", n, id, reserve_at, reserve_at + 30))
+    spans.push(span("reserve", n, "call {n}", reserve_at + 7001, reserve_at + 7029, "stock"))
+    spans.push(span("charge", n, id, charge_at, charge_at + 30))
+    for k in 0..6 { spans.push(span("log", n * 6 + k, id, at + k, at + k + 1)) }
+  }
+
+  tree = build("many checkouts", spans)
+  pattern = op("checkout").containing_in_order([op("reserve"), op("charge")])
+  confirm("the last one", tree, pattern.without(op("refund")), "matched")
+  confirm("none of them", tree, pattern.containing(op("refund")), "mismatched")
+}
+
+fn one_read_at_a_time() {
+  spans = List.filled_by(size, n => span("read", n, "job 0", n * 10, n * 10 + 9))
+  tree = build("one read at a time", job() + spans)
+  confirm("two at once", tree, reads_at_once(2), "mismatched")
+  confirm(
+    "ten in order",
+    tree,
+    op("job").containing_in_order(List.filled(10, op("read"))),
+    "matched",
+  )
+
+  last = op("job").containing(op("read")).without(op("read").named("later"))
+  confirm("the last read", tree, last.where_before("read", "later"), "matched")
+}
+
+// Each worker has a clock of its own, and starts a read as soon as its last one has returned.
+fn pool(workers: Size) {
+  var rng = random.new(7), spans = job(), free_at = List.filled(workers, 0)
+  for n in 0..size {
+    worker = free_at.find_min_by(time => time) else panic("there are workers")
+    (start, error) = (free_at[worker], worker * 1_000_000_007)
+    free_at[worker] += rng.between(100, 1000)
+    spans.push(span("call", n, "job 0", start, free_at[worker]))
+    spans.push(
+      span("read", n, "call {n}", start + 2 + error, free_at[worker] - 2 + error, "db {worker}")
+    )
+  }
+
+  tree = build("a pool of {workers} workers", spans)
+  confirm("all at once", tree, reads_at_once(workers), "matched")
+  confirm("one too many", tree, reads_at_once(workers + 1), "mismatched")
+}
+
+fn deep_recursion() {
+  spans = List.filled_by(2000, n => span("job", n + 1, "job {n}", n, 2 * size - n))
+  tree = build("deep recursion", job() + spans)
+  nested = op("job").containing(op("job").containing(op("job")))
+  confirm("three levels", tree, nested, "matched")
+  confirm("two in order", tree, op("job").containing_in_order([any_op(), any_op()]), "mismatched")
+}
+
+fn many_machines() {
+  spans = List.filled_by(1000, n => span("read", n, "job 0", n, n + 10, "db {n}"))
+  confirm("two at once", build("many machines", job() + spans), reads_at_once(2), "uncertain")
+}
+
+fn main() {
+  many_checkouts()
+  one_read_at_a_time()
+  pool(2)
+  pool(12)
+  deep_recursion()
+  many_machines()
+}
