@@ -38,10 +38,25 @@ pub SpanError is Shown {
 // Sorts the spans by id, and drops exact repeats, which an exporter sends when it retries. All
 // later work starts from this list, so the order that the spans came in can't affect it.
 pub fn canonical(spans: [Span]) -> List<Span> {
-  var sorted = copy spans
-  sorted.sort_with(sorts_before)
+  var sorted = in_order(spans)
   sorted.dedup()
   sorted
+}
+
+fn in_order(spans: [Span]) -> List<Span> {
+  claim is_permutation(result, spans) and result.sorted(sorts_before)
+
+  prove is_strict_weak_order(spans, sorts_before)
+  var sorted = copy spans
+  sorted.sort_with(sorts_before)
+  sorted
+}
+
+pub proof fn canonical_ignores_order(a: [Span], b: [Span]) {
+  require is_permutation(a, b)
+  claim identical(canonical(a), canonical(b))
+
+  permutation_sorted(in_order(a), in_order(b), sorts_before)
 }
 
 // Only equal spans tie, so any set of spans has just one sorted order.

@@ -115,3 +115,8 @@ test "spans are compared after allowing for their clocks" {
   expect tree.judge(:before, charge, query) == :impossible
   expect tree.judge(:overlapping, query, query) == :impossible
 }
+
+test "any spans at all are either built into a tree or refused" (spans: List<Span>) {
+  tree = CallTree(spans) catch _ { return }
+  expect Set.of(tree.spans) == Set.of(spans)
+}
