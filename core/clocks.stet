@@ -25,20 +25,58 @@ pub type Clocks {
   pub readonly plausible_errors: List<i128>,
 }
 
+// How far one clock is ahead of another, if `errors` has each machine's true error.
+pub spec fn true_lead(errors: [i128], from: Machine, to: Machine) -> Int {
+  (errors.get(to) else 0) - (errors.get(from) else 0)
+}
+
+pub spec fn keeps_limits(errors: [i128], limits: [Limit]) -> Bool {
+  every limit in limits { true_lead(errors, limit.from, limit.to) <= limit.lead }
+}
+
+spec fn covers(leads: [i128?], errors: [i128], from: Machine) -> Bool {
+  every to in 0..leads.size {
+    if leads[to] is some(lead) { true_lead(errors, from, to) <= lead }
+  }
+}
+
+// Whether these true errors are within all of the bounds.
+pub spec fn Clocks.allow(self, errors: [i128]) -> Bool {
+  every from in 0..@leads.size { covers(@leads[from], errors, from) }
+}
+
 pub fn Clocks.new(count: Size, limits: [Limit]) -> Clocks fails Contradiction {
+  claim if succeeds {
+    every errors: List<i128> {
+      if keeps_limits(errors, limits) { result.allow(errors) }
+    }
+  }
+
   plausible_errors = errors_within(count, limits)
   Clocks { leads: List.filled_by(count, from => leads_over(from, count, limits)), plausible_errors }
 }
 
 // How far the clock of `to` may be ahead of the clock of `from`.
 pub fn Clocks.skew(self, from: Machine, to: Machine) -> Skew {
+  claim every errors: List<i128> {
+    if @allow(errors) { result.allows(true_lead(errors, from, to)) }
+  }
+
   Skew { least: @leads[to][from].map(lead => -lead), most: @leads[from][to] }
 }
 
 fn leads_over(from: Machine, count: Size, limits: [Limit]) -> List<i128?> {
+  claim every errors: List<i128> {
+    if keeps_limits(errors, limits) { covers(result, errors, from) }
+  }
+
   var leads = List<i128?>.filled(count, none), reasons = List<Int?>.filled(count, none)
   leads[from] = 0
   for _ in 0..count {
+    invariant every errors: List<i128> {
+      if keeps_limits(errors, limits) { covers(leads, errors, from) }
+    }
+
     if tighten_all(edit leads, edit reasons, limits) is none { break }
   }
 
@@ -64,8 +102,24 @@ fn errors_within(count: Size, limits: [Limit]) -> List<i128> {
 // Applies each limit, and returns the last machine whose lead fell. The limits are in the tree's
 // order, so going backward and then forward carries a bound up and down a whole branch at once.
 fn tighten_all(edit leads: [i128?], edit reasons: [Int?], limits: [Limit]) -> Machine? {
+  claim every errors: List<i128> {
+    every from: Machine {
+      if keeps_limits(errors, limits) and covers(old leads, errors, from) {
+        covers(leads, errors, from)
+      }
+    }
+  }
+
   var tightened: Machine? = none
   for step in 0..2 * limits.size {
+    invariant every errors: List<i128> {
+      every from: Machine {
+        if keeps_limits(errors, limits) and covers(old leads, errors, from) {
+          covers(leads, errors, from)
+        }
+      }
+    }
+
     index = if step < limits.size { limits.size - 1 - step } else { step - limits.size }
     limit = limits[index]
     base = leads[limit.from] else continue
