@@ -167,6 +167,11 @@ internal fn Pattern.is_within(self, role: RoleId, top: RoleId) -> Bool {
   top <= role < top + @roles[top].size
 }
 
+// Whether a forbidden part is nested in `top`.
+internal fn Pattern.forbids_within(self, top: RoleId) -> Bool {
+  @roles[top..top + @roles[top].size].any(role => role.scope != @roles[top].scope)
+}
+
 // An overlap counts whichever way round it was given.
 internal fn Pattern.has_timing(self, timing: Timing) -> Bool {
   reversed = Timing { ..timing, first: timing.second, second: timing.first }

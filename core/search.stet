@@ -46,6 +46,15 @@ pub fn Search.find(self, standard: Standard) -> Assignment? {
 
 // Fills the scope that starts at `top`. `outer` fills the roles that it needs of enclosing scopes.
 pub fn Search.find_under(self, top: RoleId, standard: Standard, outer: [Position?]) -> Assignment? {
+  claim if standard == :certain and not @tree.is_complete() and @pattern.forbids_within(top) {
+    result is none
+  }
+
+  // A lost span could be a forbidden one.
+  if standard == :certain and not @tree.is_complete() and @pattern.forbids_within(top) {
+    return none
+  }
+
   roles = @goals[top].roles
   var options = Options.filled(@pattern.roles.size, [])
   for role in roles {
@@ -183,8 +192,7 @@ fn Search.keeps_conditions(
 
 fn Search.keeps_ban(self, ban: Ban, standard: Standard, chosen: [Position?]) -> Bool {
   match standard {
-    // A lost span could be the forbidden one.
-    :certain => @tree.is_complete() and @find_under(ban.top, :possible, chosen) is none
+    :certain => @find_under(ban.top, :possible, chosen) is none
     :possible => @find_under(ban.top, :certain, chosen) is none
   }
 }

@@ -38,6 +38,9 @@ pub SpanError is Shown {
 // Sorts the spans by id, and drops exact repeats, which an exporter sends when it retries. All
 // later work starts from this list, so the order that the spans came in can't affect it.
 pub fn canonical(spans: [Span]) -> List<Span> {
+  claim every span in spans { result.has(span) }
+  claim every span in result { spans.has(span) }
+
   var sorted = in_order(spans)
   sorted.dedup()
   sorted

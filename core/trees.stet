@@ -21,14 +21,25 @@ pub type CallTree {
   start_ranks: List<Int>,
 }
 
+pub spec fn has_every_parent(spans: [Span]) -> Bool {
+  every child in spans {
+    if child.parent is some(parent) {
+      any span in spans { span.id == parent }
+    }
+  }
+}
+
 // `tolerance` is how far a child may stick out of its parent, for clocks that round or drift.
 pub fn CallTree.new(spans: [Span], tolerance: Duration = 0s) -> CallTree fails SpanError {
   require tolerance >= 0s
+  claim if succeeds { result.missing_parents.is_empty() == has_every_parent(spans) }
 
   rebuild(canonical(spans), i128(tolerance.micros()) * 1000)
 }
 
 fn rebuild(spans: [Span], tolerance: i128) -> CallTree {
+  claim if succeeds { result.missing_parents.is_empty() == has_every_parent(spans) }
+
   var index_of = Map<Str, Int>()
   for index, span in spans {
     if index_of.has(span.id) { fail SpanError.conflicting_id(span.id) }
@@ -36,19 +47,7 @@ fn rebuild(spans: [Span], tolerance: i128) -> CallTree {
     index_of[span.id] = index
   }
 
-  var parents = List<Int?>(), missing_parents = List<Text>()
-  for span in spans {
-    if span.parent is some(id) {
-      if not index_of.has(id) { missing_parents.push(id) }
-      parents.push(index_of.get(id))
-    } else {
-      parents.push(none)
-    }
-  }
-
-  missing_parents.sort()
-  missing_parents.dedup()
-
+  parents = spans.map(span => index_of.get(try span.parent))
   order = depth_first_order(spans, parents)
   var sizes = List.filled(spans.size, 1)
   for index in reverse order {
@@ -71,13 +70,23 @@ fn rebuild(spans: [Span], tolerance: i128) -> CallTree {
 
   CallTree {
     spans: order.map(index => spans[index]),
-    missing_parents,
+    missing_parents: missing_parents_of(spans),
     subtree_ends: List.filled_by(order.size, position => position + sizes[order[position]]),
     machines: order.map(index => machines[index]),
     clocks: machine_clocks,
     start_ranks: ranks(starts),
     machine_named,
   }
+}
+
+fn missing_parents_of(spans: [Span]) -> List<Text> {
+  claim result.is_empty() == has_every_parent(spans)
+
+  ids = Set.of(spans.map(span => span.id))
+  var missing = spans.filter_map(span => span.parent).filter(parent => not ids.has(parent))
+  missing.sort()
+  missing.dedup()
+  missing
 }
 
 // Where each time would be in sorted order. No two get the same rank.
