@@ -38,6 +38,14 @@ pub fn judge(relation: Relation, first: Period, second: Period, skew: Skew) -> C
     }
   }
 
+  // It's only uncertain if clock error really could decide it either way.
+  claim if result == :uncertain {
+    (any lead: i128 { skew.allows(lead) and holds(relation, first, second, lead) })
+      and (any lead: i128 {
+        skew.allows(lead) and not holds(relation, first, second, lead)
+      })
+  }
+
   // The relation holds for just the leads from `lowest` to `highest`.
   gap = i128(second.start) - first.end
   reach = i128(second.end) - first.start
@@ -49,5 +57,11 @@ pub fn judge(relation: Relation, first: Period, second: Period, skew: Skew) -> C
   least = skew.least else i128.min_value()
   most = skew.most else i128.max_value()
   if max(least, lowest) > min(most, highest) { return :impossible }
-  if lowest <= least and most <= highest { :certain } else { :uncertain }
+  if lowest <= least and most <= highest { return :certain }
+
+  spec inside = max(least, lowest)
+  spec outside = if least < lowest { least } else { most }
+  prove skew.allows(inside) and holds(relation, first, second, inside)
+  prove skew.allows(outside) and not holds(relation, first, second, outside)
+  :uncertain
 }
