@@ -43,6 +43,8 @@ fn Pairing.has_partner(self, span: Position, partners: [Position]) -> Bool {
 
 // The spans that have no partner in a group from one machine, in no particular order.
 fn Pairing.unpaired(self, spans: [Position], group: [Position]) -> List<Position> {
+  decreases group.size
+
   if group.size <= few_partners or spans.size <= 1 {
     return spans.filter(span => not @has_partner(span, group))
   }

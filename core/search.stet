@@ -45,6 +45,8 @@ pub fn Search.find(self, standard: Standard) -> Assignment? {
 }
 
 // Fills the scope that starts at `top`. `outer` fills the roles that it needs of enclosing scopes.
+// allow(may-not-terminate): each call fills a role, halves a role's options or enters a forbidden
+// part, so the depth is about the number of roles times the logarithm of the number of spans.
 pub fn Search.find_under(self, top: RoleId, standard: Standard, outer: [Position?]) -> Assignment? {
   claim if standard == :certain and not @tree.is_complete() and @pattern.forbids_within(top) {
     result is none

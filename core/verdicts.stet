@@ -131,6 +131,7 @@ fn shortfall_of(search: Search, chosen: [Position?], take blockers: List<Blocker
 }
 
 // What clock error leaves open about the spans that were chosen for the scope at `top`.
+// allow(may-not-terminate): each call goes one forbidden part deeper into the pattern.
 fn doubts_in(search: Search, top: RoleId, chosen: [Position?]) -> List<Doubt> {
   var doubts = comparisons(search, top, chosen, :uncertain).map(open => Doubt.timing(open))
   for ban in search.goals[top].bans {
