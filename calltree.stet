@@ -38,8 +38,9 @@ pub fn any_op() -> Pattern { patterns.of_one(role: "any operation", name: none) 
 // Searches the tree for the pattern, whose root may be filled by a span at any depth.
 pub fn check(tree: CallTree, pattern: Pattern) -> Verdict { verdicts.decide(tree, pattern) }
 
-// Holds a verdict that's either uncertain or a mismatch.
-pub data NoMatch { verdict: Verdict }
+// Holds a verdict that's either uncertain or a mismatch. A failing test prints the fields and not
+// the text, and cuts them short, so the reasons come first and are already in words.
+pub data NoMatch { reasons: List<Text>, verdict: Verdict }
 
 pub NoMatch is Shown {
   fn text(self) -> Text { "{@verdict}" }
@@ -47,8 +48,12 @@ pub NoMatch is Shown {
 
 // For a test that should only pass on a certain match. Its failure explains itself.
 pub fn assert_match(tree: CallTree, pattern: Pattern) -> ignorable Match fails NoMatch {
-  match check(tree, pattern) {
+  verdict = check(tree, pattern)
+  match verdict {
     :matched(found) => found
-    verdict => fail NoMatch { verdict }
+    :uncertain(shortfall) | :mismatched(shortfall) => fail NoMatch {
+      reasons: shortfall.reasons(),
+      verdict,
+    }
   }
 }

@@ -233,8 +233,20 @@ test "roles in separate forbidden parts can't be compared" {
 test "an assertion fails unless the match is certain" {
   pattern = op("checkout").containing_in_order([op("reserve"), op("charge")])
   expect assert_match(CallTree(remote_spans(40)), pattern).span("charge")?.machine == "bank"
-  expect assert_match(CallTree(remote_spans(39)), pattern) fails NoMatch { verdict: :uncertain(_) }
-  expect assert_match(CallTree(remote_spans(19)), pattern) fails NoMatch { verdict: :mismatched(_) }
+  expect assert_match(CallTree(remote_spans(39)), pattern) fails NoMatch {
+    verdict: :uncertain(_),
+    ..,
+  }
+
+  expect assert_match(CallTree(remote_spans(19)), pattern) fails NoMatch {
+    verdict: :mismatched(_),
+    ..,
+  }
+
+  expect assert_match(CallTree([]), pattern) fails NoMatch {
+    reasons: ["blocked: found no span for checkout"],
+    ..,
+  }
 }
 
 fn last_line(spans: [Span], pattern: Pattern) -> Text {

@@ -18,7 +18,8 @@ fn report(heading: Str, found: Match, reasons: [Text]) -> Text {
   text
 }
 
-fn Shortfall.reasons(self) -> List<Text> {
+// A line for each blocker and each doubt.
+pub fn Shortfall.reasons(self) -> List<Text> {
   @blockers.map(blocker => "blocked: {blocker}") + @doubts.map(doubt => "in doubt: {doubt}")
 }
 
