@@ -6,6 +6,8 @@
   ruled out, and no pattern is called a mismatch, since the lost spans might have matched it.
 - **What if no clock error can put every child inside its parent?** The spans are refused, since
   any bound drawn from them could be wrong. The caller can mark a child that wasn't waited for.
+- **Does "before" mean some spans, or all of them?** Some: other spans of the same name count as
+  unrelated work. A forbidden part with a timing says the stricter thing.
 
 ## Rules that must always hold
 1. No span fills two roles in one match.
@@ -14,3 +16,19 @@
 4. While a parent is missing, I'm never told that something didn't happen.
 5. If my spans contain a match, it's found, however much unrelated work surrounds it.
 6. If they don't, I get the deepest partial match, and a true reason why it went no further.
+
+## Other rules
+- A span that ends just as another starts is before it, and doesn't overlap it. Two instants at the
+  same time are in neither relation, and no span is in a relation with itself.
+- Each timing relation is judged by itself. So a verdict is also uncertain if two relations could
+  each hold but not under the same clock errors, or if each clock error gives some other match.
+- A forbidden part is looked for among all descendants, including those that fill required roles.
+- A span that's supplied twice counts once. Two different spans with one id are refused.
+- A child that sticks out of its parent is refused even on one machine, where it could mean that the
+  clock was stepped.
+- Roles may share a name, but a timing can't refer to a shared one, and `Match.span` gives the first.
+- A timing can't relate roles in two separate forbidden parts.
+- If every required role can be filled, the blockers are all of the forbidden parts that were found
+  under one such choice of spans.
+- Which of several equally good matches is returned isn't promised, but it doesn't depend on the
+  order of the spans.
