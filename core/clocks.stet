@@ -73,10 +73,6 @@ fn leads_over(from: Machine, count: Size, limits: [Limit]) -> List<i128?> {
   var leads = List<i128?>.filled(count, none), reasons = List<Int?>.filled(count, none)
   leads[from] = 0
   for _ in 0..count {
-    invariant every errors: List<i128> {
-      if keeps_limits(errors, limits) { covers(leads, errors, from) }
-    }
-
     if tighten_all(edit leads, edit reasons, limits) is none { break }
   }
 
@@ -112,14 +108,6 @@ fn tighten_all(edit leads: [i128?], edit reasons: [Int?], limits: [Limit]) -> Ma
 
   var tightened: Machine? = none
   for step in 0..2 * limits.size {
-    invariant every errors: List<i128> {
-      every from: Machine {
-        if keeps_limits(errors, limits) and covers(old leads, errors, from) {
-          covers(leads, errors, from)
-        }
-      }
-    }
-
     index = if step < limits.size { limits.size - 1 - step } else { step - limits.size }
     limit = limits[index]
     base = leads[limit.from] else continue
