@@ -77,6 +77,32 @@ test "a loose role gives up the span that a stricter one needs" {
   expect matched_ids(spans, pattern) == ["job", "query 3", "query 2", "query 1"]
 }
 
+fn query(number: Int, take attributes: List<(Text, Text)>) -> Span {
+  Span { ..span("query {number}", "job", number, number + 1), attributes }
+}
+
+test "a span needs all of a role's attributes, each with the right value" {
+  pattern = op("query").with_attribute("table", "stock").with_attribute("mode", "write")
+  near_misses = [
+    span("job", "", 0, 9),
+    query(1, [("table", "stock")]),
+    query(2, [("mode", "write")]),
+    query(3, [("table", "stock"), ("mode", "read")]),
+    query(4, [("table", "write"), ("mode", "stock")]),
+  ]
+
+  expect mismatch(near_misses, pattern).blockers is [:absent(_)]
+  wanted = query(5, [("mode", "write"), ("rows", "3"), ("table", "stock")])
+  expect matched_ids(near_misses + [wanted], pattern) == ["query 5"]
+}
+
+test "roles that differ only in an attribute are filled in either order of time" {
+  spans = [span("job", "", 0, 9), query(1, [("table", "a")]), query(2, [("table", "b")])]
+  (a, b) = (op("query").with_attribute("table", "a"), op("query").with_attribute("table", "b"))
+  expect matched_ids(spans, op("job").containing(a).containing(b)) == ["job", "query 1", "query 2"]
+  expect matched_ids(spans, op("job").containing(b).containing(a)) == ["job", "query 2", "query 1"]
+}
+
 test "the partial match is the deepest, and not the first" {
   spans = [span("job 1", "", 0, 9), span("job 2", "", 10, 19), span("read", "job 2", 11, 12)]
   pattern = op("job").containing(op("read")).containing(op("write"))
@@ -179,6 +205,14 @@ test "a forbidden descendant blocks the match, but one elsewhere doesn't" {
   expect ids(seen.found) == ["refund"] and seen.under.span.id == "checkout"
 }
 
+test "every forbidden part that was found is a blocker" {
+  pattern = op("checkout").without(op("retry")).without(op("refund")).without(op("log"))
+  [:forbidden(first), :forbidden(second)] =
+    mismatch(checkout_spans(), pattern).blockers else panic("expected two sightings")
+
+  expect ids(first.found) == ["retry"] and ids(second.found) == ["log"]
+}
+
 test "a forbidden span can't hide by filling a required role" {
   spans = [
     span("job", "", 0, 9),
@@ -225,6 +259,20 @@ test "forbidding the lack of something says that it always happens" {
   expect verdict_on(idle_retry, every_retry_reserves) is :mismatched(_)
 }
 
+test "a doubt is reported from a forbidden part inside another" {
+  // Every batch has an operation that reserves before it charges.
+  in_order = any_op().containing_in_order([op("reserve"), op("charge")])
+  pattern = op("request").without(op("batch").without(in_order))
+  spans = [span("request", "", 0, 100), span("batch", "request", 0, 100)]
+    + remote_spans(39).map(inner => Span { ..inner, parent: inner.parent else "batch" })
+
+  [:maybe_forbidden(outer), :maybe_forbidden(inner), :timing(open)] =
+    uncertainty(spans, pattern).doubts else panic("expected two sightings and their cause")
+
+  expect ids(outer.found) == ["batch"] and ids(inner.found) == ["checkout", "reserve", "charge"]
+  expect open.first.span.id == "reserve" and open.second.span.id == "charge"
+}
+
 test "roles in separate forbidden parts can't be compared" {
   pattern = op("job").without(op("read")).without(op("write"))
   expect pattern.where_before("read", "write") fails :separately_forbidden("read", "write")
@@ -247,6 +295,16 @@ test "an assertion fails unless the match is certain" {
     reasons: ["blocked: found no span for checkout"],
     ..,
   }
+}
+
+test "an assertion that something never happened fails while a parent is missing" {
+  tree = CallTree(checkout_spans() + [span("log 2", "lost", 500, 501)])
+  expect assert_match(tree, op("checkout").without(op("refund"))) fails NoMatch {
+    reasons: ["in doubt: spans were lost, including lost"],
+    verdict: :uncertain(_),
+  }
+
+  expect assert_match(tree, op("checkout").containing(op("charge"))) succeeds
 }
 
 fn last_line(spans: [Span], pattern: Pattern) -> Text {
