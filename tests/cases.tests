@@ -9,9 +9,21 @@ const names: List<Text> = ["a", "b"]
 // What really happened, and the part of it that was collected.
 pub data Run { spans: List<Span>, errors: [Int; 3], collected: List<Span> }
 
+fn random_attributes(edit rng: Rng) -> List<(Text, Text)> {
+  var attributes = List<(Text, Text)>()
+  for key in ["x", "y"] {
+    if rng.chance(0.7) {
+      attributes.push((key, if rng.chance(0.8) { "1" } else { "2" }))
+    }
+  }
+
+  rng.shuffle(edit attributes)
+  attributes
+}
+
 pub fn random_run(edit rng: Rng) -> Run {
   errors = [0, rng.between(-3, 3), rng.between(-3, 3)]
-  machine_count = 1 + rng.below(3)
+  machine_count = 1 + max(rng.below(3), rng.below(3))
   var spans = List<Span>(), true_times = List<(Int, Int)>()
   for index in 0..1 + rng.below(10) {
     parent = if index == 0 or rng.chance(0.05) {
@@ -35,6 +47,7 @@ pub fn random_run(edit rng: Rng) -> Run {
       machine: machines[machine],
       start: start + errors[machine],
       end: end + errors[machine],
+      attributes: random_attributes(edit rng),
       is_detached,
     })
   }
@@ -46,33 +59,114 @@ pub fn random_run(edit rng: Rng) -> Run {
   Run { spans, errors, collected }
 }
 
-// Makes up to `room` nodes. Parts are often repeated, as they are in real patterns.
-pub fn random_sketch(edit rng: Rng, room: Int) -> Sketch {
-  name = if rng.chance(0.4) { none } else { rng.choice(names) }
-  var sketch = Sketch { nodes: [Node { name, parent: none, is_forbidden: false }], rules: [] }
-  while sketch.nodes.size < room and rng.chance(0.7) {
-    var part = random_sketch(edit rng, 1 + rng.below(room - sketch.nodes.size))
-    part.nodes[0].is_forbidden = rng.chance(0.25)
-    (is_related, is_order) = (rng.chance(0.5), rng.chance(0.3))
-    var tops = List<Int>()
-    for _ in 0..1 + rng.below(3) {
-      if sketch.nodes.size + part.nodes.size > room { break }
-      second = add_part(edit sketch, part)
-      for first in tops {
-        if is_related { add_rule(edit sketch, Rule { is_order, first, second }) }
-      }
+// A sketch for the model, and the pattern that a user would write for it.
+pub data Case { sketch: Sketch, pattern: Pattern }
 
-      tops.push(second)
+// How a part is added to its parent. Several parts may be added by one call.
+type Joining = one_by_one | in_order | in_parallel | forbidden
+
+// A pattern as the calls that build it. Its rules count its nodes from its own root.
+type Recipe { node: Node, steps: List<(Joining, List<Recipe>)> = [], rules: List<Rule> = [] }
+
+// Picky roles are seldom all filled, so some patterns have none, and reach the later checks.
+pub fn random_case(edit rng: Rng, room: Int) -> Case {
+  pickiness = if rng.chance(0.4) { 0.0 } else { 0.6 }
+  recipe = random_recipe(edit rng, room, pickiness)
+  Case { sketch: sketch_of(recipe), pattern: pattern_of(recipe, 0) }
+}
+
+fn random_node(edit rng: Rng, pickiness: F64) -> Node {
+  Node {
+    name: if rng.chance(pickiness) { rng.choice(names) } else { none },
+    machine: if rng.chance(pickiness / 12.0) { rng.choice(machines) } else { none },
+    attributes: if rng.chance(pickiness / 6.0) { random_attributes(edit rng) } else { [] },
+  }
+}
+
+// Makes up to `room` nodes. Parts are often repeated, as they are in real patterns.
+fn random_recipe(edit rng: Rng, room: Int, pickiness: F64) -> Recipe {
+  var recipe = Recipe { node: random_node(edit rng, pickiness) }
+  while size_of(recipe) < room and rng.chance(0.7) {
+    top = size_of(recipe)
+    part = random_recipe(edit rng, 1 + rng.below(room - top), pickiness)
+    count = min(1 + rng.below(3), (room - top) / size_of(part))
+    var parts = List.filled(count, part)
+    if rng.chance(0.3) { vary(edit rng, edit parts[rng.below(count)]) }
+
+    (is_related, is_order) = (rng.chance(0.5), rng.chance(0.3))
+    if is_related and rng.chance(0.4) {
+      recipe.steps.push((if is_order { :in_order } else { :in_parallel }, parts))
+      continue
+    }
+
+    is_forbidden = rng.chance(0.35)
+    recipe.steps.push((if is_forbidden { :forbidden } else { :one_by_one }, parts))
+    tops = List.filled_by(count, index => top + index * size_of(part))
+    if is_forbidden and rng.chance(0.6) {
+      // Without a timing, a forbidden part is seldom in doubt.
+      first = rng.below(top)
+      for second in tops { add_rule(edit recipe, Rule { is_order, first, second }) }
+    } else if is_related {
+      for rule in rules_among(tops, is_order) { add_rule(edit recipe, rule) }
     }
   }
 
   for _ in 0..rng.below(3) {
-    (first, second) = (rng.below(sketch.nodes.size), rng.below(sketch.nodes.size))
+    (first, second) = (rng.below(size_of(recipe)), rng.below(size_of(recipe)))
     if first == 0 or second == 0 {
       if rng.chance(0.8) { continue }
     }
 
-    add_rule(edit sketch, Rule { is_order: rng.chance(0.5), first, second })
+    add_rule(edit recipe, Rule { is_order: rng.chance(0.5), first, second })
+  }
+
+  recipe
+}
+
+// Changes one thing about one node, so that a part is nearly interchangeable with its copies.
+fn vary(edit rng: Rng, edit recipe: Recipe) {
+  if not recipe.steps.is_empty() and rng.chance(0.5) {
+    return vary(edit rng, edit recipe.steps[0].1[0])
+  }
+
+  match rng.below(3) {
+    0 => recipe.node.name = rng.choice(names)
+    1 => recipe.node.machine = rng.choice(machines)
+    else => recipe.node.attributes = random_attributes(edit rng)
+  }
+}
+
+fn size_of(recipe: Recipe) -> Int {
+  1 + recipe.steps.sum(((_, parts)) => parts.sum(part => size_of(part)))
+}
+
+fn rules_among(nodes: [Int], is_order: Bool) -> List<Rule> {
+  var rules = List<Rule>()
+  for index, second in nodes {
+    for first in nodes[..index] { rules.push(Rule { is_order, first, second }) }
+  }
+
+  rules
+}
+
+// Leaves out the rules that a pattern refuses: on one role, or across separate forbidden parts.
+fn add_rule(edit recipe: Recipe, rule: Rule) {
+  sketch = sketch_of(recipe)
+  (a, b) = (sketch.top_of(rule.first), sketch.top_of(rule.second))
+  var above = max(a, b)
+  while above > min(a, b) { above = sketch.nodes[above].parent else 0 }
+  if rule.first != rule.second and above == min(a, b) { recipe.rules.push(rule) }
+}
+
+fn sketch_of(recipe: Recipe) -> Sketch {
+  var sketch = Sketch { nodes: [recipe.node], rules: recipe.rules }
+  for (joining, parts) in recipe.steps {
+    tops = parts.map(part => add_part(edit sketch, sketch_of(part)))
+    match joining {
+      :one_by_one => {}
+      :in_order | :in_parallel => sketch.rules.append(rules_among(tops, joining == :in_order))
+      :forbidden => for top in tops { sketch.nodes[top].is_forbidden = true }
+    }
   }
 
   sketch
@@ -91,35 +185,35 @@ fn add_part(edit sketch: Sketch, part: Sketch) -> Int {
   top
 }
 
-// Leaves out the rules that a pattern refuses: on one role, or across separate forbidden parts.
-fn add_rule(edit sketch: Sketch, rule: Rule) {
-  (a, b) = (sketch.top_of(rule.first), sketch.top_of(rule.second))
-  var above = max(a, b)
-  while above > min(a, b) { above = sketch.nodes[above].parent else 0 }
-  if rule.first != rule.second and above == min(a, b) { sketch.rules.push(rule) }
-}
+// Each role is named by its node's index in the whole sketch. This recipe's root has index `top`.
+fn pattern_of(recipe: Recipe, top: Int) -> Pattern {
+  var pattern = (recipe.node.name.map(name => op(name)) else any_op()).named("{top}")
+  if recipe.node.machine is some(machine) { pattern = pattern.on(machine) }
+  for (key, value) in recipe.node.attributes { pattern = pattern.with_attribute(key, value) }
 
-// Each role is named by its node's index.
-pub fn pattern_of(sketch: Sketch) -> Pattern {
-  var pattern = nested(sketch, 0)
-  for rule in sketch.rules {
-    (first, second) = ("{rule.first}", "{rule.second}")
+  var next = top + 1
+  for (joining, recipes) in recipe.steps {
+    var parts = List<Pattern>()
+    for part in recipes {
+      parts.push(pattern_of(part, next))
+      next += size_of(part)
+    }
+
+    match joining {
+      :one_by_one => for part in parts { pattern = pattern.containing(part) }
+      :in_order => pattern = pattern.containing_in_order(parts)
+      :in_parallel => pattern = pattern.containing_in_parallel(parts)
+      :forbidden => for part in parts { pattern = pattern.without(part) }
+    }
+  }
+
+  for rule in recipe.rules {
+    (first, second) = ("{top + rule.first}", "{top + rule.second}")
     pattern = if rule.is_order {
       pattern.where_before(first, second)
     } else {
       pattern.where_overlapping(first, second)
     }
-  }
-
-  pattern
-}
-
-fn nested(sketch: Sketch, top: Int) -> Pattern {
-  var pattern = (sketch.nodes[top].name.map(name => op(name)) else any_op()).named("{top}")
-  for index, node in sketch.nodes {
-    if node.parent != top { continue }
-    part = nested(sketch, index)
-    pattern = if node.is_forbidden { pattern.without(part) } else { pattern.containing(part) }
   }
 
   pattern

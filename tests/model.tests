@@ -12,8 +12,15 @@ pub const machines: List<Text> = ["web", "api", "db"]
 
 // A pattern as plain lists. Each node comes before those that are nested in it.
 pub data Sketch { nodes: List<Node>, rules: List<Rule> }
-pub data Node { name: Text?, parent: Int?, is_forbidden: Bool }
 pub data Rule { is_order: Bool, first: Int, second: Int }
+
+pub data Node {
+  name: Text?,
+  machine: Text?,
+  attributes: List<(Text, Text)>,
+  parent: Int? = none,
+  is_forbidden: Bool = false,
+}
 
 // `leads` has every amount that the second machine's clock could be ahead of the first's.
 pub data World { spans: List<Span>, leads: Map<(Text, Text), Set<Int>> }
@@ -102,14 +109,14 @@ pub fn happened(world: World, sketch: Sketch, top: Int, outer: Choice) -> Int {
   best
 }
 
-// Every way to give the nodes different spans, with the right names and nesting.
+// Every way to give the nodes different spans, of the right kinds and with the right nesting.
 pub fn placements(world: World, sketch: Sketch, nodes: [Int], outer: Choice) -> List<Choice> {
   node = nodes.last() else return [outer]
   var choices = List<Choice>()
   for earlier in placements(world, sketch, nodes[..nodes.size - 1], outer) {
     for index, span in world.spans {
       if nodes.any(other => earlier[other] == index) { continue }
-      if sketch.nodes[node].name is some(name) and name != span.name { continue }
+      if not fits(span, sketch.nodes[node]) { continue }
       if sketch.nodes[node].parent is some(parent) {
         if not world.is_under(span, world.spans[earlier[parent] else panic("unfilled")]) {
           continue
@@ -123,6 +130,12 @@ pub fn placements(world: World, sketch: Sketch, nodes: [Int], outer: Choice) -> 
   }
 
   choices
+}
+
+fn fits(span: Span, node: Node) -> Bool {
+  (node.name else span.name) == span.name
+    and (node.machine else span.machine) == span.machine
+    and Set.of(span.attributes).has_all(Set.of(node.attributes))
 }
 
 // Whether the rules between filled nodes hold. A rule belongs to the innermost part that it names.

@@ -2,10 +2,10 @@
 
 import calltree { CallTree, Comparison, Match, Shortfall, Verdict, check }
 import random
-import ./cases { pattern_of, random_run, random_sketch }
+import ./cases { Case, random_case, random_run }
 import ./model { Choice, Sketch, World, clean, happened, maybe, no, placements, timed, yes }
 
-const patterns_per_trace = 40
+const patterns_per_trace = 120
 const max_roles = 6
 
 fn truth_of(verdict: Verdict) -> Int {
@@ -76,9 +76,9 @@ test "the verdict is the model's, and all that's reported with it is true" (seed
   run = random_run(edit rng)
   (tree, world) = (CallTree(run.collected), model.observed(run.collected))
   for _ in 0..patterns_per_trace {
-    sketch = random_sketch(edit rng, max_roles)
+    Case { sketch, pattern } = random_case(edit rng, max_roles)
     empty = sketch.empty_choice()
-    verdict = check(tree, pattern_of(sketch))
+    verdict = check(tree, pattern)
     expect truth_of(verdict) == happened(world, sketch, 0, empty)
 
     match verdict {
@@ -103,8 +103,8 @@ test "a definite verdict agrees with what really happened, on true clocks with n
   run = random_run(edit rng)
   (tree, reality) = (CallTree(run.collected), model.with_errors(run.spans, [run.errors]))
   for _ in 0..patterns_per_trace {
-    sketch = random_sketch(edit rng, max_roles)
-    truth = truth_of(check(tree, pattern_of(sketch)))
+    Case { sketch, pattern } = random_case(edit rng, max_roles)
+    truth = truth_of(check(tree, pattern))
     expect truth == maybe or truth == happened(reality, sketch, 0, sketch.empty_choice())
   }
 }
@@ -116,7 +116,7 @@ test "shuffling or repeating spans changes nothing that's reported" (seed: u64) 
   rng.shuffle(edit shuffled)
   (tree, other) = (CallTree(run.collected), CallTree(shuffled))
   for _ in 0..patterns_per_trace {
-    pattern = pattern_of(random_sketch(edit rng, max_roles))
+    pattern = random_case(edit rng, max_roles).pattern
     expect check(tree, pattern) == check(other, pattern)
   }
 }
@@ -124,10 +124,8 @@ test "shuffling or repeating spans changes nothing that's reported" (seed: u64) 
 test "the generated cases reach every kind of answer" {
   var rng = random.new(1), seen = Map<Text, Int>()
   for _ in 0..1500 {
-    verdict = check(
-      CallTree(random_run(edit rng).collected),
-      pattern_of(random_sketch(edit rng, max_roles)),
-    )
+    verdict =
+      check(CallTree(random_run(edit rng).collected), random_case(edit rng, max_roles).pattern)
     match verdict {
       :matched(found) => if found.filled.size > 3 { seen.increment("a large match") }
       :uncertain(shortfall) | :mismatched(shortfall) => {
