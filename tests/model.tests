@@ -97,11 +97,28 @@ pub fn Sketch.members(self, top: Int) -> List<Int> {
   List.filled_by(@nodes.size, node => node).filter(node => @top_of(node) == top)
 }
 
+// The top nodes of the parts that the part at `top` forbids.
+pub fn Sketch.forbidden_by(self, top: Int) -> List<Int> {
+  List.filled_by(@nodes.size, node => node).filter(node => {
+    @nodes[node].is_forbidden and @nodes[node].parent is some(parent) and @top_of(parent) == top
+  })
+}
+
+// A rule belongs to the innermost part that it names.
+pub fn Sketch.rules_of(self, top: Int) -> List<Rule> {
+  @rules.filter(rule => max(@top_of(rule.first), @top_of(rule.second)) == top)
+}
+
 pub fn Sketch.empty_choice(self) -> Choice { List<Int?>.filled(@nodes.size, none) }
 
 // Whether the part at `top` happened. Lost spans could always have matched it.
 pub fn happened(world: World, sketch: Sketch, top: Int, outer: Choice) -> Int {
-  var best = if world.is_complete() { no } else { maybe }
+  max(recorded(world, sketch, top, outer), if world.is_complete() { no } else { maybe })
+}
+
+// Whether the spans that were collected match the part at `top`.
+pub fn recorded(world: World, sketch: Sketch, top: Int, outer: Choice) -> Int {
+  var best = no
   for choice in placements(world, sketch, sketch.members(top), outer) {
     best = max(best, min(timed(world, sketch, choice, top), clean(world, sketch, choice, top)))
   }
@@ -138,11 +155,10 @@ fn fits(span: Span, node: Node) -> Bool {
     and Set.of(span.attributes).has_all(Set.of(node.attributes))
 }
 
-// Whether the rules between filled nodes hold. A rule belongs to the innermost part that it names.
+// Whether the rules between filled nodes hold.
 pub fn timed(world: World, sketch: Sketch, choice: Choice, top: Int) -> Int {
   var truth = yes
-  for rule in sketch.rules {
-    if max(sketch.top_of(rule.first), sketch.top_of(rule.second)) != top { continue }
+  for rule in sketch.rules_of(top) {
     first = choice[rule.first] else continue
     second = choice[rule.second] else continue
     truth = min(truth, world.timing(rule.is_order, world.spans[first], world.spans[second]))
@@ -154,10 +170,8 @@ pub fn timed(world: World, sketch: Sketch, choice: Choice, top: Int) -> Int {
 // Whether nothing happened that the part at `top` forbids.
 pub fn clean(world: World, sketch: Sketch, choice: Choice, top: Int) -> Int {
   var truth = yes
-  for index, node in sketch.nodes {
-    if node.is_forbidden and node.parent is some(parent) and sketch.top_of(parent) == top {
-      truth = min(truth, yes - happened(world, sketch, index, choice))
-    }
+  for part in sketch.forbidden_by(top) {
+    truth = min(truth, yes - happened(world, sketch, part, choice))
   }
 
   truth

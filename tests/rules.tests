@@ -1,9 +1,12 @@
 // Tries the rules in NOTES.md on generated traces and patterns.
 
-import calltree { CallTree, Comparison, Match, Shortfall, Verdict, check }
+import calltree {
+  CallTree, Comparison, Doubt, Filled, Match, Pattern, Shortfall, Sighting, Verdict, assert_match,
+  check,
+}
 import random
 import ./cases { Case, random_case, random_run }
-import ./model { Choice, Sketch, World, clean, happened, maybe, no, placements, timed, yes }
+import ./model { Choice, Rule, Sketch, World, clean, happened, maybe, no, placements, timed, yes }
 
 const patterns_per_trace = 120
 const max_roles = 6
@@ -16,18 +19,81 @@ fn truth_of(verdict: Verdict) -> Int {
   }
 }
 
+// The verdict that an assertion passes or fails with.
+fn asserted(tree: CallTree, pattern: Pattern) -> Verdict {
+  :matched(assert_match(tree, pattern) catch refusal {
+    expect refusal.verdict is not :matched(_) and not refusal.reasons.is_empty()
+    return refusal.verdict
+  })
+}
+
+fn node_of(filled: Filled) -> Int { filled.role.to_int() else panic("a role is a number") }
+
+fn top_of(seen: Sighting) -> Int { node_of(seen.found.filled[0]) }
+
+fn rule_of(pair: Comparison) -> Rule {
+  Rule {
+    is_order: pair.relation == :before,
+    first: node_of(pair.first),
+    second: node_of(pair.second),
+  }
+}
+
 // Adds the reported spans to a choice.
 fn choice_of(world: World, found: Match, outer: Choice) -> Choice {
   var choice = copy outer
-  for filled in found.filled {
-    choice[filled.role.to_int() else panic("a role is a number")] = world.spans.find(filled.span)
-  }
-
+  for filled in found.filled { choice[node_of(filled)] = world.spans.find(filled.span) }
   choice
 }
 
 fn timing_of(world: World, pair: Comparison) -> Int {
   world.timing(pair.relation == :before, pair.first.span, pair.second.span)
+}
+
+// Expects a sighting to fill its forbidden part as surely as `truth` says, and returns its spans.
+fn expect_sighting(
+  world: World,
+  sketch: Sketch,
+  seen: Sighting,
+  outer: Choice,
+  truth: Int,
+) -> Choice {
+  (top, inner) = (top_of(seen), choice_of(world, seen.found, outer))
+  expect placements(world, sketch, sketch.members(top), outer).has(inner)
+  expect min(timed(world, sketch, inner, top), clean(world, sketch, inner, top)) == truth
+  expect sketch.nodes[top].parent == node_of(seen.under)
+  expect outer[node_of(seen.under)] == world.spans.find(seen.under.span)
+  inner
+}
+
+// Expects a doubt for each thing that's open in the part at `top`, at any depth, and counts them.
+fn expect_doubts(world: World, sketch: Sketch, doubts: [Doubt], choice: Choice, top: Int) -> Int {
+  var count = 0
+  for rule in Set.of(sketch.rules_of(top)) {
+    first = world.spans[choice[rule.first] else continue]
+    second = world.spans[choice[rule.second] else continue]
+    if world.timing(rule.is_order, first, second) != maybe { continue }
+    count += 1
+    expect doubts.any(doubt => {
+      doubt is :timing(pair)
+        and rule_of(pair) == rule
+        and (pair.first.span, pair.second.span) == (first, second)
+    })
+  }
+
+  // Forbidden parts are only looked for once all of the other roles are filled.
+  if sketch.members(top).any(node => choice[node] is none) { return count }
+  for part in sketch.forbidden_by(top) {
+    if model.recorded(world, sketch, part, choice) != maybe { continue }
+    [:maybe_forbidden(seen)] = doubts.filter(
+      doubt => doubt is :maybe_forbidden(seen) and top_of(seen) == part
+    ) else panic("expected one doubt about the forbidden part {part}")
+
+    inner = expect_sighting(world, sketch, seen, choice, maybe)
+    count += 1 + expect_doubts(world, sketch, doubts, inner, part)
+  }
+
+  count
 }
 
 fn expect_true_shortfall(world: World, sketch: Sketch, shortfall: Shortfall) {
@@ -43,23 +109,38 @@ fn expect_true_shortfall(world: World, sketch: Sketch, shortfall: Shortfall) {
     expect not shortfall.blockers.is_empty()
   } else {
     expect shortfall.blockers.is_empty() == (clean(world, sketch, choice, 0) != no)
+    expect shortfall.blockers.map(blocker => if blocker is :forbidden(seen) {
+      top_of(seen)
+    } else {
+      0
+    }) == sketch.forbidden_by(0).filter(part => happened(world, sketch, part, choice) == yes)
   }
 
   for blocker in shortfall.blockers {
     match blocker {
       :absent(vacancy) | :all_taken(vacancy) => {
         expect vacancy.role == "{required[depth]}"
+        expect vacancy.under.map(parent => node_of(parent)) == sketch.nodes[required[depth]].parent
+        expect vacancy.under is none
+          or shortfall.partial.filled.any(filled => filled == vacancy.under)
         spans = placements(world, sketch, [required[depth]], choice)
         expect spans.is_empty() == (blocker is :absent(_))
         expect spans.all(other => choice.has(other[required[depth]]))
       }
-      :mistimed(pair) => expect timing_of(world, pair) == no
-      :forbidden(seen) => {
-        top = seen.found.filled[0].role.to_int() else panic("a role is a number")
-        inner = choice_of(world, seen.found, choice)
-        expect placements(world, sketch, sketch.members(top), choice).has(inner)
-        expect timed(world, sketch, inner, top) == yes and clean(world, sketch, inner, top) == yes
+      :mistimed(pair) => {
+        expect timing_of(world, pair) == no and sketch.rules.has(rule_of(pair))
+        (next, other) = if node_of(pair.first) == required[depth] {
+          (pair.first, pair.second)
+        } else {
+          (pair.second, pair.first)
+        }
+
+        expect shortfall.partial.filled.has(other)
+        var longer = copy choice
+        longer[node_of(next)] = world.spans.find(next.span)
+        expect placements(world, sketch, required[..depth + 1], empty).has(longer)
       }
+      :forbidden(seen) => _ = expect_sighting(world, sketch, seen, choice, yes)
     }
   }
 
@@ -67,7 +148,8 @@ fn expect_true_shortfall(world: World, sketch: Sketch, shortfall: Shortfall) {
     if doubt is :timing(pair) { expect timing_of(world, pair) == maybe }
   }
 
-  if timed(world, sketch, choice, 0) == maybe { expect shortfall.doubts.any(d => d is :timing(_)) }
+  expect shortfall.doubts.count(doubt => doubt is not :missing_parents(_))
+    == expect_doubts(world, sketch, shortfall.doubts, choice, 0)
   expect shortfall.doubts.any(doubt => doubt is :missing_parents(_)) != world.is_complete()
 }
 
@@ -80,6 +162,7 @@ test "the verdict is the model's, and all that's reported with it is true" (seed
     empty = sketch.empty_choice()
     verdict = check(tree, pattern)
     expect truth_of(verdict) == happened(world, sketch, 0, empty)
+    expect asserted(tree, pattern) == verdict
 
     match verdict {
       :matched(found) => {
