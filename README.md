@@ -49,7 +49,13 @@ tree, or if no clock errors would put every child inside its parent. In that cas
 - Set `is_detached: true` on work that its parent didn't wait for. It then only has to start after
   its parent does.
 - Write `CallTree(spans, tolerance: 1ms)` if clocks round or drift. That's how far a child may stick
-  out of its parent. Otherwise each clock's error is taken to be constant.
+  out of its parent.
+
+Each clock's error is taken to be constant. A tolerance widens the bounds on that error, but **timings
+still take the recorded times as exact**. So the promise that a timing which clock error could
+reverse is called uncertain doesn't cover rounding or drift. Say that two spans on one machine ran
+from 1.0 to 5.9 ms and from 5.1 to 9.0 ms, and were recorded in whole milliseconds as 1 to 5 and 5
+to 9. They overlapped, but they're matched as in order, even with a tolerance of 1 ms.
 
 `tree.clock_skew("web", "stock")` gives the bounds on how far the second clock is ahead.
 

@@ -181,6 +181,22 @@ test "a certain match is preferred to an earlier, uncertain one" {
   expect matched_ids(spans, pattern) == ["checkout", "reserve", "charge 2"]
 }
 
+test "a tolerance loosens the bounds on the clocks, but timings take the recorded times as exact" {
+  // The read really ran from 1.0 to 5.9 ms, and the write from 5.1 to 9.0 ms.
+  ms = 1_000_000
+  spans = [
+    span("job", "", 0, 10 * ms),
+    span("read", "job", 1 * ms, 5 * ms),
+    span("write", "job", 5 * ms, 9 * ms),
+  ]
+
+  pattern = op("job").containing_in_order([op("read"), op("write")])
+  expect check(CallTree(spans, tolerance: 1ms), pattern) is :matched(_)
+
+  remote = op("checkout").containing_in_order([op("reserve"), op("charge")])
+  expect check(CallTree(remote_spans(40), tolerance: 1us), remote) is :uncertain(_)
+}
+
 test "a loosely bounded step doesn't hide that the steps around it are reversed" {
   spans = [
     span("job", "", 0, 100),

@@ -1,13 +1,23 @@
 // Generates small traces and patterns. They have few names and times, so that ties are common.
 
-import calltree { Pattern, Span, any_op, op }
+import calltree { CallTree, Pattern, Span, any_op, op }
 import random { Rng }
-import ./model { Node, Rule, Sketch, machines }
+import ./model { Node, Rule, Sketch, World, machines }
 
 const names: List<Text> = ["a", "b"]
 
-// What really happened, and the part of it that was collected.
-pub data Run { spans: List<Span>, errors: [Int; 3], collected: List<Span> }
+// What really happened, and the part of it that was collected. Every time is a multiple of `tick`.
+pub data Run {
+  spans: List<Span>,
+  errors: [Int; 3],
+  collected: List<Span>,
+  tolerance: Duration,
+  tick: Int,
+}
+
+pub fn Run.tree(self) -> CallTree { CallTree(@collected, @tolerance) }
+
+pub fn Run.observed(self) -> World { model.observed(@collected, @tolerance, @tick) }
 
 fn random_attributes(edit rng: Rng) -> List<(Text, Text)> {
   var attributes = List<(Text, Text)>()
@@ -22,7 +32,9 @@ fn random_attributes(edit rng: Rng) -> List<(Text, Text)> {
 }
 
 pub fn random_run(edit rng: Rng) -> Run {
-  errors = [0, rng.between(-3, 3), rng.between(-3, 3)]
+  // A tolerance is in whole microseconds, so a run that has one counts in those.
+  (slack, tick) = if rng.chance(0.3) { (rng.between(1, 2), 1000) } else { (0, 1) }
+  errors = [0, rng.between(-3, 3) * tick, rng.between(-3, 3) * tick]
   machine_count = 1 + max(rng.below(3), rng.below(3))
   var spans = List<Span>(), true_times = List<(Int, Int)>()
   for index in 0..1 + rng.below(10) {
@@ -33,8 +45,9 @@ pub fn random_run(edit rng: Rng) -> Run {
     }
 
     is_detached = rng.chance(0.1)
-    (low, parent_end) = parent.map(above => true_times[above]) else (0, 14)
-    high = if is_detached { 14 } else { parent_end }
+    (parent_start, parent_end) = parent.map(above => true_times[above]) else (0, 14)
+    low = max(parent_start - slack, 0)
+    high = if is_detached { 14 } else { min(parent_end + slack, 14) }
     start = if index == 0 { 0 } else { low + rng.below(1 + rng.below(high - low + 1)) }
     end = if index == 0 { 14 } else { start + rng.below(high - start + 1) }
     true_times.push((start, end))
@@ -45,8 +58,8 @@ pub fn random_run(edit rng: Rng) -> Run {
       parent: parent.map(above => spans[above].id),
       name: names[rng.below(names.size)],
       machine: machines[machine],
-      start: start + errors[machine],
-      end: end + errors[machine],
+      start: start * tick + errors[machine],
+      end: end * tick + errors[machine],
       attributes: random_attributes(edit rng),
       is_detached,
     })
@@ -56,7 +69,7 @@ pub fn random_run(edit rng: Rng) -> Run {
   lost = if rng.chance(0.25) { spans[rng.below(spans.size)].parent } else { none }
   var collected = spans.filter(span => span.id != lost)
   rng.shuffle(edit collected)
-  Run { spans, errors, collected }
+  Run { spans, errors, collected, tolerance: slack * 1us, tick }
 }
 
 // A sketch for the model, and the pattern that a user would write for it.

@@ -28,22 +28,27 @@ pub data World { spans: List<Span>, leads: Map<(Text, Text), Set<Int>> }
 // Holds a span's index for each node that's filled.
 pub type Choice = List<Int?>
 
-// All that can be known from the spans alone. The generated times are so small that an error of 50
-// is as good as an unbounded one.
-pub fn observed(spans: [Span]) -> World {
+// All that can be known from the spans alone. Their times and the tolerance are multiples of
+// `tick`, and are so few ticks that an error of 50 is as good as an unbounded one.
+pub fn observed(spans: [Span], tolerance: Duration, tick: Int) -> World {
+  slack = tolerance.micros() * 1000
   var calls = List<(Span, Int, Span, Int)>()
   for child in spans {
     parent = spans.first_where(span => span.id == child.parent) else continue
     calls.push((parent, machine_of(parent), child, machine_of(child)))
   }
 
+  // An error of half a tick stands for all of those between two ticks.
+  step = max(tick / 2, 1)
+  reach = 50 * tick / step
   var allowed = List<[Int; 3]>()
-  for api in -50..=50 {
-    for db in -50..=50 {
-      errors = [0, api, db]
+  for api in -reach..=reach {
+    for db in -reach..=reach {
+      errors = [0, api * step, db * step]
       fits = calls.all(((parent, caller, child, callee)) => {
-        parent.start - errors[caller] <= child.start - errors[callee]
-          and (child.is_detached or child.end - errors[callee] <= parent.end - errors[caller])
+        parent.start - errors[caller] - slack <= child.start - errors[callee]
+          and (child.is_detached
+            or child.end - errors[callee] <= parent.end - errors[caller] + slack)
       })
 
       if fits { allowed.push(errors) }
@@ -65,6 +70,9 @@ pub fn with_errors(spans: [Span], allowed: [[Int; 3]]) -> World {
 }
 
 fn machine_of(span: Span) -> Int { machines.find(span.machine) else panic("an unknown machine") }
+
+// Whether any clock errors explain the spans.
+pub fn World.is_possible(self) -> Bool { @leads.all((_, leads) => not leads.is_empty()) }
 
 pub fn World.is_complete(self) -> Bool {
   @spans.all(child => child.parent is none or @spans.any(span => span.id == child.parent))

@@ -156,7 +156,7 @@ fn expect_true_shortfall(world: World, sketch: Sketch, shortfall: Shortfall) {
 test "the verdict is the model's, and all that's reported with it is true" (seed: u64) {
   var rng = random.new(seed)
   run = random_run(edit rng)
-  (tree, world) = (CallTree(run.collected), model.observed(run.collected))
+  (tree, world) = (run.tree(), run.observed())
   for _ in 0..patterns_per_trace {
     Case { sketch, pattern } = random_case(edit rng, max_roles)
     empty = sketch.empty_choice()
@@ -184,7 +184,7 @@ test "a definite verdict agrees with what really happened, on true clocks with n
 ) {
   var rng = random.new(seed)
   run = random_run(edit rng)
-  (tree, reality) = (CallTree(run.collected), model.with_errors(run.spans, [run.errors]))
+  (tree, reality) = (run.tree(), model.with_errors(run.spans, [run.errors]))
   for _ in 0..patterns_per_trace {
     Case { sketch, pattern } = random_case(edit rng, max_roles)
     truth = truth_of(check(tree, pattern))
@@ -197,18 +197,31 @@ test "shuffling or repeating spans changes nothing that's reported" (seed: u64) 
   run = random_run(edit rng)
   var shuffled = run.collected + rng.sample(run.collected, rng.below(run.collected.size + 1))
   rng.shuffle(edit shuffled)
-  (tree, other) = (CallTree(run.collected), CallTree(shuffled))
+  (tree, other) = (run.tree(), CallTree(shuffled, run.tolerance))
   for _ in 0..patterns_per_trace {
     pattern = random_case(edit rng, max_roles).pattern
     expect check(tree, pattern) == check(other, pattern)
   }
 }
 
+test "spans are refused just when no clock errors would put them inside their parents" (seed: u64) {
+  var rng = random.new(seed)
+  var run = random_run(edit rng)
+  edit moved = run.collected[rng.below(run.collected.size)]
+  moved.start -= rng.below(4) * run.tick
+  moved.end += rng.below(4) * run.tick
+
+  if run.observed().is_possible() {
+    expect run.tree() succeeds
+  } else {
+    expect run.tree() fails :outside_parent(_)
+  }
+}
+
 test "the generated cases reach every kind of answer" {
   var rng = random.new(1), seen = Map<Text, Int>()
   for _ in 0..1500 {
-    verdict =
-      check(CallTree(random_run(edit rng).collected), random_case(edit rng, max_roles).pattern)
+    verdict = check(random_run(edit rng).tree(), random_case(edit rng, max_roles).pattern)
     match verdict {
       :matched(found) => if found.filled.size > 3 { seen.increment("a large match") }
       :uncertain(shortfall) | :mismatched(shortfall) => {
