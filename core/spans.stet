@@ -35,6 +35,26 @@ pub SpanError is Shown {
   }
 }
 
+// Whether following parent links up from `span`, through these spans, reaches `ancestor`.
+pub spec fn lies_under(spans: [Span], span: Span, ancestor: Span) -> Bool {
+  is_within_levels(spans, span, ancestor, spans.size)
+}
+
+pub spec fn is_within_levels(spans: [Span], span: Span, ancestor: Span, levels: Int) -> Bool {
+  decreases levels
+
+  if levels <= 0 { return false }
+  span.parent == ancestor.id or any parent in spans {
+    span.parent == parent.id and is_within_levels(spans, parent, ancestor, levels - 1)
+  }
+}
+
+pub spec fn have_unique_ids(spans: [Span]) -> Bool {
+  every i in 0..spans.size {
+    every j in 0..spans.size { i == j or spans[i].id != spans[j].id }
+  }
+}
+
 // Sorts the spans by id, and drops exact repeats, which an exporter sends when it retries. All
 // later work starts from this list, so the order that the spans came in can't affect it.
 pub fn canonical(spans: [Span]) -> List<Span> {

@@ -1,7 +1,7 @@
 // Rebuilds the call tree from the spans' parent links, and bounds the clocks' errors from it.
 
 import ./clocks { Clocks, Limit, Machine, Skew }
-import ./spans { Span, SpanError, canonical }
+import ./spans { Span, SpanError, canonical, have_unique_ids, is_within_levels, lies_under }
 import ./timing { Certainty, Period, Relation }
 
 // A span's place in a depth-first walk of the tree. Its descendants take the places just after it.
@@ -20,6 +20,16 @@ pub type CallTree {
   clocks: Clocks,
   start_ranks: List<Int>,
 }
+  claim have_unique_ids(@spans)
+  claim @subtree_ends.size == @spans.size
+  claim every top, end in @subtree_ends { is_subtree(@spans, top, end) }
+
+// Whether each span between `top` and `end` is a child of an earlier one, from `top` on.
+spec fn is_subtree(spans: [Span], top: Position, end: Position) -> Bool {
+  0 <= top < end <= spans.size and every child in top + 1..end {
+    any parent in top..child { spans[child].parent == spans[parent].id }
+  }
+}
 
 pub spec fn has_every_parent(spans: [Span]) -> Bool {
   every child in spans {
@@ -29,30 +39,26 @@ pub spec fn has_every_parent(spans: [Span]) -> Bool {
   }
 }
 
+pub spec fn have_same_spans(a: [Span], b: [Span]) -> Bool {
+  (every span in a { b.has(span) }) and (every span in b { a.has(span) })
+}
+
 // `tolerance` is how far a child may stick out of its parent, for clocks that round or drift.
 pub fn CallTree.new(spans: [Span], tolerance: Duration = 0s) -> CallTree fails SpanError {
   require tolerance >= 0s
   claim if succeeds { result.missing_parents.is_empty() == has_every_parent(spans) }
+  claim if succeeds { have_same_spans(result.spans, spans) }
 
   rebuild(canonical(spans), i128(tolerance.micros()) * 1000)
 }
 
 fn rebuild(spans: [Span], tolerance: i128) -> CallTree {
   claim if succeeds { result.missing_parents.is_empty() == has_every_parent(spans) }
+  claim if succeeds { have_same_spans(result.spans, spans) }
 
-  var index_of = Map<Str, Int>()
-  for index, span in spans {
-    if index_of.has(span.id) { fail SpanError.conflicting_id(span.id) }
-    if span.end < span.start { fail SpanError.ends_before_start(span.id) }
-    index_of[span.id] = index
-  }
-
-  parents = spans.map(span => index_of.get(try span.parent))
+  parents = parents_of(spans)
   order = depth_first_order(spans, parents)
-  var sizes = List.filled(spans.size, 1)
-  for index in reverse order {
-    if parents[index] is some(parent) { sizes[parent] += sizes[index] }
-  }
+  ordered = order.map(index => spans[index])
 
   var machine_named = Map<Text, Machine>(), machines = List.filled(spans.size, 0)
   for index in order {
@@ -69,14 +75,55 @@ fn rebuild(spans: [Span], tolerance: i128) -> CallTree {
   starts = order.map(index => spans[index].start - machine_clocks.plausible_errors[machines[index]])
 
   CallTree {
-    spans: order.map(index => spans[index]),
+    subtree_ends: subtree_ends_of(ordered),
+    spans: ordered,
     missing_parents: missing_parents_of(spans),
-    subtree_ends: List.filled_by(order.size, position => position + sizes[order[position]]),
     machines: order.map(index => machines[index]),
     clocks: machine_clocks,
     start_ranks: ranks(starts),
     machine_named,
   }
+}
+
+// The index of each span's parent, if that's among the spans.
+fn parents_of(spans: [Span]) -> List<Int?> {
+  claim if succeeds { have_unique_ids(spans) }
+
+  var index_of = Map<Str, Int>()
+  for index, span in spans {
+    invariant every earlier in 0..index { index_of.get(spans[earlier].id) == earlier }
+
+    if index_of.has(span.id) { fail SpanError.conflicting_id(span.id) }
+    if span.end < span.start { fail SpanError.ends_before_start(span.id) }
+    index_of[span.id] = index
+  }
+
+  spans.map(span => index_of.get(try span.parent))
+}
+
+// The spans are in depth-first order, so each child of a span starts where the last one's
+// descendants end.
+fn subtree_ends_of(spans: [Span]) -> List<Position> {
+  claim result.size == spans.size
+  claim every top, end in result { is_subtree(spans, top, end) }
+
+  var ends = List.filled(spans.size, 0)
+  for top in reverse 0..spans.size {
+    invariant ends.size == spans.size
+    invariant every later in top..spans.size { is_subtree(spans, later, ends[later]) }
+
+    var end = top + 1
+    while end < spans.size and spans[end].parent == spans[top].id {
+      invariant is_subtree(spans, top, end)
+      decreases spans.size - end
+
+      end = ends[end]
+    }
+
+    ends[top] = end
+  }
+
+  ends
 }
 
 fn missing_parents_of(spans: [Span]) -> List<Text> {
@@ -99,8 +146,19 @@ fn ranks(times: [i128]) -> List<Int> {
   rank_of
 }
 
+spec fn has_no_repeats(indexes: [Int]) -> Bool {
+  every i in 0..indexes.size {
+    every j in 0..i { indexes[i] != indexes[j] }
+  }
+}
+
 // Lists the spans' indexes. It doesn't recurse, since a trace may be of any depth.
 fn depth_first_order(spans: [Span], parents: [Int?]) -> List<Int> {
+  claim if succeeds { has_no_repeats(result) }
+  claim if succeeds {
+    every index in 0..spans.size { result.has(index) }
+  }
+
   var by_start = List.filled_by(spans.size, index => index)
   by_start.sort_by_int(index => spans[index].start)
 
@@ -111,7 +169,12 @@ fn depth_first_order(spans: [Span], parents: [Int?]) -> List<Int> {
   }
 
   var order = List<Int>(), is_reached = List.filled(spans.size, false)
-  for _ in spans {
+  for step in 0..spans.size {
+    invariant order.size == step and is_reached.size == spans.size
+    invariant every index in 0..spans.size { is_reached[index] == order.has(index) }
+    invariant is_reached.count_of(true) <= step
+    invariant is_reached.count_of(true) < step or has_no_repeats(order)
+
     index = pending.pop() else break
     order.push(index)
     is_reached[index] = true
@@ -173,8 +236,48 @@ internal fn CallTree.subtree_end(self, position: Position) -> Position { @subtre
 // Orders all spans by a guess at their true starts. It only guides the search, and decides nothing.
 internal fn CallTree.start_rank(self, position: Position) -> Int { @start_ranks[position] }
 
+internal spec fn CallTree.is_under(self, position: Position, ancestor: Position) -> Bool {
+  0 <= ancestor < @spans.size and ancestor < position < @subtree_ends[ancestor]
+}
+
+// The search goes by positions, and they agree with the parent links.
+internal proof fn under_by_links(tree: CallTree, position: Position, ancestor: Position) {
+  require tree.is_under(position, ancestor)
+  claim position < tree.spans.size
+  claim lies_under(tree.spans, tree.spans[position], tree.spans[ancestor])
+
+  climb(tree.spans, position, ancestor, tree.subtree_ends[ancestor], tree.spans.size)
+}
+
+proof fn climb(spans: [Span], position: Position, top: Position, end: Position, levels: Int) {
+  require is_subtree(spans, top, end), top < position < end, position - top <= levels
+  claim is_within_levels(spans, spans[position], spans[top], levels)
+  decreases position
+
+  prove every parent in top + 1..position {
+    is_within_levels(spans, spans[parent], spans[top], levels - 1)
+  } by {
+    climb(spans, parent, top, end, levels - 1)
+  }
+}
+
+pub spec fn is_ascending(positions: [Position]) -> Bool {
+  every i in 0..positions.size {
+    every j in 0..i { positions[j] < positions[i] }
+  }
+}
+
+// Whether `kept` has some of the positions, and is still in ascending order.
+pub spec fn narrows(kept: [Position], positions: [Position]) -> Bool {
+  is_ascending(kept) and every position in kept { positions.has(position) }
+}
+
 // Picks out a span's descendants from a list of positions in ascending order.
 internal fn CallTree.under(self, ancestor: Position, positions: [Position]) -> [Position] {
+  claim if is_ascending(positions) {
+    narrows(result, positions) and every position in result { @is_under(position, ancestor) }
+  }
+
   first = positions.partition_point(position => position <= ancestor)
   later = positions[first..]
   later[..later.partition_point(position => position < @subtree_end(ancestor))]
