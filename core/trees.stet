@@ -1,6 +1,7 @@
 // Rebuilds the call tree from the spans' parent links, and bounds the clocks' errors from it.
 
-import ./clocks { Clocks, Limit, Machine, Skew }
+import ./clocks { Clocks, Limit, Machine, Skew, keeps_limits, true_lead }
+import ./reality { ClockErrors, error_on, ran_inside_parents, really }
 import ./spans { Span, SpanError, canonical, have_unique_ids, is_within_levels, lies_under }
 import ./timing { Certainty, Period, Relation }
 
@@ -23,12 +24,41 @@ pub type CallTree {
   claim have_unique_ids(@spans)
   claim @subtree_ends.size == @spans.size
   claim every top, end in @subtree_ends { is_subtree(@spans, top, end) }
+  claim is_numbering(@machine_named, @machines, @spans)
 
 // Whether each span between `top` and `end` is a child of an earlier one, from `top` on.
 spec fn is_subtree(spans: [Span], top: Position, end: Position) -> Bool {
   0 <= top < end <= spans.size and every child in top + 1..end {
     any parent in top..child { spans[child].parent == spans[parent].id }
   }
+}
+
+// Whether the machines are numbered in the Map's order, and `machines` has each span's number.
+spec fn is_numbering(
+  machine_named: Map<Text, Machine>,
+  machines: [Machine],
+  spans: [Span],
+) -> Bool {
+  machines.size == spans.size
+    and (every number, entry in machine_named.entry_list() { entry.value == number })
+    and (every index, span in spans { machine_named.get(span.machine) == machines[index] })
+}
+
+// Lists the errors by their machines' numbers.
+spec fn numbered(errors: ClockErrors, machine_named: Map<Text, Machine>) -> [i128] {
+  machine_named.entry_list().map(entry => i128(errors.get(entry.key) else 0))
+}
+
+proof fn error_by_number(errors: ClockErrors, machine_named: Map<Text, Machine>) {
+  require every number, entry in machine_named.entry_list() { entry.value == number }
+  claim every name, number in machine_named {
+    (numbered(errors, machine_named).get(number) else 0) == error_on(name, errors)
+  }
+}
+
+// Whether these true errors are within all of the tree's bounds.
+pub spec fn CallTree.allows(self, errors: ClockErrors) -> Bool {
+  @clocks.allow(numbered(errors, @machine_named))
 }
 
 pub spec fn has_every_parent(spans: [Span]) -> Bool {
@@ -48,27 +78,47 @@ pub fn CallTree.new(spans: [Span], tolerance: Duration = 0s) -> CallTree fails S
   require tolerance >= 0s
   claim if succeeds { result.missing_parents.is_empty() == has_every_parent(spans) }
   claim if succeeds { have_same_spans(result.spans, spans) }
+  claim if succeeds {
+    every errors: ClockErrors {
+      if ran_inside_parents(spans, errors, tolerance) { result.allows(errors) }
+    }
+  }
 
-  rebuild(canonical(spans), i128(tolerance.micros()) * 1000)
+  rebuild(canonical(spans), tolerance)
 }
 
-fn rebuild(spans: [Span], tolerance: i128) -> CallTree {
+fn rebuild(spans: [Span], tolerance: Duration) -> CallTree {
   claim if succeeds { result.missing_parents.is_empty() == has_every_parent(spans) }
   claim if succeeds { have_same_spans(result.spans, spans) }
+  claim if succeeds {
+    every errors: ClockErrors {
+      if ran_inside_parents(spans, errors, tolerance) { result.allows(errors) }
+    }
+  }
 
   parents = parents_of(spans)
   order = depth_first_order(spans, parents)
   ordered = order.map(index => spans[index])
+  (machine_named, machines) = number_machines(spans)
 
-  var machine_named = Map<Text, Machine>(), machines = List.filled(spans.size, 0)
-  for index in order {
-    machines[index] = machine_named.get_or_insert(spans[index].machine, machine_named.size)
-  }
-
+  slack = i128(tolerance.micros()) * 1000
   var evidence = Evidence {}
   for index in order {
+    invariant every errors: ClockErrors {
+      if ran_inside_parents(spans, errors, tolerance) {
+        evidence.allows(numbered(errors, machine_named))
+      }
+    }
+
     parent = parents[index] else continue
-    evidence.add_call(spans[parent], machines[parent], spans[index], machines[index], tolerance)
+    prove every errors: ClockErrors {
+      true_lead(numbered(errors, machine_named), machines[parent], machines[index])
+        == error_on(spans[index].machine, errors) - error_on(spans[parent].machine, errors)
+    } by {
+      error_by_number(errors, machine_named)
+    }
+
+    evidence.add_call(spans[parent], machines[parent], spans[index], machines[index], slack)
   }
 
   machine_clocks = evidence.to_clocks(machine_named.size)
@@ -88,10 +138,18 @@ fn rebuild(spans: [Span], tolerance: i128) -> CallTree {
 // The index of each span's parent, if that's among the spans.
 fn parents_of(spans: [Span]) -> List<Int?> {
   claim if succeeds { have_unique_ids(spans) }
+  claim if succeeds {
+    result.size == spans.size and every child, found in result {
+      if found is some(parent) {
+        0 <= parent < spans.size and spans[child].parent == spans[parent].id
+      }
+    }
+  }
 
   var index_of = Map<Str, Int>()
   for index, span in spans {
     invariant every earlier in 0..index { index_of.get(spans[earlier].id) == earlier }
+    invariant every id, earlier in index_of { 0 <= earlier < index and spans[earlier].id == id }
 
     if index_of.has(span.id) { fail SpanError.conflicting_id(span.id) }
     if span.end < span.start { fail SpanError.ends_before_start(span.id) }
@@ -99,6 +157,20 @@ fn parents_of(spans: [Span]) -> List<Int?> {
   }
 
   spans.map(span => index_of.get(try span.parent))
+}
+
+// Returns each machine's number by its name, and each span's machine.
+fn number_machines(spans: [Span]) -> (Map<Text, Machine>, List<Machine>) {
+  claim is_numbering(result.0, result.1, spans)
+
+  var machine_named = Map<Text, Machine>(), machines = List<Machine>()
+  for index, span in spans {
+    invariant is_numbering(machine_named, machines, spans[..index])
+
+    machines.push(machine_named.get_or_insert(span.machine, machine_named.size))
+  }
+
+  (machine_named, machines)
 }
 
 // The spans are in depth-first order, so each child of a span starts where the last one's
@@ -197,6 +269,10 @@ fn depth_first_order(spans: [Span], parents: [Int?]) -> List<Int> {
 // The tightest limit that's been seen for each ordered pair of machines, and the child that set it.
 type Evidence { tightest: Map<(Machine, Machine), (i128, Text)> = Map() }
 
+spec fn Evidence.allows(self, errors: [i128]) -> Bool {
+  every pair, limit in @tightest { true_lead(errors, pair.0, pair.1) <= limit.0 }
+}
+
 // A child starts after its parent does, which limits how far ahead its clock is. It also ends
 // before its parent does, which limits how far behind.
 fn Evidence.add_call(
@@ -214,11 +290,21 @@ fn Evidence.add_call(
 }
 
 fn Evidence.add(edit self, from: Machine, to: Machine, lead: i128, child: Str) {
+  claim every errors: List<i128> {
+    if (old self).allows(errors) and true_lead(errors, from, to) <= lead { @allows(errors) }
+  }
+
   if @tightest.get((from, to)) is some((known, _)) and known <= lead { return }
   @tightest[(from, to)] = (lead, child)
 }
 
 fn Evidence.to_clocks(self, machine_count: Size) -> Clocks {
+  claim if succeeds {
+    every errors: List<i128> {
+      if @allows(errors) { result.allow(errors) }
+    }
+  }
+
   limits = @tightest.map(((from, to), (lead, _)) => Limit { from, to, lead })
   Clocks(machine_count, limits) catch contradiction {
     children = @tightest.map((_, (_, child)) => child)
@@ -286,10 +372,24 @@ internal fn CallTree.under(self, ancestor: Position, positions: [Position]) -> [
 // How far the clock of `machine` may be ahead of the clock of `reference`. Returns none if either
 // of them recorded no span.
 pub fn CallTree.clock_skew(self, reference: Str, machine: Str) -> Skew? {
+  claim every errors: ClockErrors {
+    if @allows(errors) and result is some(skew) {
+      skew.allows(error_on(machine, errors) - error_on(reference, errors))
+    }
+  }
+
   @clocks.skew(try @machine_named.get(reference), try @machine_named.get(machine))
 }
 
 internal fn CallTree.skew_between(self, first: Position, second: Position) -> Skew {
+  claim every errors: ClockErrors {
+    if @allows(errors) {
+      result.allows(
+        error_on(@spans[second].machine, errors) - error_on(@spans[first].machine, errors)
+      )
+    }
+  }
+
   @clocks.skew(@machines[first], @machines[second])
 }
 
@@ -299,6 +399,13 @@ internal fn CallTree.judge(
   first: Position,
   second: Position,
 ) -> Certainty {
+  // An answer is only definite if it's right for any true errors.
+  claim every errors: ClockErrors {
+    if @spans.get(first) is some(a) and @spans.get(second) is some(b) and @allows(errors) {
+      result == :uncertain or really(relation, a, b, errors) == (result == :certain)
+    }
+  }
+
   // Otherwise any write would count as "a write that overlaps this one".
   if first == second { return :impossible }
   timing.judge(relation, @period(first), @period(second), @skew_between(first, second))
