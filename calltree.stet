@@ -48,6 +48,9 @@ pub NoMatch is Shown {
 
 // For a test that should only pass on a certain match. Its failure explains itself.
 pub fn assert_match(tree: CallTree, pattern: Pattern) -> ignorable Match fails NoMatch {
+  // While a parent is missing, an assertion that something never happened fails.
+  claim if pattern.forbids_something() and not tree.missing_parents.is_empty() { fails }
+
   verdict = check(tree, pattern)
   match verdict {
     :matched(found) => found

@@ -28,6 +28,24 @@ pub type Pattern {
   internal readonly roles: List<Role>,
   internal readonly timings: Set<Timing> = Set(),
 }
+  claim not @roles.is_empty() and @roles[0].size == @roles.size
+  claim every id in 0..@roles.size { is_in_place(@roles, id) }
+  claim every timing in @timings {
+    0 <= timing.first < @roles.size and 0 <= timing.second < @roles.size
+  }
+
+// A role is within its parent's range, and shares its scope unless it starts a forbidden part.
+spec fn is_in_place(roles: [Role], id: RoleId) -> Bool {
+  role = roles.get(id) else return false
+  parent = role.parent else return id == 0 and role.scope == 0
+  0 <= parent < id < parent + roles[parent].size
+    and 0 <= role.scope <= id
+    and (role.scope == id or role.scope == roles[parent].scope)
+}
+
+pub spec fn Pattern.forbids_something(self) -> Bool {
+  any role in @roles { role.scope != 0 }
+}
 
 // Why a timing relation was refused. Each case holds the role names at fault.
 pub type PatternError =
@@ -49,7 +67,15 @@ pub PatternError is Shown {
   }
 }
 
+pub spec fn Selector.describes(self, span: Span) -> Bool {
+  (@name is none or @name == span.name)
+    and (@machine is none or @machine == span.machine)
+    and every wanted in @attributes { span.attributes.has(wanted) }
+}
+
 pub fn Selector.accepts(self, span: Span) -> Bool {
+  claim result == @describes(span)
+
   if @name is some(name) and name != span.name { return false }
   if @machine is some(machine) and machine != span.machine { return false }
   @attributes.all(attribute => span.attributes.has(attribute))
@@ -88,6 +114,8 @@ pub fn Pattern.containing(take self, part: Pattern) -> Pattern {
 // Forbids any descendant that matches `part`, even one that fills a required role. A timing that
 // mentions one of the part's roles narrows what's forbidden, as in "no charge before the reserve".
 pub fn Pattern.without(take self, part: Pattern) -> Pattern {
+  claim result.forbids_something()
+
   top = @nest(part)
   for edit role in @roles[top..] {
     if role.scope == 0 { role.scope = top }
@@ -124,8 +152,18 @@ pub fn Pattern.where_overlapping(take self, first: Str, second: Str) -> Pattern 
 // Relates every pair. With only neighbors, a middle span on a loosely bounded clock would hide that
 // the first and the last are plainly in the wrong order.
 fn Pattern.nest_related(edit self, relation: Relation, parts: [Pattern]) {
+  claim if (old self).forbids_something() or parts.any(part => part.forbids_something()) {
+    @forbids_something()
+  }
+
   var earlier = List<RoleId>()
-  for part in parts {
+  for index, part in parts {
+    invariant every role in earlier { 0 <= role < @roles.size }
+    invariant if (old self).forbids_something()
+        or parts[..index].any(done => done.forbids_something()) {
+      @forbids_something()
+    }
+
     second = @nest(part)
     for first in earlier { @timings.add(Timing { relation, first, second }) }
     earlier.push(second)
@@ -148,6 +186,13 @@ fn Pattern.role_named(self, name: Str) -> RoleId {
 
 // Adds a pattern under the root, and returns the role that its own root became.
 fn Pattern.nest(edit self, part: Pattern) -> RoleId {
+  claim result == old @roles.size and @roles.size == result + part.roles.size
+  claim every id in 0..result { @roles[id].scope == (old @roles)[id].scope }
+  claim every id, role in part.roles { (@roles[result + id].scope == 0) == (role.scope == 0) }
+  claim every id in result + 1..@roles.size {
+    @roles[id].parent is some(parent) and parent >= result
+  }
+
   top = @roles.size
   for role in part.roles {
     parent = role.parent.map(inner => top + inner) else 0
@@ -180,16 +225,42 @@ internal fn Pattern.has_timing(self, timing: Timing) -> Bool {
 
 // The pattern that has only the first `count` required roles, and forbids nothing.
 internal fn Pattern.first_required(self, count: Int) -> Pattern {
+  require count >= 1
+  claim not result.forbids_something()
+
   var new_ids = Map<RoleId, RoleId>(), roles = List<Role>()
   for id, role in @roles {
+    invariant (id == 0) == roles.is_empty()
+    invariant every _, new_id in new_ids { 0 <= new_id < roles.size }
+    invariant every new_id, kept in roles {
+      kept.scope == 0
+        and kept.size == 1
+        and if kept.parent is some(parent) { 0 <= parent < new_id } else { new_id == 0 }
+    }
+
     if role.scope != 0 or roles.size == count { continue }
     new_ids[id] = roles.size
     parent = role.parent.map(parent => new_ids.get(parent) else panic("a role's parent is kept"))
     roles.push(Role { ..role, parent, size: 1 })
   }
 
+  spec unsized = roles
   for id in reverse 0..roles.size {
-    if roles[id].parent is some(parent) { roles[parent].size += roles[id].size }
+    invariant roles.size == unsized.size
+    invariant every other, role in roles {
+      role.parent == unsized[other].parent
+        and role.scope == 0
+        and 1 <= role.size <= roles.size - other
+    }
+
+    invariant every done in id..roles.size {
+      if roles[done].parent is some(parent) { done < parent + roles[parent].size }
+    }
+
+    invariant any outer in 0..max(id, 1) { outer + roles[outer].size == roles.size }
+
+    parent = roles[id].parent else continue
+    roles[parent].size = max(roles[parent].size, id + roles[id].size - parent)
   }
 
   timings = @timings.filter_map(timing => {

@@ -72,8 +72,8 @@ pub fn Match.span(self, role: Str) -> Span? {
 pub fn decide(tree: CallTree, pattern: Pattern) -> Verdict {
   // While spans are missing, neither the pattern nor a forbidden part is said not to have happened.
   claim if not tree.missing_parents.is_empty() { result is not :mismatched(_) }
-  claim if not tree.missing_parents.is_empty() and result is :matched(_) {
-    every id in 0..pattern.roles[0].size { pattern.roles[id].scope == pattern.roles[0].scope }
+  claim if not tree.missing_parents.is_empty() and pattern.forbids_something() {
+    result is :uncertain(_)
   }
 
   search = Search(tree, pattern)
