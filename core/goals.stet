@@ -2,6 +2,7 @@
 
 import ./patterns { Pattern, RoleId, Timing }
 import ./timing { Relation }
+import ./trees { is_ascending }
 import ./twins { twins_among }
 
 // Roles to fill together with different spans, and the conditions on them. A condition may also
@@ -26,9 +27,40 @@ pub type Tie = contains | is_under | timed(Relation, Bool) | earlier_twin | late
 // A forbidden part of the pattern. It can be looked for once the roles in `needs` are filled.
 pub data Ban { top: RoleId, parent: RoleId, needs: List<RoleId> }
 
+// What the search relies on, in any goal of this pattern.
+pub spec fn Goal.follows(self, pattern: Pattern) -> Bool {
+  is_ascending(@roles)
+    and (every role in @roles { 0 <= role < pattern.roles.size })
+    and (every timing in @timings { @roles.has(timing.first) or @roles.has(timing.second) })
+    and are_links_among(pattern, @roles, @links)
+}
+
+// A role is linked to its parent, and only waits for that or for a later sibling.
+spec fn are_links_among(pattern: Pattern, roles: [RoleId], links: [List<Link>]) -> Bool {
+  links.size == pattern.roles.size and every role in roles {
+    0 <= role < links.size
+      and (every link in links[role] { is_link_among(pattern, roles, role, link) })
+      and if pattern.parent_of(role) is some(parent) and roles.has(parent) {
+        links[role].has(Link { target: parent, tie: :contains })
+      }
+  }
+}
+
+spec fn is_link_among(pattern: Pattern, roles: [RoleId], role: RoleId, link: Link) -> Bool {
+  match link.tie {
+    :contains => pattern.parent_of(role) == link.target
+    :later_twin => roles.has(link.target)
+      and role < link.target
+      and pattern.parent_of(role) == pattern.parent_of(link.target)
+    else => true
+  }
+}
+
 // The goal of filling `top` and the roles under it that share its scope. It leaves out conditions
 // that depend on the rest of that scope.
 pub fn goal_for(pattern: Pattern, top: RoleId) -> Goal {
+  claim result.follows(pattern)
+
   scope = pattern.roles[top].scope
   var roles = List<RoleId>(), bans = List<Ban>()
   for id in top..top + pattern.roles[top].size {
@@ -50,6 +82,10 @@ pub fn goal_for(pattern: Pattern, top: RoleId) -> Goal {
 }
 
 fn links_among(pattern: Pattern, roles: [RoleId], timings: [Timing]) -> List<List<Link>> {
+  claim if is_ascending(roles) and roles.all(role => 0 <= role < pattern.roles.size) {
+    are_links_among(pattern, roles, result)
+  }
+
   var links = List.filled(pattern.roles.size, List<Link>())
   for role in roles[1..] {
     parent = pattern.roles[role].parent else panic("only the root has no parent")

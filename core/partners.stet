@@ -2,7 +2,7 @@
 // comparing every pair.
 
 import ./timing { Period, Relation, Standard }
-import ./trees { CallTree, Position }
+import ./trees { CallTree, Position, is_ascending, narrows }
 
 // Below this many partners, it's quicker to try each than to rule them out in groups.
 const few_partners = 8
@@ -12,6 +12,8 @@ pub data Pairing { tree: read CallTree, relation: Relation, is_first: Bool, stan
 
 // The spans that have at least one partner. Both lists are in ascending order.
 pub fn Pairing.paired(self, spans: [Position], partners: [Position]) -> List<Position> {
+  claim if is_ascending(spans) { narrows(result, spans) }
+
   if partners.size <= few_partners or spans.size == 1 {
     return spans.filter(span => @has_partner(span, partners))
   }

@@ -43,6 +43,8 @@ spec fn is_in_place(roles: [Role], id: RoleId) -> Bool {
     and (role.scope == id or role.scope == roles[parent].scope)
 }
 
+internal spec fn Pattern.parent_of(self, role: RoleId) -> RoleId? { (try @roles.get(role)).parent }
+
 pub spec fn Pattern.forbids_something(self) -> Bool {
   any role in @roles { role.scope != 0 }
 }

@@ -7,9 +7,15 @@ part of search
 // Follows the links from each role whose options have shrunk, until nothing more can be dropped.
 // Returns false if that shows that the goal can't be met.
 fn Search.prune(self, attempt: Attempt, edit options: Options, shrunk: [RoleId]) -> Bool {
+  claim are_narrowed(options, old options)
+
   var pending = Deque.of(copy shrunk)
   while pending.pop_front() is some(source) {
+    invariant are_narrowed(options, old options)
+
     for link in attempt.goal.links[source] {
+      invariant are_narrowed(options, old options)
+
       if link.is_indirect and options[source].size > 1 { continue }
       kept = @supported(link.tie, attempt.standard, options[link.target], options[source])
       if kept.is_empty() { return false }
@@ -22,6 +28,12 @@ fn Search.prune(self, attempt: Attempt, edit options: Options, shrunk: [RoleId])
   has_enough_spans(attempt.goal.roles, options)
 }
 
+spec fn are_narrowed(left: Options, options: Options) -> Bool {
+  left.size == options.size and every role in 0..options.size {
+    if is_ascending(options[role]) { narrows(left[role], options[role]) }
+  }
+}
+
 // The targets that are tied in this way to at least one of the sources.
 fn Search.supported(
   self,
@@ -30,6 +42,8 @@ fn Search.supported(
   targets: [Position],
   sources: [Position],
 ) -> List<Position> {
+  claim if is_ascending(targets) { narrows(result, targets) }
+
   match tie {
     :contains => targets.filter(target => not @tree.under(target, sources).is_empty())
     :is_under => @under_any(sources, targets)
@@ -47,8 +61,14 @@ fn Search.supported(
 }
 
 fn Search.under_any(self, ancestors: [Position], spans: [Position]) -> List<Position> {
+  claim if is_ascending(spans) { narrows(result, spans) }
+
   var found = List<Position>(), covered_to = 0
   for ancestor in ancestors {
+    invariant if is_ascending(spans) {
+      narrows(found, spans) and found.all(span => span < covered_to)
+    }
+
     if ancestor < covered_to { continue }
     found.extend(@tree.under(ancestor, spans))
     covered_to = @tree.subtree_end(ancestor)

@@ -8,7 +8,7 @@ import ./goals { Ban, Goal, Tie, goal_for }
 import ./partners { Pairing }
 import ./patterns { Pattern, RoleId, Timing }
 import ./timing { Certainty, Standard }
-import ./trees { CallTree, Position }
+import ./trees { CallTree, Position, is_ascending, narrows }
 
 // The span that fills each role, if one does.
 pub type Assignment = List<Position?>

@@ -7,6 +7,8 @@ import ./patterns { Pattern, RoleId, Timing }
 // Pairs each of these roles with the nearest earlier one that it could swap places with, if any.
 // The earlier role is first in each pair.
 pub fn twins_among(pattern: Pattern, roles: [RoleId]) -> List<(RoleId, RoleId)> {
+  claim every pair in result { are_siblings_in(pattern, roles, pair.0, pair.1) }
+
   var twins = List<(RoleId, RoleId)>()
   for index, later in roles {
     if roles[..index].last_where(earlier => can_swap(pattern, earlier, later)) is some(earlier) {
@@ -15,6 +17,11 @@ pub fn twins_among(pattern: Pattern, roles: [RoleId]) -> List<(RoleId, RoleId)> 
   }
 
   twins
+}
+
+spec fn are_siblings_in(pattern: Pattern, roles: [RoleId], earlier: RoleId, later: RoleId) -> Bool {
+  pattern.parent_of(earlier) == pattern.parent_of(later)
+    and any j in 0..roles.size { roles[j] == later and roles[..j].has(earlier) }
 }
 
 // Whether the pattern means the same after two roles swap places, with all that's nested in them.
