@@ -27,6 +27,13 @@ pub type Tie = contains | is_under | timed(Relation, Bool) | earlier_twin | late
 // A forbidden part of the pattern. It can be looked for once the roles in `needs` are filled.
 pub data Ban { top: RoleId, parent: RoleId, needs: List<RoleId> }
 
+// Whether the goal has the parent of each of its roles, as the one for the whole pattern does.
+pub spec fn Goal.is_rooted(self, pattern: Pattern) -> Bool {
+  every role in @roles {
+    if pattern.parent_of(role) is some(parent) { @roles.has(parent) }
+  }
+}
+
 // What the search relies on, in any goal of this pattern.
 pub spec fn Goal.follows(self, pattern: Pattern) -> Bool {
   is_ascending(@roles)
@@ -56,14 +63,34 @@ spec fn is_link_among(pattern: Pattern, roles: [RoleId], role: RoleId, link: Lin
   }
 }
 
+pub spec fn Goal.is_for(self, pattern: Pattern, top: RoleId) -> Bool {
+  scope = pattern.scope_of(top)
+  @follows(pattern)
+    and @roles.has(top)
+    and (every role in @roles { top <= role and pattern.scope_of(role) == scope })
+    and (every ban in @bans { pattern.scope_of(ban.top) > scope })
+    and if top == 0 { @has_all_required(pattern) }
+}
+
+spec fn Goal.has_all_required(self, pattern: Pattern) -> Bool {
+  @roles == pattern.required_roles() and @is_rooted(pattern) and every timing in pattern.timings {
+    if @roles.has(timing.first) and @roles.has(timing.second) { @timings.has(timing) }
+  }
+}
+
 // The goal of filling `top` and the roles under it that share its scope. It leaves out conditions
 // that depend on the rest of that scope.
 pub fn goal_for(pattern: Pattern, top: RoleId) -> Goal {
-  claim result.follows(pattern)
+  claim result.is_for(pattern, top)
 
   scope = pattern.roles[top].scope
   var roles = List<RoleId>(), bans = List<Ban>()
   for id in top..top + pattern.roles[top].size {
+    invariant roles == range_list(top, id).filter(role => pattern.scope_of(role) == scope)
+    invariant every role in top..id { roles.has(role) == (pattern.scope_of(role) == scope) }
+    invariant every role in roles { top <= role < id }
+    invariant every ban in bans { pattern.scope_of(ban.top) > scope }
+
     if pattern.roles[id].scope == scope {
       roles.push(id)
     } else if pattern.roles[id].parent is some(parent) and pattern.roles[parent].scope == scope {

@@ -40,10 +40,17 @@ spec fn is_in_place(roles: [Role], id: RoleId) -> Bool {
   parent = role.parent else return id == 0 and role.scope == 0
   0 <= parent < id < parent + roles[parent].size
     and 0 <= role.scope <= id
+    and role.size >= 1
     and (role.scope == id or role.scope == roles[parent].scope)
 }
 
 internal spec fn Pattern.parent_of(self, role: RoleId) -> RoleId? { (try @roles.get(role)).parent }
+
+internal spec fn Pattern.scope_of(self, role: RoleId) -> RoleId { @roles.get(role)?.scope else 0 }
+
+pub spec fn Pattern.required_roles(self) -> [RoleId] {
+  range_list(0, @roles.size).filter(role => @scope_of(role) == 0)
+}
 
 pub spec fn Pattern.forbids_something(self) -> Bool {
   any role in @roles { role.scope != 0 }
@@ -214,8 +221,14 @@ internal fn Pattern.is_within(self, role: RoleId, top: RoleId) -> Bool {
   top <= role < top + @roles[top].size
 }
 
+internal spec fn Pattern.has_forbidden_under(self, top: RoleId) -> Bool {
+  @roles.get(top) is some(role) and any id in top..top + role.size { @scope_of(id) != role.scope }
+}
+
 // Whether a forbidden part is nested in `top`.
 internal fn Pattern.forbids_within(self, top: RoleId) -> Bool {
+  claim result == @has_forbidden_under(top)
+
   @roles[top..top + @roles[top].size].any(role => role.scope != @roles[top].scope)
 }
 

@@ -1,7 +1,7 @@
 // Finds spans to fill a pattern's roles, by backtracking. The problem is NP-complete, so the search
 // is arranged to find out early, and only once, that some part of a pattern can't be matched.
 
-part pruning
+part pruning, soundness
 
 import graph
 import ./goals { Ban, Goal, Tie, goal_for }
@@ -27,8 +27,13 @@ pub type Search {
   // The goal that each role is the top of.
   pub readonly goals: List<Goal>,
 }
+  claim @selected.size == @pattern.roles.size and @goals.size == @pattern.roles.size
+  claim every role, spans in @selected { are_fit_for(@tree, @pattern, role, spans) }
+  claim every top, goal in @goals { goal.is_for(@pattern, top) }
 
 pub fn Search.new(tree: read CallTree, pattern: read Pattern) -> Search {
+  claim identical(result.tree, tree) and identical(result.pattern, pattern)
+
   var selected = List.filled(pattern.roles.size, List<Position>())
   for position, span in tree.spans {
     for id, role in pattern.roles {
@@ -41,6 +46,10 @@ pub fn Search.new(tree: read CallTree, pattern: read Pattern) -> Search {
 }
 
 pub fn Search.find(self, standard: Standard) -> Assignment? {
+  claim if result is some(chosen) {
+    @meets(@goals[0], standard, chosen, List<Position?>.filled(@pattern.roles.size, none))
+  }
+
   @find_under(0, standard, List<Position?>.filled(@pattern.roles.size, none))
 }
 
@@ -48,8 +57,12 @@ pub fn Search.find(self, standard: Standard) -> Assignment? {
 // allow(may-not-terminate): each call fills a role, halves a role's options or enters a forbidden
 // part, so the depth is about the number of roles times the logarithm of the number of spans.
 pub fn Search.find_under(self, top: RoleId, standard: Standard, outer: [Position?]) -> Assignment? {
-  claim if standard == :certain and not @tree.is_complete() and @pattern.forbids_within(top) {
+  claim if standard == :certain and not @tree.is_complete() and @pattern.has_forbidden_under(top) {
     result is none
+  }
+
+  claim if result is some(chosen) and @goals[top].roles.all(role => span_in(outer, role) is none) {
+    @meets(@goals[top], standard, chosen, outer)
   }
 
   // A lost span could be a forbidden one.
@@ -60,6 +73,8 @@ pub fn Search.find_under(self, top: RoleId, standard: Standard, outer: [Position
   roles = @goals[top].roles
   var options = Options.filled(@pattern.roles.size, [])
   for role in roles {
+    invariant @are_selected(options)
+
     options[role] = @under_parent(top, outer, @selected[role])
     if options[role].is_empty() { return none }
   }
@@ -67,6 +82,8 @@ pub fn Search.find_under(self, top: RoleId, standard: Standard, outer: [Position
   // From the inside out, drop each span that can't fill its role even with no rivals. Otherwise it
   // would be tried again for every way to fill the roles around it.
   for role in reverse roles[1..] {
+    invariant @are_selected(options)
+
     if @goals[role].is_unconditional() { continue }
     var attempt = @attempt(role, standard)
     options[role] = options[role].filter(span => {
@@ -76,6 +93,8 @@ pub fn Search.find_under(self, top: RoleId, standard: Standard, outer: [Position
 
   var attempt = @attempt(top, standard)
   for span in options[top] {
+    invariant identical(attempt.goal, @goals[top]) and attempt.standard == standard
+
     if @fill_with(edit attempt, top, span, options, outer) is some(chosen) { return chosen }
   }
 
@@ -110,12 +129,29 @@ fn Search.fill_with(
   options: Options,
   earlier: [Position?],
 ) -> Assignment? {
+  spec goal = old attempt.goal
+  spec standard = old attempt.standard
+  claim identical(attempt.goal, goal) and attempt.standard == standard
+  claim if @is_on_track(goal, standard, options, earlier)
+      and @may_take(goal, role, span, options, earlier) {
+    if result is some(chosen) { @meets(goal, standard, chosen, earlier) }
+  }
+
   var chosen = copy earlier
   chosen[role] = span
   if not @keeps_conditions(attempt.goal, role, attempt.standard, chosen) { return none }
 
+  spec is_fair =
+    @is_on_track(goal, standard, options, earlier) and @may_take(goal, role, span, options, earlier)
+  prove if is_fair { @is_partial_match(goal, standard, chosen) }
+
   var left = Options.filled(options.size, [])
-  for other in attempt.goal.roles {
+  for done, other in attempt.goal.roles {
+    invariant left.size == options.size
+    invariant if is_fair {
+      every each in goal.roles[..done] { @are_open(goal, each, left[each], chosen) }
+    }
+
     left[other] = if other == role {
       [span]
     } else if @pattern.is_within(other, role) {
@@ -128,7 +164,9 @@ fn Search.fill_with(
   }
 
   shrunk = attempt.goal.roles.filter(other => @pattern.is_within(other, role))
+  prove if is_fair { @is_on_track(goal, standard, left, chosen) }
   if not @prune(attempt, edit left, shrunk) { return none }
+  prove if is_fair { @is_on_track(goal, standard, left, chosen) }
   @fill_rest(edit attempt, left, chosen)
 }
 
@@ -138,7 +176,25 @@ fn Search.fill_rest(
   options: Options,
   chosen: [Position?],
 ) -> Assignment? {
-  role = @next_role(attempt, options, chosen) else return copy chosen
+  spec goal = old attempt.goal
+  spec standard = old attempt.standard
+  claim identical(attempt.goal, goal) and attempt.standard == standard
+  claim if @is_on_track(goal, standard, options, chosen) and result is some(found) {
+    @meets(goal, standard, found, chosen)
+  }
+
+  role = @next_role(attempt, options, chosen) else {
+    prove every left in goal.roles {
+      not (goal.follows(@pattern) and goal.is_rooted(@pattern) and span_in(chosen, left) is none)
+    } by {
+      if goal.follows(@pattern) and goal.is_rooted(@pattern) and span_in(chosen, left) is none {
+        some_role_is_ready(@pattern, goal, chosen, left)
+      }
+    }
+
+    return copy chosen
+  }
+
   spans = options[role]
   if @fill_with(edit attempt, role, spans[0], options, chosen) is some(found) { return found }
   attempt.dead_ends[role] += 1
@@ -159,6 +215,11 @@ fn Search.fill_rest(
 
 // Of the roles that are ready to be filled, picks the one that's likeliest to fail.
 fn Search.next_role(self, attempt: Attempt, options: Options, chosen: [Position?]) -> RoleId? {
+  claim match result {
+    some(role) => attempt.goal.roles.has(role) and waits_for_nothing(attempt.goal, role, chosen)
+    none => every role in attempt.goal.roles { not waits_for_nothing(attempt.goal, role, chosen) }
+  }
+
   ready = attempt.goal.roles.filter(role => is_ready(attempt.goal, role, chosen))
   ready.min_by(role => (-attempt.dead_ends[role], options[role].size))
 }
@@ -179,6 +240,12 @@ fn Search.keeps_conditions(
   standard: Standard,
   chosen: [Position?],
 ) -> Bool {
+  claim if result and standard == :certain {
+    every timing in goal.timings {
+      if timing.first == role or timing.second == role { @keeps_timing(timing, chosen) }
+    }
+  }
+
   for timing in goal.timings {
     if not timing.involves(role) { continue }
     if @judge(timing, chosen) is some(certainty) and not standard.accepts(certainty) {

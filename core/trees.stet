@@ -393,6 +393,14 @@ internal fn CallTree.skew_between(self, first: Position, second: Position) -> Sk
   @clocks.skew(@machines[first], @machines[second])
 }
 
+// Whether a relation holds for any true errors that are within the bounds.
+pub spec fn CallTree.is_certain(self, relation: Relation, first: Span, second: Span) -> Bool {
+  opaque
+  every errors: ClockErrors {
+    if @allows(errors) { really(relation, first, second, errors) }
+  }
+}
+
 internal fn CallTree.judge(
   self,
   relation: Relation,
