@@ -36,7 +36,11 @@ pub fn op(name: Str) -> Pattern { patterns.of_one(role: name, name: name) }
 pub fn any_op() -> Pattern { patterns.of_one(role: "any operation", name: none) }
 
 // Searches the tree for the pattern, whose root may be filled by a span at any depth.
-pub fn check(tree: CallTree, pattern: Pattern) -> Verdict { verdicts.decide(tree, pattern) }
+pub fn check(tree: CallTree, pattern: Pattern) -> Verdict {
+  claim if result is :matched(found) { found.is_match(tree, pattern) }
+
+  verdicts.decide(tree, pattern)
+}
 
 // Holds a verdict that's either uncertain or a mismatch. A failing test prints the fields and not
 // the text, and cuts them short, so the reasons come first and are already in words.
@@ -50,6 +54,7 @@ pub NoMatch is Shown {
 pub fn assert_match(tree: CallTree, pattern: Pattern) -> ignorable Match fails NoMatch {
   // While a parent is missing, an assertion that something never happened fails.
   claim if pattern.forbids_something() and not tree.missing_parents.is_empty() { fails }
+  claim if succeeds { result.is_match(tree, pattern) }
 
   verdict = check(tree, pattern)
   match verdict {

@@ -395,7 +395,6 @@ internal fn CallTree.skew_between(self, first: Position, second: Position) -> Sk
 
 // Whether a relation holds for any true errors that are within the bounds.
 pub spec fn CallTree.is_certain(self, relation: Relation, first: Span, second: Span) -> Bool {
-  opaque
   every errors: ClockErrors {
     if @allows(errors) { really(relation, first, second, errors) }
   }

@@ -1,12 +1,13 @@
 // Turns searches into a verdict, and works out what stood in the way of a match.
 
-part wording
+part meaning, wording
 
 import ./clocks { Skew }
 import ./goals { Ban }
 import ./patterns { Pattern, RoleId }
-import ./search { Assignment, Search }
-import ./spans { Span }
+import ./reality { ClockErrors, really }
+import ./search { Assignment, Search, has_no_shared_span, span_in }
+import ./spans { Span, lies_under }
 import ./timing { Certainty, Relation }
 import ./trees { CallTree, Position }
 
@@ -76,8 +77,14 @@ pub fn decide(tree: CallTree, pattern: Pattern) -> Verdict {
     result is :uncertain(_)
   }
 
+  claim if result is :matched(found) { found.is_match(tree, pattern) }
+
   search = Search(tree, pattern)
-  if search.find(:certain) is some(chosen) { return :matched(match_of(search, 0, chosen)) }
+  if search.find(:certain) is some(chosen) {
+    found = match_of(search, 0, chosen)
+    proof reports_a_match(search, chosen, found)
+    return :matched(found)
+  }
 
   var shortfall = match search.find(:possible) {
     some(chosen) => shortfall_of(search, chosen, [])
@@ -170,6 +177,12 @@ fn comparisons(
 }
 
 fn match_of(search: Search, top: RoleId, chosen: [Position?]) -> Match {
+  claim result.reports(
+    search,
+    search.goals[top].roles.filter(role => span_in(chosen, role) is not none),
+    chosen,
+  )
+
   roles = search.goals[top].roles.filter(role => chosen[role] is not none)
   Match { filled: roles.map(role => filled_role(search, chosen, role)) }
 }

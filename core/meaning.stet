@@ -1,0 +1,93 @@
+// What it means for spans to match a pattern, in terms of the spans' own fields. A match lists the
+// required roles in order, so `found.filled[i]` is for the role `pattern.required_roles()[i]`.
+
+part of verdicts
+
+// Whether every required role has one of the spans, with the name, machine and attributes asked
+// for.
+pub spec fn Match.fills_roles(self, pattern: Pattern, spans: [Span]) -> Bool {
+  required = pattern.required_roles()
+  @filled.size == required.size and every i, filled in @filled {
+    pattern.roles.get(required[i]) is some(role)
+      and filled.role == role.name
+      and role.selector.describes(filled.span)
+      and spans.has(filled.span)
+  }
+}
+
+// Whether each role's span is a descendant of the span for that role's parent.
+pub spec fn Match.is_nested(self, pattern: Pattern, spans: [Span]) -> Bool {
+  required = pattern.required_roles()
+  every i, child in @filled {
+    every j, parent in @filled {
+      if required.get(i) is some(inner)
+          and required.get(j) is some(outer)
+          and pattern.parent_of(inner) == outer {
+        lies_under(spans, child.span, parent.span)
+      }
+    }
+  }
+}
+
+// Whether each timing between two required roles held in true time.
+pub spec fn Match.keeps_timings(self, pattern: Pattern, errors: ClockErrors) -> Bool {
+  required = pattern.required_roles()
+  every timing in pattern.timings {
+    every i, first in @filled {
+      every j, second in @filled {
+        if required.get(i) == timing.first and required.get(j) == timing.second {
+          really(timing.relation, first.span, second.span, errors)
+        }
+      }
+    }
+  }
+}
+
+// It says nothing of the pattern's forbidden parts.
+pub spec fn Match.is_match(self, tree: CallTree, pattern: Pattern) -> Bool {
+  @fills_roles(pattern, tree.spans)
+    and @is_nested(pattern, tree.spans)
+    and every errors: ClockErrors {
+      if tree.allows(errors) { @keeps_timings(pattern, errors) }
+    }
+}
+
+// Whether the match lists just these roles, each with the span that was chosen for it.
+spec fn Match.reports(self, search: Search, roles: [RoleId], chosen: [Position?]) -> Bool {
+  @filled.size == roles.size and every i, filled in @filled {
+    span_in(chosen, roles[i]) is some(position)
+      and search.tree.spans.get(position) == filled.span
+      and search.pattern.roles.get(roles[i])?.name == filled.role
+  }
+}
+
+// Carries what the search shows about positions over to the spans that are reported.
+proof fn reports_a_match(search: Search, chosen: [Position?], found: Match) {
+  spec (tree, pattern, goal) = (search.tree, search.pattern, search.goals[0])
+
+  require search.is_partial_match(goal, :certain, chosen)
+  require found.reports(search, goal.roles, chosen)
+
+  claim found.is_match(tree, pattern)
+
+  prove goal.roles == pattern.required_roles()
+  prove found.fills_roles(pattern, tree.spans)
+  prove every position, span in tree.spans {
+    every ancestor, above in tree.spans {
+      if tree.is_under(position, ancestor) { lies_under(tree.spans, span, above) }
+    }
+  } by {
+    trees.under_by_links(tree, position, ancestor)
+  }
+
+  prove found.is_nested(pattern, tree.spans)
+  prove every timing in pattern.timings {
+    every i, first in found.filled {
+      every j, second in found.filled {
+        if goal.roles[i] == timing.first and goal.roles[j] == timing.second {
+          tree.is_certain(timing.relation, first.span, second.span)
+        }
+      }
+    }
+  }
+}
