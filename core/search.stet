@@ -50,6 +50,8 @@ pub fn Search.find(self, standard: Standard) -> Assignment? {
     @meets(@goals[0], standard, chosen, List<Position?>.filled(@pattern.roles.size, none))
   }
 
+  claim if result is some(chosen) { are_all_different(chosen) and @stops_at(0, chosen) }
+
   @find_under(0, standard, List<Position?>.filled(@pattern.roles.size, none))
 }
 

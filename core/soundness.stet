@@ -7,7 +7,7 @@ pub spec fn span_in(chosen: [Position?], role: RoleId) -> Position? {
   if 0 <= role < chosen.size { chosen[role] } else { none }
 }
 
-pub spec fn has_no_shared_span(roles: [RoleId], chosen: [Position?]) -> Bool {
+spec fn has_no_shared_span(roles: [RoleId], chosen: [Position?]) -> Bool {
   every a in roles {
     every b in roles {
       a == b or span_in(chosen, a) is none or span_in(chosen, a) != span_in(chosen, b)
@@ -15,7 +15,26 @@ pub spec fn has_no_shared_span(roles: [RoleId], chosen: [Position?]) -> Bool {
   }
 }
 
-pub spec fn fits(tree: CallTree, pattern: Pattern, role: RoleId, span: Position) -> Bool {
+pub spec fn are_all_different(chosen: [Position?]) -> Bool {
+  every a in 0..chosen.size {
+    every b in 0..chosen.size { a == b or chosen[a] is none or chosen[a] != chosen[b] }
+  }
+}
+
+// Whether each role of the goal for `top` that has a span has it to itself.
+pub spec fn Search.has_own_spans(self, top: RoleId, chosen: [Position?]) -> Bool {
+  goal = @goals.get(top) else return true
+  has_no_shared_span(goal.roles, chosen)
+}
+
+// Whether nothing is filled in the parts that the scope at `top` forbids.
+pub spec fn Search.stops_at(self, top: RoleId, chosen: [Position?]) -> Bool {
+  every role, span in chosen {
+    span is none or @pattern.scope_of(role) <= @pattern.scope_of(top)
+  }
+}
+
+spec fn fits(tree: CallTree, pattern: Pattern, role: RoleId, span: Position) -> Bool {
   pattern.roles.get(role) is some(wanted)
     and tree.spans.get(span) is some(found)
     and wanted.selector.describes(found)

@@ -6,7 +6,7 @@ import ./clocks { Skew }
 import ./goals { Ban }
 import ./patterns { Pattern, RoleId }
 import ./reality { ClockErrors, really }
-import ./search { Assignment, Search, has_no_shared_span, span_in }
+import ./search { Assignment, Search, are_all_different, span_in }
 import ./spans { Span, lies_under }
 import ./timing { Certainty, Relation }
 import ./trees { CallTree, Position }
@@ -23,8 +23,9 @@ pub data Filled { role: Text, span: Span }
 
 // The roles that were filled, in the order that the pattern gives them.
 pub type Match { pub readonly filled: List<Filled> }
-  where every i in 0..filled.size {
-    every j in 0..i { filled[i].span.id != filled[j].span.id }
+  // No span fills two roles, in a whole match, a partial one or that of a forbidden part.
+  claim every i in 0..@filled.size {
+    every j in 0..i { @filled[i].span.id != @filled[j].span.id }
   }
 
 pub Match is Equal
@@ -105,13 +106,21 @@ fn deepest_partial_match(whole: Search) -> Shortfall {
   required = whole.goals[0].roles
   var reached = Assignment()
   for role in 0..required.size {
+    invariant are_all_different(reached)
+
     stage = whole.pattern.first_required(role + 1)
     search = Search(whole.tree, stage)
     reached = search.find(:possible) else return blocked_at(role, search, reached + [none])
   }
 
   var chosen = List<Position?>.filled(whole.pattern.roles.size, none)
-  for index, role in required { chosen[role] = reached[index] }
+  for index, role in required {
+    invariant are_all_different(chosen) and whole.stops_at(0, chosen)
+    invariant every span in chosen { span is none or reached[..index].has(span) }
+
+    chosen[role] = reached[index]
+  }
+
   blockers = whole.goals[0].bans.filter_map(ban => {
     Blocker.forbidden(sighting(whole, ban, try whole.find_under(ban.top, :certain, chosen)))
   })
@@ -121,6 +130,8 @@ fn deepest_partial_match(whole: Search) -> Shortfall {
 
 // Says why the search's last role can't be filled. `reached` fills all of the others.
 fn blocked_at(role: RoleId, search: Search, reached: [Position?]) -> Shortfall {
+  proved require are_all_different(reached) and not search.pattern.forbids_something()
+
   untimed = search.pattern.without_timings_of(role)
   if Search(search.tree, untimed).find(:possible) is some(chosen) {
     blockers = comparisons(search, 0, chosen, :impossible).map(broken => Blocker.mistimed(broken))
@@ -134,12 +145,16 @@ fn blocked_at(role: RoleId, search: Search, reached: [Position?]) -> Shortfall {
 }
 
 fn shortfall_of(search: Search, chosen: [Position?], take blockers: List<Blocker>) -> Shortfall {
+  proved require are_all_different(chosen) and search.stops_at(0, chosen)
+
   Shortfall { partial: match_of(search, 0, chosen), blockers, doubts: doubts_in(search, 0, chosen) }
 }
 
 // What clock error leaves open about the spans that were chosen for the scope at `top`.
 // allow(may-not-terminate): each call goes one forbidden part deeper into the pattern.
 fn doubts_in(search: Search, top: RoleId, chosen: [Position?]) -> List<Doubt> {
+  proved require search.stops_at(top, chosen)
+
   var doubts = comparisons(search, top, chosen, :uncertain).map(open => Doubt.timing(open))
   for ban in search.goals[top].bans {
     if search.find_under(ban.top, :certain, chosen) is not none { continue }
@@ -152,6 +167,8 @@ fn doubts_in(search: Search, top: RoleId, chosen: [Position?]) -> List<Doubt> {
 }
 
 fn sighting(search: Search, ban: Ban, chosen: [Position?]) -> Sighting {
+  proved require search.has_own_spans(ban.top, chosen)
+
   Sighting {
     found: match_of(search, ban.top, chosen),
     under: filled_role(search, chosen, ban.parent),
@@ -177,6 +194,7 @@ fn comparisons(
 }
 
 fn match_of(search: Search, top: RoleId, chosen: [Position?]) -> Match {
+  proved require search.has_own_spans(top, chosen)
   claim result.reports(
     search,
     search.goals[top].roles.filter(role => span_in(chosen, role) is not none),
