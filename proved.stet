@@ -1,6 +1,7 @@
 // Laws that take more than one call to state. This file is only here for its proofs.
 
-import ./calltree { CallTree, Pattern, Span, SpanError }
+import ./calltree { CallTree, Pattern, Span, SpanError, check }
+import ./core/reality { ClockErrors, ran_inside_parents, really }
 import ./core/spans
 
 pub type Outcome = built(CallTree) | refused(SpanError)
@@ -22,6 +23,29 @@ fn build(supplied: [Span], tolerance: Duration) -> Outcome {
   require tolerance >= 0s
 
   :built(CallTree(supplied, tolerance) catch e { return :refused(e) })
+}
+
+// This joins the claims about timing, from the spans that are supplied to the verdict. `errors` may
+// be any under which the children ran inside their parents. If one such makes a required timing
+// false, those spans aren't a match, and if one makes it true, it isn't blamed for a mismatch.
+pub proof fn verdicts_hold_in_true_time(
+  supplied: [Span],
+  tolerance: Duration,
+  pattern: Pattern,
+  errors: ClockErrors,
+) {
+  require tolerance >= 0s, ran_inside_parents(supplied, errors, tolerance)
+  claim if CallTree(supplied, tolerance) returns tree and check(tree, pattern) returns verdict {
+    match verdict {
+      :matched(found) =>
+        found.fills_roles(pattern, supplied) and found.keeps_timings(pattern, errors)
+      :uncertain(shortfall) | :mismatched(shortfall) => every blocker in shortfall.blockers {
+        if blocker is :mistimed(pair) {
+          not really(pair.relation, pair.first.span, pair.second.span, errors)
+        }
+      }
+    }
+  }
 }
 
 // Once `without` has marked a role as forbidden, no later call loses the mark.

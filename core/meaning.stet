@@ -52,6 +52,19 @@ pub spec fn Match.is_match(self, tree: CallTree, pattern: Pattern) -> Bool {
     }
 }
 
+// Whether each timing that's blamed is broken for any true errors that are within the bounds.
+pub spec fn Shortfall.blames_fairly(self, tree: CallTree) -> Bool {
+  every blocker in @blockers {
+    if blocker is :mistimed(pair) { pair.is_ruled_out(tree) }
+  }
+}
+
+spec fn Comparison.is_ruled_out(self, tree: CallTree) -> Bool {
+  every errors: ClockErrors {
+    if tree.allows(errors) { not really(@relation, @first.span, @second.span, errors) }
+  }
+}
+
 // Whether the match lists just these roles, each with the span that was chosen for it.
 spec fn Match.reports(self, search: Search, roles: [RoleId], chosen: [Position?]) -> Bool {
   @filled.size == roles.size and every i, filled in @filled {

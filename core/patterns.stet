@@ -40,7 +40,7 @@ spec fn is_in_place(roles: [Role], id: RoleId) -> Bool {
   parent = role.parent else return id == 0 and role.scope == 0
   0 <= parent < id < parent + roles[parent].size
     and 0 <= role.scope <= id
-    and role.size >= 1
+    and 1 <= role.size <= roles.size - id
     and (role.scope == id or role.scope == roles[parent].scope)
 }
 

@@ -79,6 +79,11 @@ pub fn decide(tree: CallTree, pattern: Pattern) -> Verdict {
   }
 
   claim if result is :matched(found) { found.is_match(tree, pattern) }
+  claim if result is :uncertain(shortfall) | :mismatched(shortfall) {
+    shortfall.blames_fairly(tree)
+  }
+
+  claim if result is :mismatched(shortfall) { not shortfall.blockers.is_empty() }
 
   search = Search(tree, pattern)
   if search.find(:certain) is some(chosen) {
@@ -103,6 +108,8 @@ pub fn decide(tree: CallTree, pattern: Pattern) -> Verdict {
 // Asks for one more required role at a time, until the spans can't supply it. If they supply all of
 // them, then something forbidden is in the way.
 fn deepest_partial_match(whole: Search) -> Shortfall {
+  claim result.blames_fairly(whole.tree)
+
   required = whole.goals[0].roles
   var reached = Assignment()
   for role in 0..required.size {
@@ -131,6 +138,7 @@ fn deepest_partial_match(whole: Search) -> Shortfall {
 // Says why the search's last role can't be filled. `reached` fills all of the others.
 fn blocked_at(role: RoleId, search: Search, reached: [Position?]) -> Shortfall {
   proved require are_all_different(reached) and not search.pattern.forbids_something()
+  claim result.blames_fairly(search.tree)
 
   untimed = search.pattern.without_timings_of(role)
   if Search(search.tree, untimed).find(:possible) is some(chosen) {
@@ -182,6 +190,10 @@ fn comparisons(
   chosen: [Position?],
   certainty: Certainty,
 ) -> List<Comparison> {
+  claim if certainty == :impossible {
+    every pair in result { pair.is_ruled_out(search.tree) }
+  }
+
   search.goals[top].timings.filter_map(timing => {
     if search.judge(timing, chosen) != certainty { return none }
     Comparison {
