@@ -31,13 +31,13 @@ fn random_attributes(edit rng: Rng) -> List<(Text, Text)> {
   attributes
 }
 
-pub fn random_run(edit rng: Rng) -> Run {
+pub fn random_run(edit rng: Rng, max_spans: Int = 10) -> Run {
   // A tolerance is in whole microseconds, so a run that has one counts in those.
   (slack, tick) = if rng.chance(0.3) { (rng.between(1, 2), 1000) } else { (0, 1) }
   errors = [0, rng.between(-3, 3) * tick, rng.between(-3, 3) * tick]
   machine_count = 1 + max(rng.below(3), rng.below(3))
   var spans = List<Span>(), true_times = List<(Int, Int)>()
-  for index in 0..1 + rng.below(10) {
+  for index in 0..1 + rng.below(max_spans) {
     parent = if index == 0 or rng.chance(0.05) {
       none
     } else {

@@ -1,4 +1,5 @@
-// Everyday patterns that plain backtracking would take years to refute.
+// Everyday patterns that plain backtracking would take years to refute, and matches that a search
+// would miss if it cut corners.
 
 import calltree { CallTree, Pattern, Span, Verdict, check, op }
 import ../core/helpers { span }
@@ -57,4 +58,26 @@ test "a pool of nineteen workers never runs twenty reads at once" {
   expect mismatch_depth(spans, op("job").containing_in_parallel(List.filled(20, op("read")))) == 20
   expect verdict_on(spans, op("job").containing_in_parallel(List.filled(19, op("read"))))
     is :matched(_)
+}
+
+test "the one span that will do is found, wherever it is among its rivals" {
+  clear = each(0..50)
+  spans = series("read", 50, 10, 5)
+    + series("write", 50, 10, 5).filter(write => write.id != "write {clear}")
+  pattern = op("job").containing(op("read")).without(op("write")).where_overlapping("read", "write")
+  expect verdict_on(spans, pattern) is :matched(found) and found.span("read")?.id == "read {clear}"
+}
+
+test "the one root that will do is found, wherever it is among its rivals" {
+  in_order = each(0..50)
+  var spans = series("item", 50, 10, 9)
+  for n in 0..50 {
+    (read_at, write_at) = if n == in_order { (n * 10, n * 10 + 5) } else { (n * 10 + 5, n * 10) }
+    spans.push(span("read {n}", "item {n}", read_at, read_at + 2))
+    spans.push(span("write {n}", "item {n}", write_at, write_at + 2))
+  }
+
+  pattern = op("item").containing_in_order([op("read"), op("write")])
+  expect verdict_on(spans, pattern) is :matched(found)
+    and found.span("item")?.id == "item {in_order}"
 }

@@ -153,30 +153,42 @@ fn expect_true_shortfall(world: World, sketch: Sketch, shortfall: Shortfall) {
   expect shortfall.doubts.any(doubt => doubt is :missing_parents(_)) != world.is_complete()
 }
 
+fn expect_model_verdict(tree: CallTree, world: World, case: Case) {
+  Case { sketch, pattern } = case
+  empty = sketch.empty_choice()
+  verdict = check(tree, pattern)
+  expect truth_of(verdict) == happened(world, sketch, 0, empty)
+  expect asserted(tree, pattern) == verdict
+
+  match verdict {
+    :matched(found) => {
+      choice = choice_of(world, found, empty)
+      expect placements(world, sketch, sketch.members(0), empty).has(choice)
+      expect timed(world, sketch, choice, 0) == yes and clean(world, sketch, choice, 0) == yes
+    }
+    :uncertain(shortfall) => {
+      expect not shortfall.doubts.is_empty()
+      expect_true_shortfall(world, sketch, shortfall)
+    }
+    :mismatched(shortfall) => expect_true_shortfall(world, sketch, shortfall)
+  }
+}
+
 test "the verdict is the model's, and all that's reported with it is true" (seed: u64) {
   var rng = random.new(seed)
   run = random_run(edit rng)
   (tree, world) = (run.tree(), run.observed())
   for _ in 0..patterns_per_trace {
-    Case { sketch, pattern } = random_case(edit rng, max_roles)
-    empty = sketch.empty_choice()
-    verdict = check(tree, pattern)
-    expect truth_of(verdict) == happened(world, sketch, 0, empty)
-    expect asserted(tree, pattern) == verdict
-
-    match verdict {
-      :matched(found) => {
-        choice = choice_of(world, found, empty)
-        expect placements(world, sketch, sketch.members(0), empty).has(choice)
-        expect timed(world, sketch, choice, 0) == yes and clean(world, sketch, choice, 0) == yes
-      }
-      :uncertain(shortfall) => {
-        expect not shortfall.doubts.is_empty()
-        expect_true_shortfall(world, sketch, shortfall)
-      }
-      :mismatched(shortfall) => expect_true_shortfall(world, sketch, shortfall)
-    }
+    expect_model_verdict(tree, world, random_case(edit rng, max_roles))
   }
+}
+
+// The search only rules out options in groups when a role has many.
+test "the verdict is the model's on a crowded trace" (seed: u64) {
+  var rng = random.new(seed)
+  run = random_run(edit rng, max_spans: 40)
+  (tree, world) = (run.tree(), run.observed())
+  for _ in 0..10 { expect_model_verdict(tree, world, random_case(edit rng, 3)) }
 }
 
 test "a definite verdict agrees with what really happened, on true clocks with no span lost" (
