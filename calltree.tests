@@ -61,6 +61,12 @@ test "no span fills two roles" {
   expect mismatch(checkout_spans(), op("log").containing(op("log"))).blockers is [:absent(_)]
 }
 
+test "a name that roles share gives the first of their spans" {
+  found =
+    assert_match(CallTree(checkout_spans()), op("checkout").containing(op("log").named("checkout")))
+  expect found.span("checkout")?.id == "checkout"
+}
+
 test "a loose role gives up the span that a stricter one needs" {
   spans = [
     span("job", "", 0, 9),
@@ -134,6 +140,12 @@ test "a relation that's plainly broken blocks the match, and names both spans" {
 
   together = op("checkout").containing_in_parallel([op("charge"), op("reserve")])
   expect mismatch(checkout_spans(), together).blockers is [:mistimed(_)]
+}
+
+test "each relation that the next span breaks is a blocker, and a reason" {
+  pattern = op("checkout").containing_in_order([op("reserve"), op("charge"), op("lookup")])
+  shortfall = mismatch(checkout_spans(), pattern)
+  expect shortfall.blockers is [:mistimed(_), :mistimed(_)] and shortfall.reasons().size == 2
 }
 
 test "roles at different depths are related by name" {
@@ -292,6 +304,11 @@ test "a doubt is reported from a forbidden part inside another" {
 test "roles in separate forbidden parts can't be compared" {
   pattern = op("job").without(op("read")).without(op("write"))
   expect pattern.where_before("read", "write") fails :separately_forbidden("read", "write")
+
+  nested = op("job").without(op("retry").without(op("read"))).without(op("write"))
+  expect nested.where_before("read", "write") fails :separately_forbidden("read", "write")
+  expect nested.where_before("write", "read") fails :separately_forbidden("write", "read")
+  expect nested.where_before("read", "retry") succeeds
 }
 
 test "an assertion fails unless the match is certain" {
@@ -344,6 +361,7 @@ test "each doubt is put into words" {
     span("read", "job", 1, 2),
     Span { ..span("write", "job", 3, 4, "db"), is_detached: true },
     span("log", "x7", 5, 6),
+    span("log 2", "x8", 5, 6),
   ]
 
   pattern = op("job").containing(op("read")).without(op("write")).where_overlapping("read", "write")
@@ -354,6 +372,19 @@ test "each doubt is put into words" {
     "  in doubt: job (span job on web) may contain the forbidden write (span write on db)",
     "  in doubt: read (span read on web) may or may not overlap write (span write on db), "
       + "as the clock of db minus that of web is at most 3 ns",
-    "  in doubt: spans were lost, including x7",
+    "  in doubt: spans were lost, including x7, x8",
   ]
+}
+
+test "a bound on the clocks is put into words, in the largest unit that loses nothing" {
+  (start, amount) = each((7, "7 ns"), (7000, "7 us"), (7_001_000, "7001 us"), (7_000_000, "7 ms"))
+  spans = [
+    span("job", "", 0, 9),
+    Span { ..span("write", "job", start, start + 1, "db"), is_detached: true },
+  ]
+  pattern = op("job").containing(op("write"))
+  expect last_line(spans, pattern.where_overlapping("job", "write"))
+    .ends_with("the clock of db minus that of web is at most {amount}")
+  expect last_line(spans, pattern.where_overlapping("write", "job"))
+    .ends_with("the clock of web minus that of db is at least -{amount}")
 }

@@ -31,6 +31,7 @@ test "a span that was sent twice counts once" {
 test "spans that can't form a tree are refused" {
   expect CallTree([span("a", "", 0, 5), span("a", "", 0, 6)]) fails :conflicting_id("a")
   expect CallTree([span("a", "", 5, 4)]) fails :ends_before_start("a")
+  expect CallTree([Span { ..span("a", "", 5, 4), is_detached: true }]) fails :ends_before_start("a")
   expect CallTree([span("a", "a", 0, 1)]) fails :own_ancestor("a")
 }
 
