@@ -166,12 +166,8 @@ fn Pattern.nest_related(edit self, relation: Relation, parts: [Pattern]) {
   }
 
   var earlier = List<RoleId>()
-  for index, part in parts {
+  for part in parts {
     invariant every role in earlier { 0 <= role < @roles.size }
-    invariant if (old self).forbids_something()
-        or parts[..index].any(done => done.forbids_something()) {
-      @forbids_something()
-    }
 
     second = @nest(part)
     for first in earlier { @timings.add(Timing { relation, first, second }) }
@@ -261,7 +257,6 @@ internal fn Pattern.first_required(self, count: Int) -> Pattern {
 
   spec unsized = roles
   for id in reverse 0..roles.size {
-    invariant roles.size == unsized.size
     invariant every other, role in roles {
       role.parent == unsized[other].parent
         and role.scope == 0

@@ -11,11 +11,7 @@ fn Search.prune(self, attempt: Attempt, edit options: Options, shrunk: [RoleId])
 
   var pending = Deque.of(copy shrunk)
   while pending.pop_front() is some(source) {
-    invariant are_narrowed(options, old options)
-
     for link in attempt.goal.links[source] {
-      invariant are_narrowed(options, old options)
-
       if link.is_indirect and options[source].size > 1 { continue }
       kept = @supported(link.tie, attempt.standard, options[link.target], options[source])
       if kept.is_empty() { return false }

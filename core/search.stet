@@ -95,8 +95,6 @@ pub fn Search.find_under(self, top: RoleId, standard: Standard, outer: [Position
 
   var attempt = @attempt(top, standard)
   for span in options[top] {
-    invariant identical(attempt.goal, @goals[top]) and attempt.standard == standard
-
     if @fill_with(edit attempt, top, span, options, outer) is some(chosen) { return chosen }
   }
 

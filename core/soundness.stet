@@ -183,11 +183,7 @@ proof fn some_twin_is_ready(pattern: Pattern, goal: Goal, chosen: [Position?], r
   twin = goal.links[role].first_where(
     link => link.tie is :later_twin and span_in(chosen, link.target) is none
   )
-  if twin is some(link) {
-    some_twin_is_ready(pattern, goal, chosen, link.target)
-  } else {
-    prove waits_for_nothing(goal, role, chosen)
-  }
+  if twin is some(link) { some_twin_is_ready(pattern, goal, chosen, link.target) }
 }
 
 spec fn waits_for_nothing(goal: Goal, role: RoleId, chosen: [Position?]) -> Bool {

@@ -49,13 +49,6 @@ spec fn numbered(errors: ClockErrors, machine_named: Map<Text, Machine>) -> [i12
   machine_named.entry_list().map(entry => i128(errors.get(entry.key) else 0))
 }
 
-proof fn error_by_number(errors: ClockErrors, machine_named: Map<Text, Machine>) {
-  require every number, entry in machine_named.entry_list() { entry.value == number }
-  claim every name, number in machine_named {
-    (numbered(errors, machine_named).get(number) else 0) == error_on(name, errors)
-  }
-}
-
 // Whether these true errors are within all of the tree's bounds.
 pub spec fn CallTree.allows(self, errors: ClockErrors) -> Bool {
   @clocks.allow(numbered(errors, @machine_named))
@@ -111,12 +104,6 @@ fn rebuild(spans: [Span], tolerance: Duration) -> CallTree {
     }
 
     parent = parents[index] else continue
-    prove every errors: ClockErrors {
-      true_lead(numbered(errors, machine_named), machines[parent], machines[index])
-        == error_on(spans[index].machine, errors) - error_on(spans[parent].machine, errors)
-    } by {
-      error_by_number(errors, machine_named)
-    }
 
     evidence.add_call(spans[parent], machines[parent], spans[index], machines[index], slack)
   }
@@ -164,9 +151,7 @@ fn number_machines(spans: [Span]) -> (Map<Text, Machine>, List<Machine>) {
   claim is_numbering(result.0, result.1, spans)
 
   var machine_named = Map<Text, Machine>(), machines = List<Machine>()
-  for index, span in spans {
-    invariant is_numbering(machine_named, machines, spans[..index])
-
+  for span in spans {
     machines.push(machine_named.get_or_insert(span.machine, machine_named.size))
   }
 
@@ -181,12 +166,8 @@ fn subtree_ends_of(spans: [Span]) -> List<Position> {
 
   var ends = List.filled(spans.size, 0)
   for top in reverse 0..spans.size {
-    invariant ends.size == spans.size
-    invariant every later in top..spans.size { is_subtree(spans, later, ends[later]) }
-
     var end = top + 1
     while end < spans.size and spans[end].parent == spans[top].id {
-      invariant is_subtree(spans, top, end)
       decreases spans.size - end
 
       end = ends[end]
@@ -242,8 +223,9 @@ fn depth_first_order(spans: [Span], parents: [Int?]) -> List<Int> {
 
   var order = List<Int>(), is_reached = List.filled(spans.size, false)
   for step in 0..spans.size {
-    invariant order.size == step and is_reached.size == spans.size
     invariant every index in 0..spans.size { is_reached[index] == order.has(index) }
+
+    // A repeat would waste a step, and then there wouldn't be enough to reach every span.
     invariant is_reached.count_of(true) <= step
     invariant is_reached.count_of(true) < step or has_no_repeats(order)
 

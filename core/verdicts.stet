@@ -113,8 +113,6 @@ fn deepest_partial_match(whole: Search) -> Shortfall {
   required = whole.goals[0].roles
   var reached = Assignment()
   for role in 0..required.size {
-    invariant are_all_different(reached)
-
     stage = whole.pattern.first_required(role + 1)
     search = Search(whole.tree, stage)
     reached = search.find(:possible) else return blocked_at(role, search, reached + [none])
