@@ -8,6 +8,8 @@
   any bound drawn from them could be wrong. The caller can mark a child that wasn't waited for.
 - **Does "before" mean some spans, or all of them?** Some: other spans of the same name count as
   unrelated work. A forbidden part with a timing says the stricter thing.
+- **Is rounding a clock error?** Not for rule 3, which covers a constant error on each clock. A
+  `tolerance` widens the bounds on that, and timings still take the recorded times as exact.
 
 ## Rules that must always hold
 1. No span fills two roles in one match.
@@ -26,7 +28,10 @@
 - A span that's supplied twice counts once. Two different spans with one id are refused.
 - A child that sticks out of its parent is refused even on one machine, where it could mean that the
   clock was stepped.
-- Roles may share a name, but a timing can't refer to a shared one, and `Match.span` gives the first.
+- If the next role can't be filled because of its timings, the blockers are all of those that one
+  span for it breaks.
+- Roles may share a name, but a timing can't refer to a shared one, and `Match.span` gives the
+  first.
 - A timing can't relate roles in two separate forbidden parts.
 - If every required role can be filled, the blockers are all of the forbidden parts that were found
   under one such choice of spans.

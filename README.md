@@ -51,11 +51,11 @@ tree, or if no clock errors would put every child inside its parent. In that cas
 - Write `CallTree(spans, tolerance: 1ms)` if clocks round or drift. That's how far a child may stick
   out of its parent.
 
-Each clock's error is taken to be constant. A tolerance widens the bounds on that error, but **timings
-still take the recorded times as exact**. So the promise that a timing which clock error could
-reverse is called uncertain doesn't cover rounding or drift. Say that two spans on one machine ran
-from 1.0 to 5.9 ms and from 5.1 to 9.0 ms, and were recorded in whole milliseconds as 1 to 5 and 5
-to 9. They overlapped, but they're matched as in order, even with a tolerance of 1 ms.
+Each clock's error is taken to be constant. A tolerance widens the bounds on that error, but
+**timings still take the recorded times as exact**. So the promise that a timing which clock error
+could reverse is called uncertain doesn't cover rounding or drift. Say that two spans on one machine
+ran from 1.0 to 5.9 ms and from 5.1 to 9.0 ms, and were recorded in whole milliseconds as 1 to 5 and
+5 to 9. They overlapped, but they're matched as in order, even with a tolerance of 1 ms.
 
 `tree.clock_skew("web", "stock")` gives the bounds on how far the second clock is ahead.
 
@@ -110,20 +110,41 @@ recursion whose spans all fit a role, and in the spans that fit a forbidden role
 against a required one. Memory is quadratic in the number of machines, at about 32 MB for 1,000.
 
 ## What's proved
-- The order of the spans changes neither the tree, which is all that a check sees of them, nor the
-  reason why they're refused.
-- Given bounds on two clocks, a timing relation is called uncertain exactly when some clock error
-  within them makes it hold and another doesn't. Otherwise the answer is right for all of them.
-- Any clock errors that keep the limits set by single calls are within the bounds that are worked
-  out for each pair of machines. Drawing those limits from the spans is only tested, and so is that
-  the bounds are as tight as they can be.
-- A tree lists a missing parent exactly when there is one. The verdict is then never a mismatch, and
-  never a match if the pattern has a role that's marked as forbidden. That `without` marks its roles
-  is only tested.
+These hold for any spans and any pattern, whenever a call returns. "The true clock errors" are any
+constant errors, of up to 292 years, under which every child ran inside its parent, as far as the
+tolerance and `is_detached` ask.
 
-That no span fills two roles in a match is checked on every call.
+- **A match is one.** In what `check` or `assert_match` returns as a match, every required role has
+  one of your spans, with the name, machine and attributes that it asks for. That span lies under
+  the span of the role's parent, by parent links. Every timing between required roles held under the
+  true clock errors. That nothing forbidden happened is only tested.
+- **No span fills two roles,** in a match, in a partial match or in a forbidden part that's
+  reported.
+- **The order of the spans** changes neither the tree, which is all that a check sees of them, nor
+  the reason why they're refused.
+- **A timing that clock error could reverse is never relied on by a match, or blamed as
+  `:mistimed`.** The true clock errors are within the bounds that `clock_skew` gives and that
+  timings are judged by. This covers the timings between required roles. It stops at the recorded
+  times, which are taken as exact, so it doesn't cover rounding or drift (see Spans).
+- **Comparing two spans' times,** with given bounds on their clocks, gives "uncertain" exactly when
+  errors within those bounds could decide it either way.
+- **A missing parent stops any "never happened".** A tree lists a missing parent exactly when there
+  is one, and the verdict is then never a mismatch. If `without` was used anywhere in the pattern,
+  it's uncertain, and `assert_match` fails.
 
-The search is only tested: that it finds a match whenever there is one, that what it returns is a
-match, and that a partial match is the deepest and its blockers are true. It's compared with a model
-that tries every clock error and every choice of spans, and with what really happened in generated
-runs whose clocks were skewed and whose spans were lost. test/large.stet runs the sizes above.
+## What's only tested
+The proofs would all hold of a search that never found anything. So these are only tested:
+
+- That a match is found whenever there is one, and so that a mismatch is right. That includes giving
+  an uncertain verdict, and not a mismatch, when the only match depends on clock error.
+- That forbidden parts are found, or are left in doubt when their timings are.
+- That a partial match is the deepest, that its other blockers are true, and that no blocker or
+  doubt is left out.
+- That the calls which build a pattern give it the roles and timings that they say.
+- That the bounds on the clocks are as tight as they can be, that spans are refused just when they
+  should be, and that no call panics.
+
+The tests compare verdicts with a model that tries every clock error and every choice of spans, and
+with what really happened in generated runs whose clocks were skewed and whose spans were lost.
+Those have up to 40 spans on three machines, with and without a tolerance, and their patterns use
+every call in the table above. test/large.stet runs the sizes under Speed.

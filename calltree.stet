@@ -37,7 +37,13 @@ pub fn any_op() -> Pattern { patterns.of_one(role: "any operation", name: none) 
 
 // Searches the tree for the pattern, whose root may be filled by a span at any depth.
 pub fn check(tree: CallTree, pattern: Pattern) -> Verdict {
+  // A match fills each required role with a span that fits it, nests, and keeps every timing.
   claim if result is :matched(found) { found.is_match(tree, pattern) }
+
+  // While a parent is missing, nothing is said not to have happened.
+  claim if not tree.missing_parents.is_empty() {
+    result is :uncertain(_) or (result is :matched(_) and not pattern.forbids_something())
+  }
 
   verdicts.decide(tree, pattern)
 }

@@ -184,6 +184,7 @@ fn Search.fill_rest(
   }
 
   role = @next_role(attempt, options, chosen) else {
+    // No role is ready, so none is left unfilled.
     prove every left in goal.roles {
       not (goal.follows(@pattern) and goal.is_rooted(@pattern) and span_in(chosen, left) is none)
     } by {

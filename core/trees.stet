@@ -1,6 +1,6 @@
 // Rebuilds the call tree from the spans' parent links, and bounds the clocks' errors from it.
 
-import ./clocks { Clocks, Limit, Machine, Skew, keeps_limits, true_lead }
+import ./clocks { Clocks, Limit, Machine, Skew, true_lead }
 import ./reality { ClockErrors, error_on, ran_inside_parents, really }
 import ./spans { Span, SpanError, canonical, have_unique_ids, is_within_levels, lies_under }
 import ./timing { Certainty, Period, Relation }
@@ -71,6 +71,8 @@ pub fn CallTree.new(spans: [Span], tolerance: Duration = 0s) -> CallTree fails S
   require tolerance >= 0s
   claim if succeeds { result.missing_parents.is_empty() == has_every_parent(spans) }
   claim if succeeds { have_same_spans(result.spans, spans) }
+
+  // Any clock errors under which the children ran inside their parents are within the bounds.
   claim if succeeds {
     every errors: ClockErrors {
       if ran_inside_parents(spans, errors, tolerance) { result.allows(errors) }
@@ -104,7 +106,6 @@ fn rebuild(spans: [Span], tolerance: Duration) -> CallTree {
     }
 
     parent = parents[index] else continue
-
     evidence.add_call(spans[parent], machines[parent], spans[index], machines[index], slack)
   }
 
