@@ -193,18 +193,34 @@ test "a certain match is preferred to an earlier, uncertain one" {
   expect matched_ids(spans, pattern) == ["checkout", "reserve", "charge 2"]
 }
 
-test "a tolerance loosens the bounds on the clocks, but timings take the recorded times as exact" {
+const ms = 1_000_000
+
+test "a timing that rounding could reverse is uncertain, if the tolerance allows for it" {
   // The read really ran from 1.0 to 5.9 ms, and the write from 5.1 to 9.0 ms.
-  ms = 1_000_000
   spans = [
     span("job", "", 0, 10 * ms),
     span("read", "job", 1 * ms, 5 * ms),
     span("write", "job", 5 * ms, 9 * ms),
   ]
 
-  pattern = op("job").containing_in_order([op("read"), op("write")])
-  expect check(CallTree(spans, tolerance: 1ms), pattern) is :matched(_)
+  (tree, parts) = (CallTree(spans, tolerance: 1ms), [op("read"), op("write")])
+  expect check(tree, op("job").containing_in_order(parts)) is :uncertain(_)
+  expect check(tree, op("job").containing_in_parallel(parts)) is :uncertain(_)
 
+  never_at_once =
+    op("job").containing(op("read")).without(op("write")).where_overlapping("read", "write")
+
+  expect check(tree, never_at_once) is :uncertain(_)
+}
+
+test "two spans that were rounded to the same instant may have been in any relation" {
+  spans = [span("job", "", 0, 9 * ms), span("read", "job", ms, ms), span("write", "job", ms, ms)]
+  (tree, parts) = (CallTree(spans, tolerance: 1ms), [op("read"), op("write")])
+  expect check(tree, op("job").containing_in_order(parts)) is :uncertain(_)
+  expect check(tree, op("job").containing_in_parallel(parts)) is :uncertain(_)
+}
+
+test "a tolerance loosens the bounds on the clocks" {
   remote = op("checkout").containing_in_order([op("reserve"), op("charge")])
   expect check(CallTree(remote_spans(40), tolerance: 1us), remote) is :uncertain(_)
 }
