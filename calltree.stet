@@ -5,6 +5,7 @@ pub module
 
 import ./core/clocks
 import ./core/patterns
+import ./core/reality
 import ./core/spans
 import ./core/timing
 import ./core/trees
@@ -28,6 +29,10 @@ pub type Vacancy = verdicts.Vacancy
 pub type Comparison = verdicts.Comparison
 pub type Sighting = verdicts.Sighting
 pub type Doubt = verdicts.Doubt
+
+// Only claims use these.
+pub type ClockErrors = reality.ClockErrors
+pub type Wobble = timing.Wobble
 
 // A pattern that matches a span with this name. Its role has the same name.
 pub fn op(name: Str) -> Pattern { patterns.of_one(role: name, name: name) }

@@ -1,7 +1,7 @@
 // Laws that take more than one call to state. This file is only here for its proofs.
 
 import ./calltree { CallTree, Pattern, Span, SpanError, check }
-import ./core/reality { ClockErrors, ran_inside_parents, really }
+import ./core/reality { ClockErrors, ran_inside_parents, really, true_end, true_start }
 import ./core/spans
 
 pub type Outcome = built(CallTree) | refused(SpanError)
@@ -46,6 +46,22 @@ pub proof fn verdicts_hold_in_true_time(
       }
     }
   }
+}
+
+// The law above covers every run in which the children truly ran inside their parents, on clocks
+// that rounded or drifted by no more than the tolerance.
+pub proof fn true_nesting_is_enough(supplied: [Span], tolerance: Duration, errors: ClockErrors) {
+  require tolerance >= 0s, errors.vary_within(tolerance)
+  require every child in supplied {
+    every parent in supplied {
+      if child.parent == parent.id {
+        true_start(parent, errors) <= true_start(child, errors)
+          and (child.is_detached or true_end(child, errors) <= true_end(parent, errors))
+      }
+    }
+  }
+
+  claim ran_inside_parents(supplied, errors, tolerance)
 }
 
 // Once `without` has marked a role as forbidden, no later call loses the mark.

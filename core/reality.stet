@@ -2,33 +2,55 @@
 // errors, so only claims use this.
 
 import ./spans { Span }
-import ./timing { Relation }
+import ./timing { Relation, Wobble }
 
-// How many nanoseconds each machine's clock is ahead of the true time. One that's left out is
-// right.
-pub type ClockErrors = Map<Text, Int>
+// How many nanoseconds each recorded time is ahead of the true time. What's left out is 0.
+pub data ClockErrors {
+  // The part that's constant, by machine.
+  offsets: Map<Text, Int>,
+  // The part that varies, by span id.
+  wobbles: Map<Text, Wobble>,
+}
 
-pub spec fn error_on(machine: Str, errors: ClockErrors) -> Int { errors.get(machine) else 0 }
+pub spec fn error_on(machine: Str, errors: ClockErrors) -> Int {
+  errors.offsets.get(machine) else 0
+}
+
+pub spec fn wobble_of(span: Span, errors: ClockErrors) -> Wobble {
+  errors.wobbles.get(span.id) else Wobble { start: 0, end: 0 }
+}
 
 pub spec fn true_start(span: Span, errors: ClockErrors) -> Int {
-  span.start - error_on(span.machine, errors)
+  span.start - error_on(span.machine, errors) - wobble_of(span, errors).start
 }
 
 pub spec fn true_end(span: Span, errors: ClockErrors) -> Int {
-  span.end - error_on(span.machine, errors)
+  span.end - error_on(span.machine, errors) - wobble_of(span, errors).end
 }
 
-// `slack` is in nanoseconds.
-pub spec fn ran_inside(child: Span, parent: Span, errors: ClockErrors, slack: Int) -> Bool {
-  true_start(parent, errors) - slack <= true_start(child, errors)
-    and (child.is_detached or true_end(child, errors) <= true_end(parent, errors) + slack)
+// Whether no clock's error varies by more than the tolerance.
+pub spec fn ClockErrors.vary_within(self, tolerance: Duration) -> Bool {
+  every _, wobble in @wobbles { wobble.is_within(tolerance) }
+}
+
+// Whether a child sticks out by no more than the tolerance, once the offsets are taken away.
+pub spec fn ran_inside(
+  child: Span,
+  parent: Span,
+  errors: ClockErrors,
+  tolerance: Duration,
+) -> Bool {
+  lead = error_on(child.machine, errors) - error_on(parent.machine, errors)
+  slack = tolerance.micros() * 1000
+  parent.start - slack <= child.start - lead
+    and (child.is_detached or child.end - lead <= parent.end + slack)
 }
 
 // This is all that's assumed of the errors.
 pub spec fn ran_inside_parents(spans: [Span], errors: ClockErrors, tolerance: Duration) -> Bool {
-  every child in spans {
+  errors.vary_within(tolerance) and every child in spans {
     every parent in spans {
-      if child.parent == parent.id { ran_inside(child, parent, errors, tolerance.micros() * 1000) }
+      if child.parent == parent.id { ran_inside(child, parent, errors, tolerance) }
     }
   }
 }

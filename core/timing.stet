@@ -19,6 +19,15 @@ pub table Standard.accepts(self, certainty: Certainty) -> Bool {
 // A span's times, on its own machine's clock.
 pub data Period { start: Int, end: Int }
 
+// What rounding or drift added to a span's times, in nanoseconds, beyond its clock's constant
+// error. That constant is taken from the clock's slowest reading, so a wobble is never negative.
+pub data Wobble { start: i128, end: i128 }
+
+pub spec fn Wobble.is_within(self, tolerance: Duration) -> Bool {
+  slack = tolerance.micros() * 1000
+  0 <= @start <= slack and 0 <= @end <= slack
+}
+
 // What a relation means if the second span's clock is exactly `lead` ahead of the first's. Spans
 // that only touch are in order. Two instants at the same time are in neither relation, since
 // nothing shows which came first.

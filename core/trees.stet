@@ -14,6 +14,7 @@ pub type CallTree {
   pub readonly spans: List<Span>,
   // The ids that are named as a parent but belong to no span, in ascending order.
   pub readonly missing_parents: List<Text>,
+  internal readonly tolerance: Duration,
   subtree_ends: List<Position>,
   machine_named: Map<Text, Machine>,
   // Each span's machine, by position.
@@ -46,12 +47,12 @@ spec fn is_numbering(
 
 // Lists the errors by their machines' numbers.
 spec fn numbered(errors: ClockErrors, machine_named: Map<Text, Machine>) -> [i128] {
-  machine_named.entry_list().map(entry => i128(errors.get(entry.key) else 0))
+  machine_named.entry_list().map(entry => i128(errors.offsets.get(entry.key) else 0))
 }
 
 // Whether these true errors are within all of the tree's bounds.
 pub spec fn CallTree.allows(self, errors: ClockErrors) -> Bool {
-  @clocks.allow(numbered(errors, @machine_named))
+  @clocks.allow(numbered(errors, @machine_named)) and errors.vary_within(@tolerance)
 }
 
 pub spec fn has_every_parent(spans: [Span]) -> Bool {
@@ -119,6 +120,7 @@ fn rebuild(spans: [Span], tolerance: Duration) -> CallTree {
     machines: order.map(index => machines[index]),
     clocks: machine_clocks,
     start_ranks: ranks(starts),
+    tolerance,
     machine_named,
   }
 }

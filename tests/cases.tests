@@ -6,14 +6,9 @@ import ./model { Node, Rule, Sketch, World, machines }
 
 const names: List<Text> = ["a", "b"]
 
-// What really happened, and the part of it that was collected. Every time is a multiple of `tick`.
-pub data Run {
-  spans: List<Span>,
-  errors: [Int; 3],
-  collected: List<Span>,
-  tolerance: Duration,
-  tick: Int,
-}
+// What really happened, in true time, and the part of it that was collected, as the clocks recorded
+// it. Every time is a multiple of `tick`.
+pub data Run { actual: List<Span>, collected: List<Span>, tolerance: Duration, tick: Int }
 
 pub fn Run.tree(self) -> CallTree { CallTree(@collected, @tolerance) }
 
@@ -36,7 +31,7 @@ pub fn random_run(edit rng: Rng, max_spans: Int = 10) -> Run {
   (slack, tick) = if rng.chance(0.3) { (rng.between(1, 2), 1000) } else { (0, 1) }
   errors = [0, rng.between(-3, 3) * tick, rng.between(-3, 3) * tick]
   machine_count = 1 + max(rng.below(3), rng.below(3))
-  var spans = List<Span>(), true_times = List<(Int, Int)>()
+  var spans = List<Span>(), actual = List<Span>(), times = List<(Int, Int)>()
   for index in 0..1 + rng.below(max_spans) {
     parent = if index == 0 or rng.chance(0.05) {
       none
@@ -45,12 +40,12 @@ pub fn random_run(edit rng: Rng, max_spans: Int = 10) -> Run {
     }
 
     is_detached = rng.chance(0.1)
-    (parent_start, parent_end) = parent.map(above => true_times[above]) else (0, 14)
+    (parent_start, parent_end) = parent.map(above => times[above]) else (0, 14)
     low = max(parent_start - slack, 0)
     high = if is_detached { 14 } else { min(parent_end + slack, 14) }
     start = if index == 0 { 0 } else { low + rng.below(1 + rng.below(high - low + 1)) }
     end = if index == 0 { 14 } else { start + rng.below(high - start + 1) }
-    true_times.push((start, end))
+    times.push((start, end))
 
     machine = rng.below(machine_count)
     spans.push(Span {
@@ -63,13 +58,18 @@ pub fn random_run(edit rng: Rng, max_spans: Int = 10) -> Run {
       attributes: random_attributes(edit rng),
       is_detached,
     })
+
+    // Rounding and drift add up to the tolerance to each reading of a clock.
+    true_start = start - rng.between(0, slack)
+    true_end = max(end - rng.between(0, slack), true_start)
+    actual.push(Span { ..spans[index], start: true_start * tick, end: true_end * tick })
   }
 
   // A lost span only leaves a sign if it had a child.
   lost = if rng.chance(0.25) { spans[rng.below(spans.size)].parent } else { none }
   var collected = spans.filter(span => span.id != lost)
   rng.shuffle(edit collected)
-  Run { spans, errors, collected, tolerance: slack * 1us, tick }
+  Run { actual, collected, tolerance: slack * 1us, tick }
 }
 
 // A sketch for the model, and the pattern that a user would write for it.

@@ -22,8 +22,9 @@ pub data Node {
   is_forbidden: Bool = false,
 }
 
-// `leads` has every amount that the second machine's clock could be ahead of the first's.
-pub data World { spans: List<Span>, leads: Map<(Text, Text), Set<Int>> }
+// `leads` has every amount that the second machine's clock could be ahead of the first's. Apart
+// from that, any one reading of a clock may be up to `slack` too late.
+pub data World { spans: List<Span>, leads: Map<(Text, Text), Set<Int>>, slack: Int }
 
 // Holds a span's index for each node that's filled.
 pub type Choice = List<Int?>
@@ -55,10 +56,13 @@ pub fn observed(spans: [Span], tolerance: Duration, tick: Int) -> World {
     }
   }
 
-  with_errors(spans, allowed)
+  with_errors(spans, allowed, slack)
 }
 
-pub fn with_errors(spans: [Span], allowed: [[Int; 3]]) -> World {
+// The spans' times are the true ones.
+pub fn exact(spans: [Span]) -> World { with_errors(spans, [[0, 0, 0]], 0) }
+
+fn with_errors(spans: [Span], allowed: [[Int; 3]], slack: Int) -> World {
   var leads = Map<(Text, Text), Set<Int>>()
   for a, from in machines {
     for b, to in machines {
@@ -66,7 +70,7 @@ pub fn with_errors(spans: [Span], allowed: [[Int; 3]]) -> World {
     }
   }
 
-  World { spans, leads }
+  World { spans, leads, slack }
 }
 
 fn machine_of(span: Span) -> Int { machines.find(span.machine) else panic("an unknown machine") }
@@ -86,13 +90,39 @@ pub fn World.is_under(self, span: Span, ancestor: Span) -> Bool {
 pub fn World.timing(self, is_order: Bool, a: Span, b: Span) -> Int {
   if a.id == b.id { return no }
   leads = @leads.get((a.machine, b.machine)) else panic("an unknown machine")
-  holding = leads.count(lead => {
-    (start, end) = (b.start - lead, b.end - lead)
-    is_same_instant = a.start == a.end and start == end and a.start == start
-    if is_order { a.end <= start and not is_same_instant } else { a.start < end and start < a.end }
-  })
+  var can_hold = false, can_break = false
+  for first in @extremes(a) {
+    for (start, end) in @extremes(b) {
+      for lead in leads {
+        if holds(is_order, first, (start - lead, end - lead)) {
+          can_hold = true
+        } else {
+          can_break = true
+        }
 
-  if holding == 0 { no } else if holding == leads.size { yes } else { maybe }
+        if can_hold and can_break { return maybe }
+      }
+    }
+  }
+
+  if can_hold { yes } else { no }
+}
+
+// A span's start and end, with each of those readings either right or as late as it can be.
+fn World.extremes(self, span: Span) -> List<(Int, Int)> {
+  if @slack == 0 { return [(span.start, span.end)] }
+  [(0, 0), (0, @slack), (@slack, 0), (@slack, @slack)]
+    .map(((late_start, late_end)) => (span.start - late_start, span.end - late_end))
+    .filter(((start, end)) => start <= end)
+}
+
+fn holds(is_order: Bool, first: (Int, Int), second: (Int, Int)) -> Bool {
+  is_same_instant = first == second and first.0 == first.1
+  if is_order {
+    first.1 <= second.0 and not is_same_instant
+  } else {
+    first.0 < second.1 and second.0 < first.1
+  }
 }
 
 // The nearest forbidden node at or above this one, or else the root.

@@ -196,7 +196,7 @@ test "a definite verdict agrees with what really happened, on true clocks with n
 ) {
   var rng = random.new(seed)
   run = random_run(edit rng)
-  (tree, reality) = (run.tree(), model.with_errors(run.spans, [run.errors]))
+  (tree, reality) = (run.tree(), model.exact(run.actual))
   for _ in 0..patterns_per_trace {
     Case { sketch, pattern } = random_case(edit rng, max_roles)
     truth = truth_of(check(tree, pattern))
