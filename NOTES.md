@@ -8,13 +8,16 @@
   any bound drawn from them could be wrong. The caller can mark a child that wasn't waited for.
 - **Does "before" mean some spans, or all of them?** Some: other spans of the same name count as
   unrelated work. A forbidden part with a timing says the stricter thing.
-- **Is rounding a clock error?** Not for rule 3, which covers a constant error on each clock. A
-  `tolerance` widens the bounds on that, and timings still take the recorded times as exact.
+- **Does a tolerance apply within one machine?** Yes: two times that are within it of each other
+  could be in either order, even on one clock. Trusting their recorded order would give fewer
+  uncertain verdicts, but would be wrong if a clock was stepped, or if ends are worked out from
+  durations.
 
 ## Rules that must always hold
 1. No span fills two roles in one match.
 2. The order in which I supply the spans never changes the verdict.
-3. If clock error could reverse a timing relation, I'm told that it's uncertain.
+3. If clock error could reverse a timing relation, I'm told that it's uncertain. That includes
+   rounding and drift, up to the tolerance that I give.
 4. While a parent is missing, I'm never told that something didn't happen.
 5. If my spans contain a match, it's found, however much unrelated work surrounds it.
 6. If they don't, I get the deepest partial match, and a true reason why it went no further.
@@ -26,8 +29,10 @@
   each hold but not under the same clock errors, or if each clock error gives some other match.
 - A forbidden part is looked for among all descendants, including those that fill required roles.
 - A span that's supplied twice counts once. Two different spans with one id are refused.
-- A child that sticks out of its parent is refused even on one machine, where it could mean that the
-  clock was stepped.
+- A child that sticks out of its parent by more than the tolerance is refused even on one machine,
+  where it could mean that the clock was stepped.
+- Between two machines, the tolerance counts in the bounds on their clocks and again in the timing.
+  So two spans may have to be several tolerances apart before their order is certain.
 - If the next role can't be filled because of its timings, the blockers are all of those that one
   span for it breaks.
 - Roles may share a name, but a timing can't refer to a shared one, and `Match.span` gives the

@@ -48,14 +48,14 @@ tree, or if no clock errors would put every child inside its parent. In that cas
 
 - Set `is_detached: true` on work that its parent didn't wait for. It then only has to start after
   its parent does.
-- Write `CallTree(spans, tolerance: 1ms)` if clocks round or drift. That's how far a child may stick
-  out of its parent.
+- Give a tolerance, if clocks round or drift. A child may then stick out of its parent by that much.
 
-Each clock's error is taken to be constant. A tolerance widens the bounds on that error, but
-**timings still take the recorded times as exact**. So the promise that a timing which clock error
-could reverse is called uncertain doesn't cover rounding or drift. Say that two spans on one machine
-ran from 1.0 to 5.9 ms and from 5.1 to 9.0 ms, and were recorded in whole milliseconds as 1 to 5 and
-5 to 9. They overlapped, but they're matched as in order, even with a tolerance of 1 ms.
+Without a tolerance, each clock's error is taken to be constant. `CallTree(spans, tolerance: 1ms)`
+says that it may vary by up to 1 ms from one reading to another. **Give one whenever clocks round or
+drift,** even if the spans are accepted without it, and make it at least the rounding step plus the
+drift over the whole recording. A timing that it could reverse is then uncertain, even on one
+machine. So spans that were recorded in whole milliseconds as 1 to 5 and 5 to 9 aren't matched as in
+order, since they may have run from 1.0 to 5.9 and from 5.1 to 9.0.
 
 `tree.clock_skew("web", "stock")` gives the bounds on how far the second clock is ahead.
 
@@ -111,8 +111,8 @@ against a required one. Memory is quadratic in the number of machines, at about 
 
 ## What's proved
 These hold for any spans and any pattern, whenever a call returns. "The true clock errors" are any
-constant errors, of up to 292 years, under which every child ran inside its parent, as far as the
-tolerance and `is_detached` ask.
+errors, of up to 292 years, that vary by no more than the tolerance on each clock, and under which
+every child ran inside its parent, as far as `is_detached` asks.
 
 - **A match is one.** In what `check` or `assert_match` returns as a match, every required role has
   one of your spans, with the name, machine and attributes that it asks for. That span lies under
@@ -123,11 +123,10 @@ tolerance and `is_detached` ask.
 - **The order of the spans** changes neither the tree, which is all that a check sees of them, nor
   the reason why they're refused.
 - **A timing that clock error could reverse is never relied on by a match, or blamed as
-  `:mistimed`.** The true clock errors are within the bounds that `clock_skew` gives and that
-  timings are judged by. This covers the timings between required roles. It stops at the recorded
-  times, which are taken as exact, so it doesn't cover rounding or drift (see Spans).
-- **Comparing two spans' times,** with given bounds on their clocks, gives "uncertain" exactly when
-  errors within those bounds could decide it either way.
+  `:mistimed`.** This covers the timings between required roles, and rounding or drift up to the
+  tolerance. The constant part of the true errors is within the bounds that `clock_skew` gives.
+- **Comparing two spans' times,** with given bounds on their clocks and a tolerance, gives
+  "uncertain" exactly when errors within those could decide it either way.
 - **A missing parent stops any "never happened".** A tree lists a missing parent exactly when there
   is one, and the verdict is then never a mismatch. If `without` was used anywhere in the pattern,
   it's uncertain, and `assert_match` fails.
@@ -145,6 +144,6 @@ The proofs would all hold of a search that never found anything. So these are on
   should be, and that no call panics.
 
 The tests compare verdicts with a model that tries every clock error and every choice of spans, and
-with what really happened in generated runs whose clocks were skewed and whose spans were lost.
-Those have up to 40 spans on three machines, with and without a tolerance, and their patterns use
-every call in the table above. test/large.stet runs the sizes under Speed.
+with what really happened in generated runs whose clocks were skewed or drifted and whose spans
+were lost. Those have up to 40 spans on three machines, with and without a tolerance, and their
+patterns use every call in the table above. test/large.stet runs the sizes under Speed.

@@ -404,3 +404,20 @@ test "a bound on the clocks is put into words, in the largest unit that loses no
   expect last_line(spans, pattern.where_overlapping("write", "job"))
     .ends_with("the clock of web minus that of db is at least -{amount}")
 }
+
+test "a doubt names the tolerance, and only speaks of two clocks if there are two" {
+  spans = [
+    span("job", "", 0, 9 * ms),
+    span("read", "job", 1 * ms, 5 * ms),
+    span("write", "job", 5 * ms, 9 * ms),
+    span("query", "write", 5 * ms, 9 * ms, "db"),
+  ]
+
+  tree = CallTree(spans, tolerance: 1ms)
+  expect "{check(tree, op("job").containing_in_order([op("read"), op("write")]))}".ends_with(
+    "starts, as times may be off by 1 ms"
+  )
+  expect "{check(tree, op("job").containing_in_order([op("read"), op("query")]))}".ends_with(
+    "minus that of web is between -1 ms and 1 ms, and times may be off by 1 ms"
+  )
+}

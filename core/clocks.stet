@@ -1,6 +1,6 @@
-// Works out how far the machines' clocks can disagree. Each clock is taken to be wrong by a fixed,
-// unknown amount. Limits on the differences between those errors add up along any chain of
-// machines, so the tightest bound is a shortest path.
+// Works out how far the machines' clocks can disagree. This is about the part of each clock's error
+// that's fixed, but unknown. Limits on the differences between those errors add up along any chain
+// of machines, so the tightest bound is a shortest path.
 //
 // Amounts are in i128, since the difference between two recorded times needn't fit in an Int.
 

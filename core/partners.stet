@@ -79,11 +79,11 @@ fn Pairing.best_case(self, group: [Position]) -> Period {
 
 // Whether a span would pair with one that ran for `period`, on the same machine as `neighbor`.
 fn Pairing.would_pair(self, span: Position, period: Period, neighbor: Position) -> Bool {
-  @standard.accepts(
-    if @is_first {
-      timing.judge(@relation, @tree.period(span), period, @tree.skew_between(span, neighbor))
-    } else {
-      timing.judge(@relation, period, @tree.period(span), @tree.skew_between(neighbor, span))
-    }
-  )
+  (first, second, skew) = if @is_first {
+    (@tree.period(span), period, @tree.skew_between(span, neighbor))
+  } else {
+    (period, @tree.period(span), @tree.skew_between(neighbor, span))
+  }
+
+  @standard.accepts(timing.judge(@relation, first, second, skew, @tree.tolerance))
 }

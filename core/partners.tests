@@ -13,7 +13,12 @@ test "the spans with partners are those that comparing every pair finds" (seed: 
     recorded.push(span("read {n}", "call {n}", start - 70, end - 70, "db {rng.below(2)}"))
   }
 
-  tree = CallTree(recorded)
+  // A tolerance is in whole microseconds, so these times are too.
+  tree = CallTree(
+    recorded.map(one => Span { ..one, start: one.start * 1000, end: one.end * 1000 }),
+    each(0us, 3us),
+  )
+
   all = List.filled_by(recorded.size - 1, index => index + 1)
   spans = all.filter(_ => rng.chance(0.6))
 

@@ -3,7 +3,7 @@
 import ./clocks { Clocks, Limit, Machine, Skew, true_lead }
 import ./reality { ClockErrors, error_on, ran_inside_parents, really }
 import ./spans { Span, SpanError, canonical, have_unique_ids, is_within_levels, lies_under }
-import ./timing { Certainty, Period, Relation }
+import ./timing { Certainty, Period, Relation, Tolerance }
 
 // A span's place in a depth-first walk of the tree. Its descendants take the places just after it.
 pub type Position = Int
@@ -14,7 +14,7 @@ pub type CallTree {
   pub readonly spans: List<Span>,
   // The ids that are named as a parent but belong to no span, in ascending order.
   pub readonly missing_parents: List<Text>,
-  internal readonly tolerance: Duration,
+  internal readonly tolerance: Tolerance,
   subtree_ends: List<Position>,
   machine_named: Map<Text, Machine>,
   // Each span's machine, by position.
@@ -67,7 +67,8 @@ pub spec fn have_same_spans(a: [Span], b: [Span]) -> Bool {
   (every span in a { b.has(span) }) and (every span in b { a.has(span) })
 }
 
-// `tolerance` is how far a child may stick out of its parent, for clocks that round or drift.
+// `tolerance` is how much a clock's error may vary, because it rounds or drifts. A child may stick
+// out of its parent by that much, and times that are that close together could be in either order.
 pub fn CallTree.new(spans: [Span], tolerance: Duration = 0s) -> CallTree fails SpanError {
   require tolerance >= 0s
   claim if succeeds { result.missing_parents.is_empty() == has_every_parent(spans) }
@@ -83,7 +84,7 @@ pub fn CallTree.new(spans: [Span], tolerance: Duration = 0s) -> CallTree fails S
   rebuild(canonical(spans), tolerance)
 }
 
-fn rebuild(spans: [Span], tolerance: Duration) -> CallTree {
+fn rebuild(spans: [Span], tolerance: Tolerance) -> CallTree {
   claim if succeeds { result.missing_parents.is_empty() == has_every_parent(spans) }
   claim if succeeds { have_same_spans(result.spans, spans) }
   claim if succeeds {
@@ -400,7 +401,7 @@ internal fn CallTree.judge(
 
   // Otherwise any write would count as "a write that overlaps this one".
   if first == second { return :impossible }
-  timing.judge(relation, @period(first), @period(second), @skew_between(first, second))
+  timing.judge(relation, @period(first), @period(second), @skew_between(first, second), @tolerance)
 }
 
 internal fn CallTree.machine_of(self, position: Position) -> Machine { @machines[position] }

@@ -52,8 +52,15 @@ pub type Blocker =
 // A role that wasn't filled. `under` is its parent, which the pattern's root doesn't have.
 pub data Vacancy { role: Text, under: Filled? }
 
-// `skew` is how far the second span's clock may be ahead of the first's.
-pub data Comparison { relation: Relation, first: Filled, second: Filled, skew: Skew }
+pub data Comparison {
+  relation: Relation,
+  first: Filled,
+  second: Filled,
+  // How far the second span's clock may be ahead of the first's.
+  skew: Skew,
+  // How much each clock's error may vary besides.
+  tolerance: Duration,
+}
 
 // A match of a forbidden part, under the role that forbids it.
 pub data Sighting { found: Match, under: Filled }
@@ -199,6 +206,7 @@ fn comparisons(
       first: filled_role(search, chosen, timing.first),
       second: filled_role(search, chosen, timing.second),
       skew: search.tree.skew_between(try chosen[timing.first], try chosen[timing.second]),
+      tolerance: search.tree.tolerance,
     }
   })
 }

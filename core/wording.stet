@@ -45,7 +45,7 @@ pub Blocker is Shown {
 pub Doubt is Shown {
   fn text(self) -> Text {
     match self {
-      :timing(pair) => "{pair.first} may or may not {pair.wording()}, as {pair.clocks()}"
+      :timing(pair) => "{pair.first} may or may not {pair.wording()}, as {pair.cause()}"
       :maybe_forbidden(seen) => "{seen.under} may contain the forbidden {seen.found}"
       :missing_parents(ids) => "spans were lost, including {ids.join(", ")}"
     }
@@ -62,6 +62,13 @@ fn Comparison.wording(self) -> Text {
     :before => "end before {@second} starts"
     :overlapping => "overlap {@second}"
   }
+}
+
+// Why the relation is open.
+fn Comparison.cause(self) -> Text {
+  if @tolerance == 0s { return @clocks() }
+  wobble = "times may be off by {amount(i128(@tolerance.micros()) * 1000)}"
+  if @first.span.machine == @second.span.machine { wobble } else { "{@clocks()}, and {wobble}" }
 }
 
 fn Comparison.clocks(self) -> Text {
