@@ -81,3 +81,19 @@ test "the one root that will do is found, wherever it is among its rivals" {
   expect verdict_on(spans, pattern) is :matched(found)
     and found.span("item")?.id == "item {in_order}"
 }
+
+test "eleven reads and eleven writes aren't tried in every pairing" {
+  // The fifth write is the second in a row, so one of the two has no read left before it.
+  steps = "rwrwrwrwwrrwrwrwrwrwrw".char_list()
+  spans = List.filled_by(steps.size, n => {
+    span("{if steps[n] == 'r' { "read" } else { "write" }} {n}", "job", n * 10, n * 10 + 5)
+  })
+
+  var pattern = op("job")
+  for _ in 0..10 {
+    pattern = pattern.containing_in_order([op("read"), op("write")])
+  }
+
+  expect verdict_on(spans, pattern) is :matched(_)
+  expect mismatch_depth(spans, pattern.containing_in_order([op("read"), op("write")])) == 22
+}
