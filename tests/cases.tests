@@ -88,6 +88,35 @@ pub fn random_case(edit rng: Rng, room: Int) -> Case {
   Case { sketch: sketch_of(recipe), pattern: pattern_of(recipe, 0) }
 }
 
+// A pattern that a loop builds, by making the same calls twice. The second pass may differ a
+// little.
+pub fn repeated_case(edit rng: Rng) -> Case {
+  var recipe = random_recipe(edit rng, 3, 0.5)
+  while size_of(recipe) < 3 or sketch_of(recipe).rules.is_empty() {
+    recipe = random_recipe(edit rng, 3, 0.5)
+  }
+
+  var again = copy recipe
+  step = again.steps.size - 1
+  part = again.steps[step].1.size - 1
+  extra = Recipe { node: random_node(edit rng, 0.5) }
+  match rng.below(6) {
+    0 => vary(edit rng, edit again.steps[step].1[part])
+    1 => again.steps[step].1[part].steps.push((:one_by_one, [extra]))
+    2 => again.rules.clear()
+    else => {}
+  }
+
+  recipe.steps.append(again.steps)
+  moved = [0, 3, 4]  // Where the second pass puts each of the first pass's nodes.
+  for rule in again.rules {
+    recipe.rules.push(Rule { ..rule, first: moved[rule.first], second: moved[rule.second] })
+  }
+
+  recipe.node = random_node(edit rng, 0.0)
+  Case { sketch: sketch_of(recipe), pattern: pattern_of(recipe, 0) }
+}
+
 fn random_node(edit rng: Rng, pickiness: F64) -> Node {
   Node {
     name: if rng.chance(pickiness) { rng.choice(names) } else { none },

@@ -1,7 +1,8 @@
 // Everyday patterns that plain backtracking would take years to refute, and matches that a search
 // would miss if it cut corners.
 
-import calltree { CallTree, Pattern, Span, Verdict, check, op }
+import calltree { CallTree, Pattern, Relation, Span, Verdict, check, op }
+import random
 import ../core/helpers { span }
 
 // Makes `count` spans under "job", each starting `step` after the last.
@@ -25,6 +26,18 @@ fn mismatch_depth(spans: [Span], pattern: Pattern) -> Int? {
 fn job_with(count: Int, part: Pattern) -> Pattern {
   var pattern = op("job")
   for _ in 0..count { pattern = pattern.containing(part) }
+  pattern
+}
+
+fn job_with_pairs(count: Int, relation: Relation) -> Pattern {
+  var pattern = op("job")
+  for _ in 0..count {
+    pattern = match relation {
+      :before => pattern.containing_in_order([op("read"), op("write")])
+      :overlapping => pattern.containing_in_parallel([op("read"), op("write")])
+    }
+  }
+
   pattern
 }
 
@@ -89,11 +102,28 @@ test "eleven reads and eleven writes aren't tried in every pairing" {
     span("{if steps[n] == 'r' { "read" } else { "write" }} {n}", "job", n * 10, n * 10 + 5)
   })
 
-  var pattern = op("job")
-  for _ in 0..10 {
-    pattern = pattern.containing_in_order([op("read"), op("write")])
+  expect verdict_on(spans, job_with_pairs(10, :before)) is :matched(_)
+  expect mismatch_depth(spans, job_with_pairs(11, :before)) == 22
+}
+
+test "a pair of steps is matched as often as the spans allow, and no more" (seed: u64) {
+  // The spans in one burst all overlap, and end before the next burst starts.
+  var rng = random.new(seed), spans = List<Span>()
+  var overlapping = 0, ordered = 0, unpaired_reads = 0
+  for burst in 0..10 {
+    (reads, writes) = (rng.below(3), rng.below(3))
+    for n in 0..reads + writes {
+      name = if n < reads { "read" } else { "write" }
+      spans.push(span("{name} {burst}.{n}", "job", burst * 10 + rng.below(3), burst * 10 + 5))
+    }
+
+    overlapping += min(reads, writes)
+    ordered += min(unpaired_reads, writes)
+    unpaired_reads = max(unpaired_reads - writes, 0) + reads
   }
 
-  expect verdict_on(spans, pattern) is :matched(_)
-  expect mismatch_depth(spans, pattern.containing_in_order([op("read"), op("write")])) == 22
+  expect verdict_on(spans, job_with_pairs(ordered, :before)) is :matched(_)
+  expect verdict_on(spans, job_with_pairs(ordered + 1, :before)) is :mismatched(_)
+  expect verdict_on(spans, job_with_pairs(overlapping, :overlapping)) is :matched(_)
+  expect verdict_on(spans, job_with_pairs(overlapping + 1, :overlapping)) is :mismatched(_)
 }

@@ -5,7 +5,7 @@ import calltree {
   check,
 }
 import random
-import ./cases { Case, random_case, random_run }
+import ./cases { Case, random_case, random_run, repeated_case }
 import ./model { Choice, Rule, Sketch, World, clean, happened, maybe, no, placements, timed, yes }
 
 const patterns_per_trace = 120
@@ -189,6 +189,14 @@ test "the verdict is the model's on a crowded trace" (seed: u64) {
   run = random_run(edit rng, max_spans: 40)
   (tree, world) = (run.tree(), run.observed())
   for _ in 0..10 { expect_model_verdict(tree, world, random_case(edit rng, 3)) }
+}
+
+// The search tries the passes of a loop in only one order.
+test "the verdict is the model's on a pattern that repeats itself" (seed: u64) {
+  var rng = random.new(seed)
+  run = random_run(edit rng)
+  (tree, world) = (run.tree(), run.observed())
+  for _ in 0..30 { expect_model_verdict(tree, world, repeated_case(edit rng)) }
 }
 
 test "a definite verdict agrees with what really happened, on true clocks with no span lost" (
