@@ -24,17 +24,19 @@ spec fn are_siblings_in(pattern: Pattern, roles: [RoleId], earlier: RoleId, late
     and any j in 0..roles.size { roles[j] == later and roles[..j].has(earlier) }
 }
 
-// Whether the pattern means the same after two roles swap places, with all that's nested in them.
+// Two siblings may swap by themselves. Or each may bring the siblings that follow it, as a read
+// brings its write in "ten reads, each before a write of its own".
 fn can_swap(pattern: Pattern, a: RoleId, b: RoleId) -> Bool {
-  size = pattern.roles[a].size
-  if pattern.roles[a].parent != pattern.roles[b].parent or size != pattern.roles[b].size {
-    return false
-  }
+  if pattern.roles[a].parent != pattern.roles[b].parent { return false }
+  [pattern.roles[a].size, b - a].any(size => keeps_meaning(pattern, Swap { a, b, size }))
+}
 
-  swap = Swap { a, b, size }
-  for offset in 0..size {
-    (role, other) = (pattern.roles[a + offset], pattern.roles[b + offset])
-    if role.selector != other.selector or swap.of(role.scope) != other.scope { return false }
+fn keeps_meaning(pattern: Pattern, swap: Swap) -> Bool {
+  if swap.b + swap.size > pattern.roles.size { return false }
+  for offset in 0..swap.size {
+    (role, other) = (pattern.roles[swap.a + offset], pattern.roles[swap.b + offset])
+    if role.selector != other.selector or role.size != other.size { return false }
+    if swap.of(role.scope) != other.scope { return false }
     if role.parent.map(parent => swap.of(parent)) != other.parent { return false }
   }
 

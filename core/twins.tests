@@ -38,3 +38,13 @@ test "a timing on just one of two roles tells them apart, even from a forbidden 
   expect twins_in(pattern) == [(1, 2)]
   expect twins_in(pattern.where_before("write", "first")).is_empty()
 }
+
+test "the first roles of repeated calls are twins, unless the calls differ" {
+  (read_op, write) = (op("read"), op("write"))
+  once = op("job").containing_in_order([read_op, write])
+  twice = once.containing_in_order([read_op, write])
+  expect twins_in(twice.containing_in_order([read_op, write])) == [(1, 3), (3, 5)]
+  expect twins_in(once.containing_in_parallel([read_op, write])).is_empty()
+  expect twins_in(once.containing_in_order([read_op, write.containing(op("log"))])).is_empty()
+  expect twins_in(once.containing_in_order([read_op, write, op("log")])).is_empty()
+}
