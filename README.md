@@ -74,7 +74,7 @@ Each `op` is a *role*, for one span to fill. The root role may be filled at any 
 | `.where_before(a, b)`, `.where_overlapping(a, b)` | A timing between two roles at any depth, by name |
 
 A required role only needs *some* span, so the example would pass if there were also an earlier
-charge. To speak of every span, use `without`:
+charge, or a second checkout with a refund. To speak of every span, use `without`:
 
 ```stet
 // No charge ends before the reservation starts.
@@ -104,10 +104,19 @@ A lost span that had no children leaves no sign, so collect all of the spans bef
 
 ## Speed
 Building a tree of 100,000 spans takes about 0.1 s, and checking an ordinary pattern against it
-about 20 ms. The problem is NP-complete, so some patterns cost much more. Showing that no 13 of
-10,000 reads on 12 machines ran at once takes several seconds. Time is quadratic in the depth of a
-recursion whose spans all fit a role, and in the spans that fit a forbidden role which is timed
-against a required one. Memory is quadratic in the number of machines, at about 32 MB for 1,000.
+about 20 ms. The problem is NP-complete, so some patterns cost much more, above all when they don't
+match, and a check has no time limit:
+
+- Showing that no 13 of 10,000 reads on 12 machines ran at once takes several seconds.
+- Asking for a sequence of three or more steps many times under one parent takes exponential time,
+  if the trace has nearly enough. That can be 10 s for 30 spans. Repeated pairs are usually quick.
+- A forbidden role that's timed against a required one is quadratic in the spans that fit them.
+  Against two it's cubic: "no lock between a read and a write" can take 10 s with 1,000 of each.
+- Time is quadratic in the depth of a recursion whose spans all fit a role, and gains about a power
+  for each `without` that's nested in another.
+- A mismatch of a pattern with 100 roles takes about a second, and one with 200 can take over 20 s.
+- Memory is quadratic in the number of machines, at about 32 MB for 1,000. If those all call each
+  other, building the tree takes several seconds.
 
 ## What's proved
 These hold for any spans and any pattern, whenever a call returns. "The true clock errors" are any
@@ -127,9 +136,10 @@ every child ran inside its parent, as far as `is_detached` asks.
   tolerance. The constant part of the true errors is within the bounds that `clock_skew` gives.
 - **Comparing two spans' times,** with given bounds on their clocks and a tolerance, gives
   "uncertain" exactly when errors within those could decide it either way.
-- **A missing parent stops any "never happened".** A tree lists a missing parent exactly when there
-  is one, and the verdict is then never a mismatch. If `without` was used anywhere in the pattern,
-  it's uncertain, and `assert_match` fails.
+- **While a parent is missing, no verdict says "never happened".** A tree lists a missing parent
+  exactly when there is one, and the verdict is then never a mismatch. If `without` was used
+  anywhere in the pattern, it's uncertain, and `assert_match` fails. What's listed with that verdict
+  is only tested. It may include `:absent`, which then only says that no such span was supplied.
 
 ## What's only tested
 The proofs would all hold of a search that never found anything. So these are only tested:
@@ -146,4 +156,4 @@ The proofs would all hold of a search that never found anything. So these are on
 The tests compare verdicts with a model that tries every clock error and every choice of spans, and
 with what really happened in generated runs whose clocks were skewed or drifted and whose spans
 were lost. Those have up to 40 spans on three machines, with and without a tolerance, and their
-patterns use every call in the table above. test/large.stet runs the sizes under Speed.
+patterns use every call in the table above. test/large.stet runs traces of up to 100,000 spans.
