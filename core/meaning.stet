@@ -102,5 +102,12 @@ proof fn reports_a_match(search: Search, chosen: [Position?], found: Match) {
         }
       }
     }
+  } by {
+    // Without these steps, the proof is only found by a long search.
+    if goal.roles[i] == timing.first and goal.roles[j] == timing.second {
+      prove goal.roles.has(timing.first) and goal.roles.has(timing.second)
+      prove goal.timings.has(timing)
+      prove search.keeps_timing(timing, chosen)
+    }
   }
 }

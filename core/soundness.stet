@@ -63,7 +63,7 @@ spec fn Search.is_nested(
 }
 
 // Whether a timing is certain, if both of its roles are filled.
-spec fn Search.keeps_timing(self, timing: Timing, chosen: [Position?]) -> Bool {
+pub spec fn Search.keeps_timing(self, timing: Timing, chosen: [Position?]) -> Bool {
   first = span_in(chosen, timing.first) else return true
   second = span_in(chosen, timing.second) else return true
   @tree.spans.get(first) is some(a)
