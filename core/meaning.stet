@@ -83,8 +83,6 @@ proof fn reports_a_match(search: Search, chosen: [Position?], found: Match) {
 
   claim found.is_match(tree, pattern)
 
-  prove goal.roles == pattern.required_roles()
-  prove found.fills_roles(pattern, tree.spans)
   prove every position, span in tree.spans {
     every ancestor, above in tree.spans {
       if tree.is_under(position, ancestor) { lies_under(tree.spans, span, above) }
@@ -93,7 +91,6 @@ proof fn reports_a_match(search: Search, chosen: [Position?], found: Match) {
     trees.under_by_links(tree, position, ancestor)
   }
 
-  prove found.is_nested(pattern, tree.spans)
   prove every timing in pattern.timings {
     every i, first in found.filled {
       every j, second in found.filled {
