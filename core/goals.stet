@@ -11,7 +11,7 @@ pub data Goal {
   // In ascending order, so the top role is first.
   roles: List<RoleId>,
   timings: List<Timing>,
-  bans: List<Ban>,
+  clauses: List<Clause>,
   // For each role, the ways in which its span limits those of the goal's other roles.
   links: List<List<Link>>,
 }
@@ -24,8 +24,9 @@ pub data Link { target: RoleId, tie: Tie, is_indirect: Bool = false }
 // relation.
 pub type Tie = contains | is_under | timed(Relation, Bool) | earlier_twin | later_twin
 
-// A forbidden part of the pattern. It can be looked for once the roles in `needs` are filled.
-pub data Ban { top: RoleId, parent: RoleId, needs: List<RoleId> }
+// A part of the pattern that fills no role of the goal's, and is judged by searches of its own.
+// That can be done once the roles in `needs` are filled.
+pub data Clause { top: RoleId, parent: RoleId, needs: List<RoleId> }
 
 // Whether the goal has the parent of each of its roles, as the one for the whole pattern does.
 pub spec fn Goal.is_rooted(self, pattern: Pattern) -> Bool {
@@ -68,7 +69,7 @@ pub spec fn Goal.is_for(self, pattern: Pattern, top: RoleId) -> Bool {
   @follows(pattern)
     and @roles.has(top)
     and (every role in @roles { top <= role and pattern.scope_of(role) == scope })
-    and (every ban in @bans { pattern.scope_of(ban.top) > scope })
+    and (every clause in @clauses { pattern.scope_of(clause.top) > scope })
     and if top == 0 { @has_all_required(pattern) }
 }
 
@@ -84,18 +85,18 @@ pub fn goal_for(pattern: Pattern, top: RoleId) -> Goal {
   claim result.is_for(pattern, top)
 
   scope = pattern.roles[top].scope
-  var roles = List<RoleId>(), bans = List<Ban>()
+  var roles = List<RoleId>(), clauses = List<Clause>()
   for id in top..top + pattern.roles[top].size {
     invariant roles == range_list(top, id).filter(role => pattern.scope_of(role) == scope)
     invariant every role in top..id { roles.has(role) == (pattern.scope_of(role) == scope) }
     invariant every role in roles { top <= role < id }
-    invariant every ban in bans { pattern.scope_of(ban.top) > scope }
+    invariant every clause in clauses { pattern.scope_of(clause.top) > scope }
 
     if pattern.roles[id].scope == scope {
       roles.push(id)
     } else if pattern.roles[id].parent is some(parent) and pattern.roles[parent].scope == scope {
-      ban = ban_for(pattern, id, parent)
-      if ban.needs.all(need => is_in_reach(pattern, top, need)) { bans.push(ban) }
+      clause = clause_for(pattern, id, parent)
+      if clause.needs.all(need => is_in_reach(pattern, top, need)) { clauses.push(clause) }
     }
   }
 
@@ -105,7 +106,7 @@ pub fn goal_for(pattern: Pattern, top: RoleId) -> Goal {
       and is_in_reach(pattern, top, timing.second)
   })
 
-  Goal { links: links_among(pattern, roles, timings), roles, timings, bans }
+  Goal { links: links_among(pattern, roles, timings), roles, timings, clauses }
 }
 
 fn links_among(pattern: Pattern, roles: [RoleId], timings: [Timing]) -> List<List<Link>> {
@@ -143,7 +144,7 @@ fn links_among(pattern: Pattern, roles: [RoleId], timings: [Timing]) -> List<Lis
 
 // Whether any span that the top role's selector accepts will do.
 pub fn Goal.is_unconditional(self) -> Bool {
-  @roles.size == 1 and @timings.is_empty() and @bans.is_empty()
+  @roles.size == 1 and @timings.is_empty() and @clauses.is_empty()
 }
 
 // Whether a role is filled by the goal for `top`, or before that goal is searched.
@@ -152,7 +153,7 @@ fn is_in_reach(pattern: Pattern, top: RoleId, role: RoleId) -> Bool {
   scope < top_scope or (scope == top_scope and pattern.is_within(role, top))
 }
 
-fn ban_for(pattern: Pattern, top: RoleId, parent: RoleId) -> Ban {
+fn clause_for(pattern: Pattern, top: RoleId, parent: RoleId) -> Clause {
   var needs: List<RoleId> = [parent]
   for timing in pattern.timings {
     for (inner, outer) in [(timing.first, timing.second), (timing.second, timing.first)] {
@@ -162,5 +163,5 @@ fn ban_for(pattern: Pattern, top: RoleId, parent: RoleId) -> Ban {
     }
   }
 
-  Ban { top, parent, needs }
+  Clause { top, parent, needs }
 }

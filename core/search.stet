@@ -4,7 +4,7 @@
 part pruning, soundness
 
 import graph
-import ./goals { Ban, Goal, Tie, goal_for }
+import ./goals { Clause, Goal, Tie, goal_for }
 import ./partners { Pairing }
 import ./patterns { Pattern, RoleId, Timing }
 import ./timing { Certainty, Standard }
@@ -254,15 +254,15 @@ fn Search.keeps_conditions(
     }
   }
 
-  goal.bans.all(ban => {
-    is_due = ban.needs.has(role) and ban.needs.all(need => chosen[need] is not none)
-    not is_due or @keeps_ban(ban, standard, chosen)
+  goal.clauses.all(clause => {
+    is_due = clause.needs.has(role) and clause.needs.all(need => chosen[need] is not none)
+    not is_due or @keeps_clause(clause, standard, chosen)
   })
 }
 
-fn Search.keeps_ban(self, ban: Ban, standard: Standard, chosen: [Position?]) -> Bool {
+fn Search.keeps_clause(self, clause: Clause, standard: Standard, chosen: [Position?]) -> Bool {
   match standard {
-    :certain => @find_under(ban.top, :possible, chosen) is none
-    :possible => @find_under(ban.top, :certain, chosen) is none
+    :certain => @find_under(clause.top, :possible, chosen) is none
+    :possible => @find_under(clause.top, :certain, chosen) is none
   }
 }

@@ -3,7 +3,7 @@
 part meaning, wording
 
 import ./clocks { Skew }
-import ./goals { Ban }
+import ./goals { Clause }
 import ./patterns { Pattern, RoleId }
 import ./reality { ClockErrors, really }
 import ./search { Assignment, Search, are_all_different, span_in }
@@ -100,7 +100,7 @@ pub fn decide(tree: CallTree, pattern: Pattern) -> Verdict {
   }
 
   var shortfall = match search.find(:possible) {
-    some(chosen) => shortfall_of(search, chosen, [])
+    some(chosen) => shortfall_of(search, 0, chosen)
     none => deepest_partial_match(search)
   }
 
@@ -133,11 +133,7 @@ fn deepest_partial_match(whole: Search) -> Shortfall {
     chosen[role] = reached[index]
   }
 
-  blockers = whole.goals[0].bans.filter_map(ban => {
-    Blocker.forbidden(sighting(whole, ban, try whole.find_under(ban.top, :certain, chosen)))
-  })
-
-  shortfall_of(whole, chosen, blockers)
+  shortfall_of(whole, 0, chosen)
 }
 
 // Says why the search's last role can't be filled. `reached` fills all of the others.
@@ -148,43 +144,52 @@ fn blocked_at(role: RoleId, search: Search, reached: [Position?]) -> Shortfall {
   untimed = search.pattern.without_timings_of(role)
   if Search(search.tree, untimed).find(:possible) is some(chosen) {
     blockers = comparisons(search, 0, chosen, :impossible).map(broken => Blocker.mistimed(broken))
-    return shortfall_of(search, chosen[..role] + [none], blockers)
+    return Shortfall { ..progress(search, 0, chosen[..role] + [none]), blockers }
   }
 
   under = search.pattern.roles[role].parent.map(parent => filled_role(search, reached, parent))
   vacancy = Vacancy { role: search.pattern.roles[role].name, under }
   is_absent = search.candidates(role, reached).is_empty()
-  shortfall_of(search, reached, [if is_absent { :absent(vacancy) } else { :all_taken(vacancy) }])
+  blocker: Blocker = if is_absent { :absent(vacancy) } else { :all_taken(vacancy) }
+  Shortfall { ..progress(search, 0, reached), blockers: [blocker] }
 }
 
-fn shortfall_of(search: Search, chosen: [Position?], take blockers: List<Blocker>) -> Shortfall {
-  proved require are_all_different(chosen) and search.stops_at(0, chosen)
+// The spans that were chosen for the scope at `top`, and the timings that are open between them.
+fn progress(search: Search, top: RoleId, chosen: [Position?]) -> Shortfall {
+  proved require search.has_own_spans(top, chosen)
 
-  Shortfall { partial: match_of(search, 0, chosen), blockers, doubts: doubts_in(search, 0, chosen) }
+  Shortfall {
+    partial: match_of(search, top, chosen),
+    blockers: [],
+    doubts: comparisons(search, top, chosen, :uncertain).map(open => Doubt.timing(open)),
+  }
 }
 
-// What clock error leaves open about the spans that were chosen for the scope at `top`.
-// allow(may-not-terminate): each call goes one forbidden part deeper into the pattern.
-fn doubts_in(search: Search, top: RoleId, chosen: [Position?]) -> List<Doubt> {
-  proved require search.stops_at(top, chosen)
+// What's broken or open in the scope at `top`, once all of its roles are filled.
+// allow(may-not-terminate): each call goes one clause deeper into the pattern.
+fn shortfall_of(search: Search, top: RoleId, chosen: [Position?]) -> Shortfall {
+  proved require search.has_own_spans(top, chosen) and search.stops_at(top, chosen)
+  claim every blocker in result.blockers { blocker is not :mistimed(_) }
 
-  var doubts = comparisons(search, top, chosen, :uncertain).map(open => Doubt.timing(open))
-  for ban in search.goals[top].bans {
-    if search.find_under(ban.top, :certain, chosen) is not none { continue }
-    suspects = search.find_under(ban.top, :possible, chosen) else continue
-    doubts.push(:maybe_forbidden(sighting(search, ban, suspects)))
-    doubts.append(doubts_in(search, ban.top, suspects))
+  var shortfall = progress(search, top, chosen)
+  for clause in search.goals[top].clauses {
+    if search.find_under(clause.top, :certain, chosen) is some(culprits) {
+      shortfall.blockers.push(:forbidden(sighting(search, clause, culprits)))
+    } else if search.find_under(clause.top, :possible, chosen) is some(suspects) {
+      shortfall.doubts.push(:maybe_forbidden(sighting(search, clause, suspects)))
+      shortfall.doubts.append(shortfall_of(search, clause.top, suspects).doubts)
+    }
   }
 
-  doubts
+  shortfall
 }
 
-fn sighting(search: Search, ban: Ban, chosen: [Position?]) -> Sighting {
-  proved require search.has_own_spans(ban.top, chosen)
+fn sighting(search: Search, clause: Clause, chosen: [Position?]) -> Sighting {
+  proved require search.has_own_spans(clause.top, chosen)
 
   Sighting {
-    found: match_of(search, ban.top, chosen),
-    under: filled_role(search, chosen, ban.parent),
+    found: match_of(search, clause.top, chosen),
+    under: filled_role(search, chosen, clause.parent),
   }
 }
 
