@@ -4,6 +4,7 @@
 pub module
 
 import ./core/clocks
+import ./core/counts
 import ./core/patterns
 import ./core/reality
 import ./core/spans
@@ -19,6 +20,7 @@ pub type Skew = clocks.Skew
 pub type Pattern = patterns.Pattern
 pub type PatternError = patterns.PatternError
 pub type Relation = timing.Relation
+pub type Bounds = counts.Bounds
 
 pub type Verdict = verdicts.Verdict
 pub type Match = verdicts.Match
@@ -28,6 +30,7 @@ pub type Blocker = verdicts.Blocker
 pub type Vacancy = verdicts.Vacancy
 pub type Comparison = verdicts.Comparison
 pub type Sighting = verdicts.Sighting
+pub type Tally = verdicts.Tally
 pub type Doubt = verdicts.Doubt
 
 // Only claims use these.

@@ -1,6 +1,6 @@
 // Splits a pattern into goals, each of which is one search's work.
 
-import ./patterns { Pattern, RoleId, Timing }
+import ./patterns { Pattern, Quantifier, RoleId, Timing }
 import ./timing { Relation }
 import ./trees { is_ascending }
 import ./twins { twins_among }
@@ -26,7 +26,7 @@ pub type Tie = contains | is_under | timed(Relation, Bool) | earlier_twin | late
 
 // A part of the pattern that fills no role of the goal's, and is judged by searches of its own.
 // That can be done once the roles in `needs` are filled.
-pub data Clause { top: RoleId, parent: RoleId, needs: List<RoleId> }
+pub data Clause { quantifier: Quantifier, top: RoleId, parent: RoleId, needs: List<RoleId> }
 
 // Whether the goal has the parent of each of its roles, as the one for the whole pattern does.
 pub spec fn Goal.is_rooted(self, pattern: Pattern) -> Bool {
@@ -163,5 +163,6 @@ fn clause_for(pattern: Pattern, top: RoleId, parent: RoleId) -> Clause {
     }
   }
 
-  Clause { top, parent, needs }
+  quantifier = pattern.roles[top].quantifier else panic("a clause's top role has a quantifier")
+  Clause { quantifier, top, parent, needs }
 }

@@ -5,3 +5,5 @@ pub fn span(id: Str, parent: Str, start: Int, end: Int, machine: Str = "web") ->
   (name, _) = id.cut(' ')
   Span { id, parent: if parent == "" { none } else { parent }, name, machine, start, end }
 }
+
+pub fn ids_of(spans: [Span]) -> List<Text> { spans.map(each_span => each_span.id) }

@@ -1,6 +1,7 @@
 // Patterns, and the calls that build them. Each call returns a new pattern, so calls can be
 // chained, and one pattern can be a part of many others.
 
+import ./counts { Bounds }
 import ./spans { Span }
 import ./timing { Relation }
 
@@ -10,6 +11,17 @@ pub type RoleId = Int
 // Says which spans are of interest. A field that's none accepts anything.
 pub data Selector { name: Text?, machine: Text? = none, attributes: List<(Text, Text)> = [] }
 
+// What a clause asks of the descendants that match it.
+pub type Quantifier = forbidden | counted(Bounds)
+
+// Whether one more span could break the clause, so that it can't be confirmed while any is missing.
+pub fn Quantifier.forbids(self) -> Bool {
+  match self {
+    :forbidden => true
+    :counted(bounds) => bounds.most is not none
+  }
+}
+
 // A place in a pattern, for one span to fill.
 pub data Role {
   name: Text,
@@ -17,8 +29,10 @@ pub data Role {
   parent: RoleId? = none,
   // Counts this role and all that are nested in it.
   size: Int = 1,
-  // The top role of the innermost forbidden part that holds this role, or 0 if it's required.
+  // The top role of the innermost clause that holds this role, or 0 if it's required.
   scope: RoleId = 0,
+  // Only the top role of a clause has one.
+  quantifier: Quantifier? = none,
 }
 
 pub data Timing { relation: Relation, first: RoleId, second: RoleId }
@@ -34,10 +48,10 @@ pub type Pattern {
     0 <= timing.first < @roles.size and 0 <= timing.second < @roles.size
   }
 
-// A role is within its parent's range, and shares its scope unless it starts a forbidden part.
+// A role is within its parent's range, and shares its scope unless it starts a clause.
 spec fn is_in_place(roles: [Role], id: RoleId) -> Bool {
   role = roles.get(id) else return false
-  parent = role.parent else return id == 0 and role.scope == 0
+  parent = role.parent else return id == 0 and role.scope == 0 and role.quantifier is none
   0 <= parent < id < parent + roles[parent].size
     and 0 <= role.scope <= id
     and 1 <= role.size <= roles.size - id
@@ -52,17 +66,24 @@ pub spec fn Pattern.required_roles(self) -> [RoleId] {
   range_list(0, @roles.size).filter(role => @scope_of(role) == 0)
 }
 
+// Whether it has a forbidden part or an upper bound, at any depth.
 pub spec fn Pattern.forbids_something(self) -> Bool {
-  any role in @roles { role.scope != 0 }
+  any role in @roles { role.forbids() }
 }
 
-// Why a timing relation was refused. Each case holds the role names at fault.
+fn Role.forbids(self) -> Bool { @quantifier is some(quantifier) and quantifier.forbids() }
+
+// Why a timing or a count was refused. Each case holds the role names or the bounds at fault.
 pub type PatternError =
   | unknown_role(Text)
   | ambiguous_role(Text)
   | same_role(Text)
   // Each forbidden part is looked for by itself, so these two roles are never filled together.
   | separately_forbidden(Text, Text)
+  // The same goes for any other two clauses.
+  | separate_clauses(Text, Text)
+  // A bound is negative, or the least is above the most.
+  | bad_bounds(Bounds)
 
 pub PatternError is Shown {
   fn text(self) -> Text {
@@ -72,6 +93,11 @@ pub PatternError is Shown {
       :same_role(name) => "the role {name} can't be timed against itself"
       :separately_forbidden(first, second) =>
         "the roles {first} and {second} are in separate forbidden parts, so they can't be compared"
+      :separate_clauses(first, second) =>
+        "the roles {first} and {second} are in parts that are judged separately, "
+          + "so they can't be compared"
+      :bad_bounds(bounds) =>
+        "a count can't be {bounds}: no bound may be negative, and the least can't be above the most"
     }
   }
 }
@@ -125,11 +151,46 @@ pub fn Pattern.containing(take self, part: Pattern) -> Pattern {
 pub fn Pattern.without(take self, part: Pattern) -> Pattern {
   claim result.forbids_something()
 
-  top = @nest(part)
-  for edit role in @roles[top..] {
-    if role.scope == 0 { role.scope = top }
-  }
+  @nest_clause(:forbidden, part)
+  self
+}
 
+// Asks for this many descendants, at any depth, that match `part` with them in its first role. They
+// may also fill required roles. A timing that mentions one of the part's roles narrows what's
+// counted, as in "exactly one charge after the reserve".
+pub fn Pattern.containing_exactly(take self, count: Int, part: Pattern) -> Pattern
+    fails PatternError {
+  claim fails == (count < 0)
+  claim if succeeds { result.forbids_something() }
+
+  @containing_between(count, count, part)
+}
+
+// Counts as `containing_exactly` does, with only a lower bound.
+pub fn Pattern.containing_at_least(take self, least: Int, part: Pattern) -> Pattern
+    fails PatternError {
+  claim fails == (least < 0)
+
+  @nest_counted(Bounds { least, most: none }, part)
+  self
+}
+
+// Counts as `containing_exactly` does, with only an upper bound.
+pub fn Pattern.containing_at_most(take self, most: Int, part: Pattern) -> Pattern
+    fails PatternError {
+  claim fails == (most < 0)
+  claim if succeeds { result.forbids_something() }
+
+  @containing_between(0, most, part)
+}
+
+// Counts as `containing_exactly` does, between two bounds that are both inclusive.
+pub fn Pattern.containing_between(take self, least: Int, most: Int, part: Pattern) -> Pattern
+    fails PatternError {
+  claim succeeds == (0 <= least <= most)
+  claim if succeeds { result.forbids_something() }
+
+  @nest_counted(Bounds { least, most }, part)
   self
 }
 
@@ -180,7 +241,14 @@ fn Pattern.relate_named(edit self, relation: Relation, first: Str, second: Str) 
   if timing.first == timing.second { fail PatternError.same_role(first) }
 
   (a, b) = (@roles[timing.first].scope, @roles[timing.second].scope)
-  if not @is_within(max(a, b), min(a, b)) { fail PatternError.separately_forbidden(first, second) }
+  if not @is_within(max(a, b), min(a, b)) {
+    if @roles[a].quantifier == :forbidden and @roles[b].quantifier == :forbidden {
+      fail PatternError.separately_forbidden(first, second)
+    }
+
+    fail PatternError.separate_clauses(first, second)
+  }
+
   @timings.add(timing)
 }
 
@@ -189,11 +257,29 @@ fn Pattern.role_named(self, name: Str) -> RoleId {
   @roles.find_where(role => role.name == name) else fail PatternError.unknown_role(name)
 }
 
+fn Pattern.nest_counted(edit self, bounds: Bounds, part: Pattern) {
+  if not bounds.are_valid() { fail PatternError.bad_bounds(bounds) }
+  @nest_clause(:counted(bounds), part)
+}
+
+fn Pattern.nest_clause(edit self, quantifier: Quantifier, part: Pattern) {
+  claim if quantifier.forbids() or (old self).forbids_something() or part.forbids_something() {
+    @forbids_something()
+  }
+
+  top = @nest(part)
+  for edit role in @roles[top..] {
+    if role.scope == 0 { role.scope = top }
+  }
+
+  @roles[top].quantifier = quantifier
+}
+
 // Adds a pattern under the root, and returns the role that its own root became.
 fn Pattern.nest(edit self, part: Pattern) -> RoleId {
   claim result == old @roles.size and @roles.size == result + part.roles.size
-  claim every id in 0..result { @roles[id].scope == (old @roles)[id].scope }
-  claim every id, role in part.roles { (@roles[result + id].scope == 0) == (role.scope == 0) }
+  claim every id in 0..result { @roles[id].quantifier == (old @roles)[id].quantifier }
+  claim every id, role in part.roles { @roles[result + id].quantifier == role.quantifier }
   claim every id in result + 1..@roles.size {
     @roles[id].parent is some(parent) and parent >= result
   }
@@ -218,14 +304,15 @@ internal fn Pattern.is_within(self, role: RoleId, top: RoleId) -> Bool {
 }
 
 internal spec fn Pattern.has_forbidden_under(self, top: RoleId) -> Bool {
-  @roles.get(top) is some(role) and any id in top..top + role.size { @scope_of(id) != role.scope }
+  @roles.get(top) is some(role)
+    and any id in top + 1..top + role.size { @roles.get(id) is some(inner) and inner.forbids() }
 }
 
-// Whether a forbidden part is nested in `top`.
+// Whether a clause that forbids something is nested in `top`.
 internal fn Pattern.forbids_within(self, top: RoleId) -> Bool {
   claim result == @has_forbidden_under(top)
 
-  @roles[top..top + @roles[top].size].any(role => role.scope != @roles[top].scope)
+  @roles[top + 1..top + @roles[top].size].any(role => role.forbids())
 }
 
 // An overlap counts whichever way round it was given.
@@ -234,7 +321,7 @@ internal fn Pattern.has_timing(self, timing: Timing) -> Bool {
   @timings.has(timing) or (timing.relation == :overlapping and @timings.has(reversed))
 }
 
-// The pattern that has only the first `count` required roles, and forbids nothing.
+// The pattern that has only the first `count` required roles, and no clauses.
 internal fn Pattern.first_required(self, count: Int) -> Pattern {
   require count >= 1
   claim not result.forbids_something()

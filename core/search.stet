@@ -56,8 +56,8 @@ pub fn Search.find(self, standard: Standard) -> Assignment? {
 }
 
 // Fills the scope that starts at `top`. `outer` fills the roles that it needs of enclosing scopes.
-// allow(may-not-terminate): each call fills a role, halves a role's options or enters a forbidden
-// part, so the depth is about the number of roles times the logarithm of the number of spans.
+// allow(may-not-terminate): each call fills a role, halves a role's options or enters a
+// clause, so the depth is about the number of roles times the logarithm of the number of spans.
 pub fn Search.find_under(self, top: RoleId, standard: Standard, outer: [Position?]) -> Assignment? {
   claim if standard == :certain and not @tree.is_complete() and @pattern.has_forbidden_under(top) {
     result is none
@@ -67,7 +67,46 @@ pub fn Search.find_under(self, top: RoleId, standard: Standard, outer: [Position
     @meets(@goals[top], standard, chosen, outer)
   }
 
-  // A lost span could be a forbidden one.
+  options = try @options_for(top, standard, outer)
+  var attempt = @attempt(top, standard)
+  for span in options[top] {
+    if @fill_with(edit attempt, top, span, options, outer) is some(chosen) { return chosen }
+  }
+
+  none
+}
+
+// The spans with which the clause at `top` matches, each judged by itself. If only a number of them
+// is `wanted`, it stops as soon as it has that many, or can't have.
+pub fn Search.matching(
+  self,
+  top: RoleId,
+  standard: Standard,
+  outer: [Position?],
+  wanted: Int? = none,
+) -> List<Position> {
+  claim is_ascending(result)
+
+  options = @options_for(top, standard, outer) else return []
+  var attempt = @attempt(top, standard), found = List<Position>()
+  for index, span in options[top] {
+    left = options[top].size - index
+    if wanted is some(count) and not (found.size < count <= found.size + left) { break }
+    if @fill_with(edit attempt, top, span, options, outer) is not none { found.push(span) }
+  }
+
+  found
+}
+
+// Where a search of the scope at `top` starts from. Returns none if it plainly can't succeed.
+fn Search.options_for(self, top: RoleId, standard: Standard, outer: [Position?]) -> Options? {
+  claim if standard == :certain and not @tree.is_complete() and @pattern.has_forbidden_under(top) {
+    result is none
+  }
+
+  claim if result is some(options) { @are_selected(options) }
+
+  // A lost span could be a forbidden one, or one too many.
   if standard == :certain and not @tree.is_complete() and @pattern.forbids_within(top) {
     return none
   }
@@ -93,12 +132,7 @@ pub fn Search.find_under(self, top: RoleId, standard: Standard, outer: [Position
     })
   }
 
-  var attempt = @attempt(top, standard)
-  for span in options[top] {
-    if @fill_with(edit attempt, top, span, options, outer) is some(chosen) { return chosen }
-  }
-
-  none
+  options
 }
 
 // The spans of the right kind for a role, under the span that fills its parent.
@@ -261,8 +295,27 @@ fn Search.keeps_conditions(
 }
 
 fn Search.keeps_clause(self, clause: Clause, standard: Standard, chosen: [Position?]) -> Bool {
-  match standard {
-    :certain => @find_under(clause.top, :possible, chosen) is none
-    :possible => @find_under(clause.top, :certain, chosen) is none
+  top = clause.top
+  match clause.quantifier {
+    :forbidden => @find_under(top, standard.opposite(), chosen) is none
+    :counted(bounds) => {
+      if not @has_at_least(bounds.least, top, standard, chosen) { return false }
+      most = bounds.most else return true
+      @candidates(top, chosen).size <= most
+        or not @has_at_least(most + 1, top, standard.opposite(), chosen)
+    }
   }
+}
+
+// Whether the clause at `top` matches with this many different spans in that role.
+fn Search.has_at_least(
+  self,
+  count: Int,
+  top: RoleId,
+  standard: Standard,
+  outer: [Position?],
+) -> Bool {
+  if @candidates(top, outer).size < count { return false }
+  if count == 0 or @goals[top].is_unconditional() { return true }
+  @matching(top, standard, outer, wanted: count).size == count
 }

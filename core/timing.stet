@@ -16,6 +16,12 @@ pub table Standard.accepts(self, certainty: Certainty) -> Bool {
   _         | :impossible => false
 }
 
+// What's forbidden is certainly absent only if it's not even possible, and the other way round.
+pub table Standard.opposite(self) -> Standard {
+  :certain  => :possible
+  :possible => :certain
+}
+
 // A span's times, on its own machine's clock.
 pub data Period { start: Int, end: Int }
 

@@ -36,7 +36,7 @@ fn keeps_meaning(pattern: Pattern, swap: Swap) -> Bool {
   for offset in 0..swap.size {
     (role, other) = (pattern.roles[swap.a + offset], pattern.roles[swap.b + offset])
     if role.selector != other.selector or role.size != other.size { return false }
-    if swap.of(role.scope) != other.scope { return false }
+    if swap.of(role.scope) != other.scope or role.quantifier != other.quantifier { return false }
     if role.parent.map(parent => swap.of(parent)) != other.parent { return false }
   }
 

@@ -48,3 +48,15 @@ test "the first roles of repeated calls are twins, unless the calls differ" {
   expect twins_in(once.containing_in_order([read_op, write.containing(op("log"))])).is_empty()
   expect twins_in(once.containing_in_order([read_op, write, op("log")])).is_empty()
 }
+
+test "roles are only twins if they count alike" {
+  parts = [
+    op("item").without(op("read")),
+    op("item").containing_at_least(2, op("read")),
+    op("item").containing_exactly(2, op("read")),
+    op("item").containing_at_most(2, op("read")),
+  ]
+
+  (a, b) = (each(0..parts.size), each(0..parts.size))
+  expect twins_in(op("job").containing(parts[a]).containing(parts[b])).is_empty() == (a != b)
+}

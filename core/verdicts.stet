@@ -3,6 +3,7 @@
 part meaning, wording
 
 import ./clocks { Skew }
+import ./counts { Bounds }
 import ./goals { Clause }
 import ./patterns { Pattern, RoleId }
 import ./reality { ClockErrors, really }
@@ -48,6 +49,8 @@ pub type Blocker =
   | mistimed(Comparison)
   // Something forbidden certainly happened.
   | forbidden(Sighting)
+  // A count is certainly outside its bounds.
+  | miscounted(Tally)
 
 // A role that wasn't filled. `under` is its parent, which the pattern's root doesn't have.
 pub data Vacancy { role: Text, under: Filled? }
@@ -65,11 +68,23 @@ pub data Comparison {
 // A match of a forbidden part, under the role that forbids it.
 pub data Sighting { found: Match, under: Filled }
 
+// The descendants of `under` that match a counted part, whose first role is `role`.
+pub data Tally {
+  role: Text,
+  under: Filled,
+  bounds: Bounds,
+  certain: List<Span>,
+  // The others that may match.
+  possible: List<Span>,
+}
+
 pub type Doubt =
   // Clock error could make this relation either hold or not.
   | timing(Comparison)
   // Something forbidden may have happened. The doubts that follow say why that's open.
   | maybe_forbidden(Sighting)
+  // A count may be either within its bounds or outside them.
+  | maybe_miscounted(Tally)
   // Spans name these ids as their parents, so some of the trace was lost.
   | missing_parents(List<Text>)
 
@@ -113,7 +128,7 @@ pub fn decide(tree: CallTree, pattern: Pattern) -> Verdict {
 }
 
 // Asks for one more required role at a time, until the spans can't supply it. If they supply all of
-// them, then something forbidden is in the way.
+// them, then a clause is in the way.
 fn deepest_partial_match(whole: Search) -> Shortfall {
   claim result.blames_fairly(whole.tree)
 
@@ -173,11 +188,21 @@ fn shortfall_of(search: Search, top: RoleId, chosen: [Position?]) -> Shortfall {
 
   var shortfall = progress(search, top, chosen)
   for clause in search.goals[top].clauses {
-    if search.find_under(clause.top, :certain, chosen) is some(culprits) {
-      shortfall.blockers.push(:forbidden(sighting(search, clause, culprits)))
-    } else if search.find_under(clause.top, :possible, chosen) is some(suspects) {
-      shortfall.doubts.push(:maybe_forbidden(sighting(search, clause, suspects)))
-      shortfall.doubts.append(shortfall_of(search, clause.top, suspects).doubts)
+    match clause.quantifier {
+      :forbidden => if search.find_under(clause.top, :certain, chosen) is some(culprits) {
+        shortfall.blockers.push(:forbidden(sighting(search, clause, culprits)))
+      } else if search.find_under(clause.top, :possible, chosen) is some(suspects) {
+        shortfall.doubts.push(:maybe_forbidden(sighting(search, clause, suspects)))
+        shortfall.doubts.append(shortfall_of(search, clause.top, suspects).doubts)
+      }
+      :counted(bounds) => {
+        tally = tally_of(search, clause, bounds, chosen)
+        match tally.judge(search.tree) {
+          :impossible => shortfall.blockers.push(:miscounted(tally))
+          :uncertain => shortfall.doubts.push(:maybe_miscounted(tally))
+          :certain => {}
+        }
+      }
     }
   }
 
@@ -191,6 +216,27 @@ fn sighting(search: Search, clause: Clause, chosen: [Position?]) -> Sighting {
     found: match_of(search, clause.top, chosen),
     under: filled_role(search, chosen, clause.parent),
   }
+}
+
+fn tally_of(search: Search, clause: Clause, bounds: Bounds, chosen: [Position?]) -> Tally {
+  certain = search.matching(clause.top, :certain, chosen)
+  counted = Set.of(certain)
+  possible = search.matching(clause.top, :possible, chosen).filter(span => not counted.has(span))
+  Tally {
+    role: search.pattern.roles[clause.top].name,
+    under: filled_role(search, chosen, clause.parent),
+    bounds,
+    certain: certain.map(span => search.tree.spans[span]),
+    possible: possible.map(span => search.tree.spans[span]),
+  }
+}
+
+// Any number of lost spans could count too.
+fn Tally.judge(self, tree: CallTree) -> Certainty {
+  @bounds.judge(
+    @certain.size,
+    if tree.is_complete() { @certain.size + @possible.size } else { none },
+  )
 }
 
 // The timings of the scope at `top` that are between filled roles and have this certainty.

@@ -2,6 +2,9 @@
 
 part of verdicts
 
+// How many spans of one list are put into words.
+const most_shown = 10
+
 pub Verdict is Shown {
   fn text(self) -> Text {
     match self {
@@ -24,7 +27,7 @@ pub fn Shortfall.reasons(self) -> List<Text> {
 }
 
 pub Filled is Shown {
-  fn text(self) -> Text { "{@role} (span {@span.id} on {@span.machine})" }
+  fn text(self) -> Text { "{@role} ({whereabouts(@span)})" }
 }
 
 pub Match is Shown {
@@ -38,6 +41,7 @@ pub Blocker is Shown {
       :all_taken(vacancy) => "every span found for {vacancy.wording()} fills another role"
       :mistimed(pair) => "{pair.first} doesn't {pair.wording()}"
       :forbidden(seen) => "{seen.under} contains the forbidden {seen.found}"
+      :miscounted(tally) => tally.wording()
     }
   }
 }
@@ -47,6 +51,7 @@ pub Doubt is Shown {
     match self {
       :timing(pair) => "{pair.first} may or may not {pair.wording()}, as {pair.cause()}"
       :maybe_forbidden(seen) => "{seen.under} may contain the forbidden {seen.found}"
+      :maybe_miscounted(tally) => tally.wording()
       :missing_parents(ids) => "spans were lost, including {ids.join(", ")}"
     }
   }
@@ -55,6 +60,26 @@ pub Doubt is Shown {
 fn Vacancy.wording(self) -> Text {
   if @under is some(parent) { "{@role} under {parent}" } else { @role }
 }
+
+fn Tally.wording(self) -> Text {
+  wanted = "{@under} should contain {@bounds} of {@role}"
+  if @possible.is_empty() { return "{wanted}: found {listing(@certain)}" }
+  "{wanted}: found {listing(@certain)} for certain, and possibly {listing(@possible)} besides"
+}
+
+// How many spans there are, and which come first.
+fn listing(spans: [Span]) -> Text {
+  if spans.is_empty() { return "none" }
+  shown = spans.first_items(most_shown).map(span => whereabouts(span))
+  "{spans.size.with_commas()} ({(shown + left_out(spans.size)).join(", ")})"
+}
+
+// The last item of a list of this size, if it's too long to show.
+fn left_out(size: Size) -> List<Text> {
+  if size > most_shown { ["and {(size - most_shown).with_commas()} more"] } else { [] }
+}
+
+fn whereabouts(span: Span) -> Text { "span {span.id} on {span.machine}" }
 
 // What the first span is meant to do.
 fn Comparison.wording(self) -> Text {

@@ -141,6 +141,7 @@ fn expect_true_shortfall(world: World, sketch: Sketch, shortfall: Shortfall) {
         expect placements(world, sketch, required[..depth + 1], empty).has(longer)
       }
       :forbidden(seen) => _ = expect_sighting(world, sketch, seen, choice, yes)
+      :miscounted(_) => panic("no generated pattern has a count")
     }
   }
 
@@ -251,6 +252,7 @@ test "the generated cases reach every kind of answer" {
             :all_taken(_) => "all taken"
             :mistimed(_) => "mistimed"
             :forbidden(_) => "forbidden"
+            :miscounted(_) => "miscounted"
           })
         }
 
@@ -258,6 +260,7 @@ test "the generated cases reach every kind of answer" {
           seen.increment(match doubt {
             :timing(_) => "timing"
             :maybe_forbidden(_) => "maybe forbidden"
+            :maybe_miscounted(_) => "maybe miscounted"
             :missing_parents(_) => "missing parents"
           })
         }
