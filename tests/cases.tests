@@ -76,7 +76,7 @@ pub fn random_run(edit rng: Rng, max_spans: Int = 10) -> Run {
 pub data Case { sketch: Sketch, pattern: Pattern }
 
 // How a part is added to its parent. Several parts may be added by one call.
-type Joining = one_by_one | in_order | in_parallel | forbidden
+type Joining = one_by_one | in_order | in_parallel | forbidden | count(Int, Int?)
 
 // A pattern as the calls that build it. Its rules count its nodes from its own root.
 type Recipe { node: Node, steps: List<(Joining, List<Recipe>)> = [], rules: List<Rule> = [] }
@@ -84,13 +84,48 @@ type Recipe { node: Node, steps: List<(Joining, List<Recipe>)> = [], rules: List
 // Picky roles are seldom all filled, so some patterns have none, and reach the later checks.
 pub fn random_case(edit rng: Rng, room: Int) -> Case {
   pickiness = if rng.chance(0.4) { 0.0 } else { 0.6 }
-  recipe = random_recipe(edit rng, room, pickiness)
-  Case { sketch: sketch_of(recipe), pattern: pattern_of(recipe, 0) }
+  case_of(random_recipe(edit rng, room, pickiness))
 }
 
 // A pattern that a loop builds, by making the same calls twice. The second pass may differ a
 // little.
-pub fn repeated_case(edit rng: Rng) -> Case {
+pub fn repeated_case(edit rng: Rng) -> Case { case_of(repeated_recipe(edit rng)) }
+
+// A pattern in which most of the parts that would have been forbidden are counted instead.
+pub fn quantified_case(edit rng: Rng, room: Int) -> Case {
+  loop {
+    var recipe = if room >= 5 and rng.chance(0.05) {
+      repeated_recipe(edit rng)
+    } else {
+      random_recipe(edit rng, room, if rng.chance(0.6) { 0.0 } else { 0.6 })
+    }
+
+    if quantify(edit rng, edit recipe) { return case_of(recipe) }
+  }
+}
+
+// Returns whether it changed anything.
+fn quantify(edit rng: Rng, edit recipe: Recipe) -> Bool {
+  var has_changed = false
+  for edit step in recipe.steps {
+    for edit part in step.1 {
+      if quantify(edit rng, edit part) { has_changed = true }
+    }
+
+    if step.0 != :forbidden or rng.chance(0.2) { continue }
+    least = rng.below(3)
+    step.0 = :count(least, if rng.chance(0.3) { none } else { least + rng.below(3) })
+    has_changed = true
+  }
+
+  has_changed
+}
+
+fn case_of(recipe: Recipe) -> Case {
+  Case { sketch: sketch_of(recipe), pattern: pattern_of(recipe, 0) }
+}
+
+fn repeated_recipe(edit rng: Rng) -> Recipe {
   var recipe = random_recipe(edit rng, 3, 0.5)
   while size_of(recipe) < 3 or sketch_of(recipe).rules.is_empty() {
     recipe = random_recipe(edit rng, 3, 0.5)
@@ -114,7 +149,7 @@ pub fn repeated_case(edit rng: Rng) -> Case {
   }
 
   recipe.node = random_node(edit rng, 0.0)
-  Case { sketch: sketch_of(recipe), pattern: pattern_of(recipe, 0) }
+  recipe
 }
 
 fn random_node(edit rng: Rng, pickiness: F64) -> Node {
@@ -207,7 +242,8 @@ fn sketch_of(recipe: Recipe) -> Sketch {
     match joining {
       :one_by_one => {}
       :in_order | :in_parallel => sketch.rules.append(rules_among(tops, joining == :in_order))
-      :forbidden => for top in tops { sketch.nodes[top].is_forbidden = true }
+      :forbidden => for top in tops { sketch.nodes[top].demand = :forbidden }
+      :count(least, most) => for top in tops { sketch.nodes[top].demand = :count(least, most) }
     }
   }
 
@@ -246,6 +282,7 @@ fn pattern_of(recipe: Recipe, top: Int) -> Pattern {
       :in_order => pattern = pattern.containing_in_order(parts)
       :in_parallel => pattern = pattern.containing_in_parallel(parts)
       :forbidden => for part in parts { pattern = pattern.without(part) }
+      :count(least, most) => for part in parts { pattern = with_count(pattern, least, most, part) }
     }
   }
 
@@ -259,4 +296,11 @@ fn pattern_of(recipe: Recipe, top: Int) -> Pattern {
   }
 
   pattern
+}
+
+fn with_count(pattern: Pattern, least: Int, limit: Int?, part: Pattern) -> Pattern {
+  most = limit else return pattern.containing_at_least(least, part)
+  if least == most { return pattern.containing_exactly(most, part) }
+  if least == 0 { return pattern.containing_at_most(most, part) }
+  pattern.containing_between(least, most, part)
 }

@@ -19,8 +19,11 @@ pub data Node {
   machine: Text?,
   attributes: List<(Text, Text)>,
   parent: Int? = none,
-  is_forbidden: Bool = false,
+  demand: Demand = :required,
 }
+
+// What a node's parent asks of it. A count has a least, and perhaps a most.
+pub type Demand = required | forbidden | count(Int, Int?)
 
 // `leads` has every amount that the second machine's clock could be ahead of the first's. Apart
 // from that, any one reading of a clock may be up to `slack` too late.
@@ -125,21 +128,28 @@ fn holds(is_order: Bool, first: (Int, Int), second: (Int, Int)) -> Bool {
   }
 }
 
-// The nearest forbidden node at or above this one, or else the root.
+// The nearest node at or above this one that isn't simply required, or else the root.
 pub fn Sketch.top_of(self, node: Int) -> Int {
   parent = @nodes[node].parent else return node
-  if @nodes[node].is_forbidden { node } else { @top_of(parent) }
+  if @nodes[node].demand != :required { node } else { @top_of(parent) }
 }
 
 pub fn Sketch.members(self, top: Int) -> List<Int> {
   List.filled_by(@nodes.size, node => node).filter(node => @top_of(node) == top)
 }
 
-// The top nodes of the parts that the part at `top` forbids.
-pub fn Sketch.forbidden_by(self, top: Int) -> List<Int> {
+// The top nodes of the parts that the part at `top` forbids or counts.
+pub fn Sketch.parts_of(self, top: Int) -> List<Int> {
   List.filled_by(@nodes.size, node => node).filter(node => {
-    @nodes[node].is_forbidden and @nodes[node].parent is some(parent) and @top_of(parent) == top
+    @nodes[node].demand != :required
+      and @nodes[node].parent is some(parent)
+      and @top_of(parent) == top
   })
+}
+
+// Whether a part forbids something or has an upper bound, anywhere in it.
+fn Sketch.sets_a_limit(self, part: Int) -> Bool {
+  @nodes[part].demand is not :count(_, none) or @parts_of(part).any(inner => @sets_a_limit(inner))
 }
 
 // A rule belongs to the innermost part that it names.
@@ -162,6 +172,21 @@ pub fn recorded(world: World, sketch: Sketch, top: Int, outer: Choice) -> Int {
   }
 
   best
+}
+
+// For each span that fits the top of a part, whether the collected spans match with it there.
+pub fn each_recorded(world: World, sketch: Sketch, top: Int, outer: Choice) -> Map<Int, Int> {
+  var truths = Map<Int, Int>()
+  for choice in placements(world, sketch, [top], outer) {
+    truths[choice[top] else panic("unfilled")] = no
+  }
+
+  for choice in placements(world, sketch, sketch.members(top), outer) {
+    edit best = truths.get_or_insert(choice[top] else panic("unfilled"), no)
+    best = max(best, min(timed(world, sketch, choice, top), clean(world, sketch, choice, top)))
+  }
+
+  truths
 }
 
 // Every way to give the nodes different spans, of the right kinds and with the right nesting.
@@ -205,12 +230,42 @@ pub fn timed(world: World, sketch: Sketch, choice: Choice, top: Int) -> Int {
   truth
 }
 
-// Whether nothing happened that the part at `top` forbids.
+// Whether the collected spans do as the part at `top` asks of its own parts.
 pub fn clean(world: World, sketch: Sketch, choice: Choice, top: Int) -> Int {
   var truth = yes
-  for part in sketch.forbidden_by(top) {
-    truth = min(truth, yes - happened(world, sketch, part, choice))
+  for part in sketch.parts_of(top) {
+    truth = min(truth, obeyed(world, sketch, part, choice))
+    if not world.is_complete() and sketch.sets_a_limit(part) { truth = min(truth, maybe) }
   }
 
   truth
+}
+
+fn obeyed(world: World, sketch: Sketch, part: Int, choice: Choice) -> Int {
+  match sketch.nodes[part].demand {
+    :required => panic("a required node isn't a part")
+    :forbidden => yes - happened(world, sketch, part, choice)
+    :count(least, most) => counted(each_recorded(world, sketch, part, choice), 0, least, most)
+  }
+}
+
+// Whether a part's demand is met, once lost spans are allowed for.
+pub fn met(world: World, sketch: Sketch, part: Int, choice: Choice) -> Int {
+  if not world.is_complete() and sketch.nodes[part].demand is :count(least, most) {
+    // That's more than any bound that's generated.
+    return counted(each_recorded(world, sketch, part, choice), 100, least, most)
+  }
+
+  obeyed(world, sketch, part, choice)
+}
+
+// Tries each number that the count could be, if up to `lost` other spans may count too.
+fn counted(truths: Map<Int, Int>, lost: Int, least: Int, most: Int?) -> Int {
+  var answers = Set<Int>()
+  for count in truths.count((_, truth) => truth == yes)
+      ..=truths.count((_, truth) => truth != no) + lost {
+    answers.add(if least <= count and count <= (most else count) { yes } else { no })
+  }
+
+  if answers.size == 1 { answers.keys()[0] } else { maybe }
 }

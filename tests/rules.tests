@@ -1,15 +1,22 @@
 // Tries the rules in NOTES.md on generated traces and patterns.
 
 import calltree {
-  CallTree, Comparison, Doubt, Filled, Match, Pattern, Shortfall, Sighting, Verdict, assert_match,
-  check,
+  Blocker, CallTree, Comparison, Doubt, Filled, Match, Pattern, Shortfall, Sighting, Tally, Verdict,
+  assert_match, check,
 }
-import random
-import ./cases { Case, random_case, random_run, repeated_case }
+import random { Rng }
+import ./cases { Case, quantified_case, random_case, random_run, repeated_case }
 import ./model { Choice, Rule, Sketch, World, clean, happened, maybe, no, placements, timed, yes }
 
 const patterns_per_trace = 120
+const quantified_per_trace = 40
 const max_roles = 6
+
+// Some patterns that only require and forbid, and then some that ask for more.
+fn mixed_cases(edit rng: Rng) -> List<Case> {
+  List.filled_by(patterns_per_trace, _ => random_case(edit rng, max_roles))
+    + List.filled_by(quantified_per_trace, _ => quantified_case(edit rng, max_roles))
+}
 
 fn truth_of(verdict: Verdict) -> Int {
   match verdict {
@@ -30,6 +37,17 @@ fn asserted(tree: CallTree, pattern: Pattern) -> Verdict {
 fn node_of(filled: Filled) -> Int { filled.role.to_int() else panic("a role is a number") }
 
 fn top_of(seen: Sighting) -> Int { node_of(seen.found.filled[0]) }
+
+fn part_of(tally: Tally) -> Int { tally.role.to_int() else panic("a role is a number") }
+
+// The top node of the part that a blocker blames, or 0 if it's about the required roles.
+fn blamed_part(blocker: Blocker) -> Int {
+  match blocker {
+    :absent(_) | :all_taken(_) | :mistimed(_) => 0
+    :forbidden(seen) => top_of(seen)
+    :miscounted(tally) => part_of(tally)
+  }
+}
 
 fn rule_of(pair: Comparison) -> Rule {
   Rule {
@@ -66,6 +84,20 @@ fn expect_sighting(
   inner
 }
 
+// Expects a tally to have each span that may count just once, and in the right list.
+fn expect_tally(world: World, sketch: Sketch, tally: Tally, outer: Choice) {
+  node = sketch.nodes[part_of(tally)]
+  expect node.demand == :count(tally.bounds.least, tally.bounds.most)
+  expect node.parent == node_of(tally.under)
+  expect outer[node_of(tally.under)] == world.spans.find(tally.under.span)
+
+  truths = model.each_recorded(world, sketch, part_of(tally), outer)
+  for (listed, truth) in [(tally.certain, yes), (tally.possible, maybe)] {
+    expect listed.map(span => world.spans.find(span) else panic("an unknown span")).sorted()
+      == truths.filter((_, found) => found == truth).keys().sorted()
+  }
+}
+
 // Expects a doubt for each thing that's open in the part at `top`, at any depth, and counts them.
 fn expect_doubts(world: World, sketch: Sketch, doubts: [Doubt], choice: Choice, top: Int) -> Int {
   var count = 0
@@ -81,9 +113,20 @@ fn expect_doubts(world: World, sketch: Sketch, doubts: [Doubt], choice: Choice, 
     })
   }
 
-  // Forbidden parts are only looked for once all of the other roles are filled.
+  // Clauses are only looked at once all of the other roles are filled.
   if sketch.members(top).any(node => choice[node] is none) { return count }
-  for part in sketch.forbidden_by(top) {
+  for part in sketch.parts_of(top) {
+    if sketch.nodes[part].demand is :count(_, _) {
+      if model.met(world, sketch, part, choice) != maybe { continue }
+      [:maybe_miscounted(tally)] = doubts.filter(
+        doubt => doubt is :maybe_miscounted(tally) and part_of(tally) == part
+      ) else panic("expected one doubt about the counted part {part}")
+
+      expect_tally(world, sketch, tally, choice)
+      count += 1
+      continue
+    }
+
     if model.recorded(world, sketch, part, choice) != maybe { continue }
     [:maybe_forbidden(seen)] = doubts.filter(
       doubt => doubt is :maybe_forbidden(seen) and top_of(seen) == part
@@ -108,12 +151,12 @@ fn expect_true_shortfall(world: World, sketch: Sketch, shortfall: Shortfall) {
     expect deeper.all(other => timed(world, sketch, other, 0) == no)
     expect not shortfall.blockers.is_empty()
   } else {
-    expect shortfall.blockers.is_empty() == (clean(world, sketch, choice, 0) != no)
-    expect shortfall.blockers.map(blocker => if blocker is :forbidden(seen) {
-      top_of(seen)
-    } else {
-      0
-    }) == sketch.forbidden_by(0).filter(part => happened(world, sketch, part, choice) == yes)
+    expect shortfall.blockers.map(blocker => blamed_part(blocker))
+      == sketch.parts_of(0).filter(part => model.met(world, sketch, part, choice) == no)
+
+    // A choice that fails a clause is only reported if they all do.
+    expect (clean(world, sketch, choice, 0) == no)
+      == (model.recorded(world, sketch, 0, empty) == no)
   }
 
   for blocker in shortfall.blockers {
@@ -141,7 +184,7 @@ fn expect_true_shortfall(world: World, sketch: Sketch, shortfall: Shortfall) {
         expect placements(world, sketch, required[..depth + 1], empty).has(longer)
       }
       :forbidden(seen) => _ = expect_sighting(world, sketch, seen, choice, yes)
-      :miscounted(_) => panic("no generated pattern has a count")
+      :miscounted(tally) => expect_tally(world, sketch, tally, choice)
     }
   }
 
@@ -184,12 +227,24 @@ test "the verdict is the model's, and all that's reported with it is true" (seed
   }
 }
 
+test "the verdict is the model's on a pattern with counts" (seed: u64) {
+  var rng = random.new(seed)
+  run = random_run(edit rng)
+  (tree, world) = (run.tree(), run.observed())
+  for _ in 0..quantified_per_trace {
+    expect_model_verdict(tree, world, quantified_case(edit rng, max_roles))
+  }
+}
+
 // The search only rules out options in groups when a role has many.
 test "the verdict is the model's on a crowded trace" (seed: u64) {
   var rng = random.new(seed)
   run = random_run(edit rng, max_spans: 40)
   (tree, world) = (run.tree(), run.observed())
   for _ in 0..10 { expect_model_verdict(tree, world, random_case(edit rng, 3)) }
+  for _ in 0..4 {
+    expect_model_verdict(tree, world, quantified_case(edit rng, 3))
+  }
 }
 
 // The search tries the passes of a loop in only one order.
@@ -206,8 +261,8 @@ test "a definite verdict agrees with what really happened, on true clocks with n
   var rng = random.new(seed)
   run = random_run(edit rng)
   (tree, reality) = (run.tree(), model.exact(run.actual))
-  for _ in 0..patterns_per_trace {
-    Case { sketch, pattern } = random_case(edit rng, max_roles)
+  for case in mixed_cases(edit rng) {
+    Case { sketch, pattern } = case
     truth = truth_of(check(tree, pattern))
     expect truth == maybe or truth == happened(reality, sketch, 0, sketch.empty_choice())
   }
@@ -219,9 +274,8 @@ test "shuffling or repeating spans changes nothing that's reported" (seed: u64) 
   var shuffled = run.collected + rng.sample(run.collected, rng.below(run.collected.size + 1))
   rng.shuffle(edit shuffled)
   (tree, other) = (run.tree(), CallTree(shuffled, run.tolerance))
-  for _ in 0..patterns_per_trace {
-    pattern = random_case(edit rng, max_roles).pattern
-    expect check(tree, pattern) == check(other, pattern)
+  for case in mixed_cases(edit rng) {
+    expect check(tree, case.pattern) == check(other, case.pattern)
   }
 }
 
@@ -241,9 +295,15 @@ test "spans are refused just when no clock errors would put them inside their pa
 
 test "the generated cases reach every kind of answer" {
   var rng = random.new(1), seen = Map<Text, Int>()
-  for _ in 0..1500 {
-    verdict = check(random_run(edit rng).tree(), random_case(edit rng, max_roles).pattern)
-    match verdict {
+  for round in 0..2000 {
+    tree = random_run(edit rng).tree()
+    case = if round < 1500 {
+      random_case(edit rng, max_roles)
+    } else {
+      quantified_case(edit rng, max_roles)
+    }
+
+    match check(tree, case.pattern) {
       :matched(found) => if found.filled.size > 3 { seen.increment("a large match") }
       :uncertain(shortfall) | :mismatched(shortfall) => {
         for blocker in shortfall.blockers {
@@ -268,6 +328,6 @@ test "the generated cases reach every kind of answer" {
     }
   }
 
-  expect seen.size == 8
+  expect seen.size == 10
   expect seen.all((_, count) => count >= 5)
 }
