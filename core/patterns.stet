@@ -48,13 +48,21 @@ pub type Pattern {
     0 <= timing.first < @roles.size and 0 <= timing.second < @roles.size
   }
 
-// A role is within its parent's range, and shares its scope unless it starts a clause.
+// A role is within its parent's range.
 spec fn is_in_place(roles: [Role], id: RoleId) -> Bool {
   role = roles.get(id) else return false
+  is_linked(roles, id)
+    and if role.parent is some(parent) {
+      id < parent + roles[parent].size and 1 <= role.size <= roles.size - id
+    }
+}
+
+// A role comes after its parent, and shares its scope unless it starts a clause.
+spec fn is_linked(roles: [Role], id: RoleId) -> Bool {
+  role = roles.get(id) else return false
   parent = role.parent else return id == 0 and role.scope == 0 and role.quantifier is none
-  0 <= parent < id < parent + roles[parent].size
+  0 <= parent < id
     and 0 <= role.scope <= id
-    and 1 <= role.size <= roles.size - id
     and (role.scope == id or role.scope == roles[parent].scope)
 }
 
@@ -321,32 +329,30 @@ internal fn Pattern.has_timing(self, timing: Timing) -> Bool {
   @timings.has(timing) or (timing.relation == :overlapping and @timings.has(reversed))
 }
 
-// The pattern that has only the first `count` required roles, and no clauses.
-internal fn Pattern.first_required(self, count: Int) -> Pattern {
-  require count >= 1
-  claim not result.forbids_something()
+// The pattern in which the scope at `top` has only its first `count` roles, and no clauses. The
+// roles up to `top` keep their ids.
+internal fn Pattern.first_roles(self, top: RoleId, count: Int) -> Pattern {
+  require top >= 0, count >= 1
 
   var new_ids = Map<RoleId, RoleId>(), roles = List<Role>()
   for id, role in @roles {
     invariant (id == 0) == roles.is_empty()
     invariant every _, new_id in new_ids { 0 <= new_id < roles.size }
-    invariant every new_id, kept in roles {
-      kept.scope == 0
-        and kept.size == 1
-        and if kept.parent is some(parent) { 0 <= parent < new_id } else { new_id == 0 }
-    }
+    invariant every new_id, kept in roles { kept.size == 1 and is_linked(roles, new_id) }
 
-    if role.scope != 0 or roles.size == count { continue }
+    if @is_within(id, top) and (role.scope != top or roles.size == top + count) { continue }
     new_ids[id] = roles.size
     parent = role.parent.map(parent => new_ids.get(parent) else panic("a role's parent is kept"))
-    roles.push(Role { ..role, parent, size: 1 })
+    scope = if parent is some(above) and role.scope != id { roles[above].scope } else { roles.size }
+    roles.push(Role { ..role, parent, scope, size: 1 })
   }
 
   spec unsized = roles
   for id in reverse 0..roles.size {
     invariant every other, role in roles {
       role.parent == unsized[other].parent
-        and role.scope == 0
+        and role.scope == unsized[other].scope
+        and role.quantifier == unsized[other].quantifier
         and 1 <= role.size <= roles.size - other
     }
 

@@ -22,13 +22,14 @@ type Attempt { goal: read Goal, standard: Standard, dead_ends: List<Int> }
 pub type Search {
   pub readonly tree: read CallTree,
   pub readonly pattern: read Pattern,
-  // The spans that each role's selector accepts, in ascending order.
-  selected: List<List<Position>>,
+  // The spans that each role's selector accepts, in ascending order. Searches for a part of the
+  // pattern share them, so that starting one costs nothing for each span.
+  selected: List<Frozen<List<Position>>>,
   // The goal that each role is the top of.
   pub readonly goals: List<Goal>,
 }
   claim @selected.size == @pattern.roles.size and @goals.size == @pattern.roles.size
-  claim every role, spans in @selected { are_fit_for(@tree, @pattern, role, spans) }
+  claim every role, spans in @selected { are_fit_for(@tree, @pattern, role, spans.value) }
   claim every top, goal in @goals { goal.is_for(@pattern, top) }
 
 pub fn Search.new(tree: read CallTree, pattern: read Pattern) -> Search {
@@ -42,17 +43,18 @@ pub fn Search.new(tree: read CallTree, pattern: read Pattern) -> Search {
   }
 
   goals = List.filled_by(pattern.roles.size, role => goal_for(pattern, role))
-  Search { tree, pattern, selected, goals }
+  Search { tree, pattern, selected: selected.map(spans => Frozen.of(spans)), goals }
 }
 
-pub fn Search.find(self, standard: Standard) -> Assignment? {
-  claim if result is some(chosen) {
-    @meets(@goals[0], standard, chosen, List<Position?>.filled(@pattern.roles.size, none))
-  }
+// A search for a pattern that has some of this one's roles.
+fn Search.narrowed_to(self, pattern: read Pattern) -> Search {
+  selected = pattern.roles.map(role => {
+    original = @pattern.roles.find_where(other => other.selector == role.selector)
+    @selected[original else panic("the pattern has no new roles")]
+  })
 
-  claim if result is some(chosen) { are_all_different(chosen) and @stops_at(0, chosen) }
-
-  @find_under(0, standard, List<Position?>.filled(@pattern.roles.size, none))
+  goals = List.filled_by(pattern.roles.size, role => goal_for(pattern, role))
+  Search { tree: @tree, pattern, selected, goals }
 }
 
 // Fills the scope that starts at `top`. `outer` fills the roles that it needs of enclosing scopes.
@@ -74,6 +76,40 @@ pub fn Search.find_under(self, top: RoleId, standard: Standard, outer: [Position
   }
 
   none
+}
+
+// Fills only the first `count` roles of the scope at `top`, with no timing plainly broken, and pays
+// no heed to its clauses. Unless `is_last_timed`, the timings of the last of those roles may be
+// broken.
+pub fn Search.find_first(
+  self,
+  top: RoleId,
+  count: Int,
+  is_last_timed: Bool,
+  outer: [Position?],
+) -> Assignment? {
+  claim if @stops_before(top, outer) and result is some(chosen) {
+    @has_own_spans(top, chosen) and @stops_at(top, chosen)
+  }
+
+  var stage = @pattern.first_roles(top, count)
+  if not is_last_timed { stage = stage.without_timings_of(top + count - 1) }
+  search = @narrowed_to(stage)
+  (roles, stage_roles) = (@goals[top].roles, search.goals[top].roles)
+
+  dropped = @pattern.roles.size - stage.roles.size
+  stage_outer = Assignment.filled_by(stage.roles.size, role => {
+    if stage_roles.has(role) {
+      none
+    } else {
+      outer[if role < top { role } else { role + dropped }]
+    }
+  })
+
+  found = try search.find_under(top, :possible, stage_outer)
+  var chosen = copy outer
+  for index, role in stage_roles { chosen[roles[index]] = found[role] }
+  chosen
 }
 
 // The spans with which the clause at `top` matches, each judged by itself. If only a number of them
@@ -116,7 +152,7 @@ fn Search.options_for(self, top: RoleId, standard: Standard, outer: [Position?])
   for role in roles {
     invariant @are_selected(options)
 
-    options[role] = @under_parent(top, outer, @selected[role])
+    options[role] = @under_parent(top, outer, @selected[role].value)
     if options[role].is_empty() { return none }
   }
 
@@ -137,7 +173,7 @@ fn Search.options_for(self, top: RoleId, standard: Standard, outer: [Position?])
 
 // The spans of the right kind for a role, under the span that fills its parent.
 pub fn Search.candidates(self, role: RoleId, chosen: [Position?]) -> [Position] {
-  @under_parent(role, chosen, @selected[role])
+  @under_parent(role, chosen, @selected[role].value)
 }
 
 fn Search.under_parent(self, role: RoleId, chosen: [Position?], spans: [Position]) -> [Position] {

@@ -15,22 +15,23 @@ spec fn has_no_shared_span(roles: [RoleId], chosen: [Position?]) -> Bool {
   }
 }
 
-pub spec fn are_all_different(chosen: [Position?]) -> Bool {
-  every a in 0..chosen.size {
-    every b in 0..chosen.size { a == b or chosen[a] is none or chosen[a] != chosen[b] }
-  }
-}
-
 // Whether each role of the goal for `top` that has a span has it to itself.
 pub spec fn Search.has_own_spans(self, top: RoleId, chosen: [Position?]) -> Bool {
   goal = @goals.get(top) else return true
   has_no_shared_span(goal.roles, chosen)
 }
 
-// Whether nothing is filled in the parts that the scope at `top` forbids.
+// Whether nothing is filled in the clauses of the scope at `top`.
 pub spec fn Search.stops_at(self, top: RoleId, chosen: [Position?]) -> Bool {
   every role, span in chosen {
     span is none or @pattern.scope_of(role) <= @pattern.scope_of(top)
+  }
+}
+
+// Whether nothing is filled in the scope at `top` either.
+pub spec fn Search.stops_before(self, top: RoleId, chosen: [Position?]) -> Bool {
+  every role, span in chosen {
+    span is none or @pattern.scope_of(role) < @pattern.scope_of(top)
   }
 }
 

@@ -7,7 +7,7 @@ import ./counts { Bounds }
 import ./goals { Clause }
 import ./patterns { Pattern, RoleId }
 import ./reality { ClockErrors, really }
-import ./search { Assignment, Search, are_all_different, span_in }
+import ./search { Assignment, Search, span_in }
 import ./spans { Span, lies_under }
 import ./timing { Certainty, Relation }
 import ./trees { CallTree, Position }
@@ -107,66 +107,87 @@ pub fn decide(tree: CallTree, pattern: Pattern) -> Verdict {
 
   claim if result is :mismatched(shortfall) { not shortfall.blockers.is_empty() }
 
-  search = Search(tree, pattern)
-  if search.find(:certain) is some(chosen) {
-    found = match_of(search, 0, chosen)
-    proof reports_a_match(search, chosen, found)
+  verdict_on(Search(tree, pattern), 0, Assignment.filled(pattern.roles.size, none))
+}
+
+// The verdict on the scope at `top`. `outer` fills the roles of the scopes that enclose it.
+fn verdict_on(search: Search, top: RoleId, outer: [Position?]) -> Verdict {
+  spec tree = search.tree
+  spec pattern = search.pattern
+  proved require search.stops_before(top, outer)
+  claim if not tree.is_complete() { result is not :mismatched(_) }
+  claim if not tree.is_complete() and pattern.has_forbidden_under(top) { result is :uncertain(_) }
+  claim if top == 0 and result is :matched(found) { found.is_match(tree, pattern) }
+  claim if result is :uncertain(shortfall) | :mismatched(shortfall) {
+    shortfall.blames_fairly(tree)
+  }
+
+  claim if result is :mismatched(shortfall) { not shortfall.blockers.is_empty() }
+
+  if search.find_under(top, :certain, outer) is some(chosen) {
+    found = match_of(search, top, chosen)
+    prove if top == 0 { found.is_match(tree, pattern) } by {
+      reports_a_match(search, chosen, found)
+    }
+
     return :matched(found)
   }
 
-  var shortfall = match search.find(:possible) {
-    some(chosen) => shortfall_of(search, 0, chosen)
-    none => deepest_partial_match(search)
+  var shortfall = match search.find_under(top, :possible, outer) {
+    some(chosen) => shortfall_of(search, top, chosen)
+    none => deepest_partial_match(search, top, outer)
   }
 
-  if not tree.is_complete() {
-    shortfall.doubts.push(:missing_parents(tree.missing_parents))
+  if not search.tree.is_complete() {
+    shortfall.doubts.push(:missing_parents(search.tree.missing_parents))
     return :uncertain(shortfall)
   }
 
   if shortfall.blockers.is_empty() { :uncertain(shortfall) } else { :mismatched(shortfall) }
 }
 
-// Asks for one more required role at a time, until the spans can't supply it. If they supply all of
-// them, then a clause is in the way.
-fn deepest_partial_match(whole: Search) -> Shortfall {
-  claim result.blames_fairly(whole.tree)
-
-  required = whole.goals[0].roles
-  var reached = Assignment()
-  for role in 0..required.size {
-    stage = whole.pattern.first_required(role + 1)
-    search = Search(whole.tree, stage)
-    reached = search.find(:possible) else return blocked_at(role, search, reached + [none])
-  }
-
-  var chosen = List<Position?>.filled(whole.pattern.roles.size, none)
-  for index, role in required {
-    invariant are_all_different(chosen) and whole.stops_at(0, chosen)
-    invariant every span in chosen { span is none or reached[..index].has(span) }
-
-    chosen[role] = reached[index]
-  }
-
-  shortfall_of(whole, 0, chosen)
-}
-
-// Says why the search's last role can't be filled. `reached` fills all of the others.
-fn blocked_at(role: RoleId, search: Search, reached: [Position?]) -> Shortfall {
-  proved require are_all_different(reached) and not search.pattern.forbids_something()
+// Asks for one more of the scope's roles at a time, until the spans can't supply it. If they supply
+// all of them, then a clause is in the way.
+fn deepest_partial_match(search: Search, top: RoleId, outer: [Position?]) -> Shortfall {
+  proved require search.stops_before(top, outer)
   claim result.blames_fairly(search.tree)
 
-  untimed = search.pattern.without_timings_of(role)
-  if Search(search.tree, untimed).find(:possible) is some(chosen) {
-    blockers = comparisons(search, 0, chosen, :impossible).map(broken => Blocker.mistimed(broken))
-    return Shortfall { ..progress(search, 0, chosen[..role] + [none]), blockers }
+  var reached = copy outer
+  for index, role in search.goals[top].roles {
+    invariant search.has_own_spans(top, reached) and search.stops_at(top, reached)
+
+    reached = search.find_first(top, index + 1, true, outer) else {
+      untimed = search.find_first(top, index + 1, false, outer)
+        else return vacancy_at(role, search, top, reached)
+
+      return mistiming_at(role, search, top, untimed)
+    }
   }
+
+  shortfall_of(search, top, reached)
+}
+
+// Says why a role can't be filled, if `chosen` only fills it by breaking its timings.
+fn mistiming_at(role: RoleId, search: Search, top: RoleId, chosen: [Position?]) -> Shortfall {
+  proved require search.has_own_spans(top, chosen)
+  claim result.blames_fairly(search.tree)
+
+  var reached = copy chosen
+  reached[role] = none
+  blockers = comparisons(search, top, chosen, :impossible).map(broken => Blocker.mistimed(broken))
+  Shortfall { ..progress(search, top, reached), blockers }
+}
+
+// Says why a role can't be filled, if it has no span at all. `reached` fills the earlier roles.
+fn vacancy_at(role: RoleId, search: Search, top: RoleId, reached: [Position?]) -> Shortfall {
+  proved require search.has_own_spans(top, reached)
+  claim result.blames_fairly(search.tree)
 
   under = search.pattern.roles[role].parent.map(parent => filled_role(search, reached, parent))
   vacancy = Vacancy { role: search.pattern.roles[role].name, under }
   is_absent = search.candidates(role, reached).is_empty()
   blocker: Blocker = if is_absent { :absent(vacancy) } else { :all_taken(vacancy) }
-  Shortfall { ..progress(search, 0, reached), blockers: [blocker] }
+  Shortfall { ..progress(search, top, reached), blockers: [blocker] }
 }
 
 // The spans that were chosen for the scope at `top`, and the timings that are open between them.
