@@ -32,6 +32,9 @@ pub type Comparison = verdicts.Comparison
 pub type Sighting = verdicts.Sighting
 pub type Tally = verdicts.Tally
 pub type Doubt = verdicts.Doubt
+pub type Survey = verdicts.Survey
+pub type Trial = verdicts.Trial
+pub type Outcome = verdicts.Outcome
 
 // Only claims use these.
 pub type ClockErrors = reality.ClockErrors
@@ -78,4 +81,22 @@ pub fn assert_match(tree: CallTree, pattern: Pattern) -> ignorable Match fails N
       verdict,
     }
   }
+}
+
+// Tries the pattern on every span that fits its first role, at any depth. It's mismatched if none
+// does, so that a misspelled name can't pass.
+pub fn check_all(tree: CallTree, pattern: Pattern) -> Survey { verdicts.survey(tree, pattern) }
+
+// Holds a survey that's either uncertain or a mismatch, after its reasons, as NoMatch does.
+pub data NotAllMatch { reasons: List<Text>, survey: Survey }
+
+pub NotAllMatch is Shown {
+  fn text(self) -> Text { "{@survey}" }
+}
+
+// For a test that should only pass if every span that fits the first role certainly matches.
+pub fn assert_all_match(tree: CallTree, pattern: Pattern) -> ignorable Survey fails NotAllMatch {
+  survey = check_all(tree, pattern)
+  if survey.outcome != :matched { fail NotAllMatch { reasons: survey.reasons(), survey } }
+  survey
 }

@@ -58,9 +58,16 @@ fn Search.narrowed_to(self, pattern: read Pattern) -> Search {
 }
 
 // Fills the scope that starts at `top`. `outer` fills the roles that it needs of enclosing scopes.
+// With a `pin`, only that span may fill `top`.
 // allow(may-not-terminate): each call fills a role, halves a role's options or enters a
 // clause, so the depth is about the number of roles times the logarithm of the number of spans.
-pub fn Search.find_under(self, top: RoleId, standard: Standard, outer: [Position?]) -> Assignment? {
+pub fn Search.find_under(
+  self,
+  top: RoleId,
+  standard: Standard,
+  outer: [Position?],
+  pin: Position? = none,
+) -> Assignment? {
   claim if standard == :certain and not @tree.is_complete() and @pattern.has_forbidden_under(top) {
     result is none
   }
@@ -69,7 +76,11 @@ pub fn Search.find_under(self, top: RoleId, standard: Standard, outer: [Position
     @meets(@goals[top], standard, chosen, outer)
   }
 
-  options = try @options_for(top, standard, outer)
+  claim if result is some(chosen) and pin is not none and @stops_before(top, outer) {
+    span_in(chosen, top) == pin
+  }
+
+  options = try @options_for(top, standard, outer, pin)
   var attempt = @attempt(top, standard)
   for span in options[top] {
     if @fill_with(edit attempt, top, span, options, outer) is some(chosen) { return chosen }
@@ -87,6 +98,7 @@ pub fn Search.find_first(
   count: Int,
   is_last_timed: Bool,
   outer: [Position?],
+  pin: Position?,
 ) -> Assignment? {
   claim if @stops_before(top, outer) and result is some(chosen) {
     @has_own_spans(top, chosen) and @stops_at(top, chosen)
@@ -106,7 +118,7 @@ pub fn Search.find_first(
     }
   })
 
-  found = try search.find_under(top, :possible, stage_outer)
+  found = try search.find_under(top, :possible, stage_outer, pin)
   var chosen = copy outer
   for index, role in stage_roles { chosen[roles[index]] = found[role] }
   chosen
@@ -123,7 +135,7 @@ pub fn Search.matching(
 ) -> List<Position> {
   claim is_ascending(result)
 
-  options = @options_for(top, standard, outer) else return []
+  options = @options_for(top, standard, outer, none) else return []
   var attempt = @attempt(top, standard), found = List<Position>()
   for index, span in options[top] {
     left = options[top].size - index
@@ -135,7 +147,13 @@ pub fn Search.matching(
 }
 
 // Where a search of the scope at `top` starts from. Returns none if it plainly can't succeed.
-fn Search.options_for(self, top: RoleId, standard: Standard, outer: [Position?]) -> Options? {
+fn Search.options_for(
+  self,
+  top: RoleId,
+  standard: Standard,
+  outer: [Position?],
+  pin: Position?,
+) -> Options? {
   claim if standard == :certain and not @tree.is_complete() and @pattern.has_forbidden_under(top) {
     result is none
   }
@@ -152,7 +170,12 @@ fn Search.options_for(self, top: RoleId, standard: Standard, outer: [Position?])
   for role in roles {
     invariant @are_selected(options)
 
-    options[role] = @under_parent(top, outer, @selected[role].value)
+    spans = @selected[role].value
+    options[role] = match pin {
+      none => @under_parent(top, outer, spans)
+      some(span) => if role == top { only(span, spans) } else { @tree.under(span, spans) }
+    }
+
     if options[role].is_empty() { return none }
   }
 
@@ -169,6 +192,12 @@ fn Search.options_for(self, top: RoleId, standard: Standard, outer: [Position?])
   }
 
   options
+}
+
+// Picks out one span, if it's there, from a list in ascending order.
+fn only(span: Position, spans: [Position]) -> [Position] {
+  later = spans[spans.partition_point(other => other < span)..]
+  later[..if later.first() == span { 1 } else { 0 }]
 }
 
 // The spans of the right kind for a role, under the span that fills its parent.

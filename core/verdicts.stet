@@ -1,6 +1,6 @@
 // Turns searches into a verdict, and works out what stood in the way of a match.
 
-part meaning, wording
+part meaning, surveys, wording
 
 import ./clocks { Skew }
 import ./counts { Bounds }
@@ -11,6 +11,10 @@ import ./search { Assignment, Search, span_in }
 import ./spans { Span, lies_under }
 import ./timing { Certainty, Relation }
 import ./trees { CallTree, Position }
+
+// Each span's own verdict names only this many missing parents. If every trace has lost its root,
+// naming them all for each span would take memory that's quadratic in the traces.
+const most_parents_repeated = 10
 
 pub type Verdict =
   // The spans match, whatever the clocks' errors are.
@@ -107,11 +111,12 @@ pub fn decide(tree: CallTree, pattern: Pattern) -> Verdict {
 
   claim if result is :mismatched(shortfall) { not shortfall.blockers.is_empty() }
 
-  verdict_on(Search(tree, pattern), 0, Assignment.filled(pattern.roles.size, none))
+  verdict_on(Search(tree, pattern), 0, Assignment.filled(pattern.roles.size, none), none)
 }
 
 // The verdict on the scope at `top`. `outer` fills the roles of the scopes that enclose it.
-fn verdict_on(search: Search, top: RoleId, outer: [Position?]) -> Verdict {
+// With a `pin`, it's that span's own verdict, as the one that fills `top`.
+fn verdict_on(search: Search, top: RoleId, outer: [Position?], pin: Position?) -> Verdict {
   spec tree = search.tree
   spec pattern = search.pattern
   proved require search.stops_before(top, outer)
@@ -124,7 +129,7 @@ fn verdict_on(search: Search, top: RoleId, outer: [Position?]) -> Verdict {
 
   claim if result is :mismatched(shortfall) { not shortfall.blockers.is_empty() }
 
-  if search.find_under(top, :certain, outer) is some(chosen) {
+  if search.find_under(top, :certain, outer, pin) is some(chosen) {
     found = match_of(search, top, chosen)
     prove if top == 0 { found.is_match(tree, pattern) } by {
       reports_a_match(search, chosen, found)
@@ -133,13 +138,15 @@ fn verdict_on(search: Search, top: RoleId, outer: [Position?]) -> Verdict {
     return :matched(found)
   }
 
-  var shortfall = match search.find_under(top, :possible, outer) {
+  var shortfall = match search.find_under(top, :possible, outer, pin) {
     some(chosen) => shortfall_of(search, top, chosen)
-    none => deepest_partial_match(search, top, outer)
+    none => deepest_partial_match(search, top, outer, pin)
   }
 
   if not search.tree.is_complete() {
-    shortfall.doubts.push(:missing_parents(search.tree.missing_parents))
+    missing = search.tree.missing_parents
+    named = if pin is none { missing[..] } else { missing.first_items(most_parents_repeated) }
+    shortfall.doubts.push(:missing_parents(named))
     return :uncertain(shortfall)
   }
 
@@ -148,7 +155,12 @@ fn verdict_on(search: Search, top: RoleId, outer: [Position?]) -> Verdict {
 
 // Asks for one more of the scope's roles at a time, until the spans can't supply it. If they supply
 // all of them, then a clause is in the way.
-fn deepest_partial_match(search: Search, top: RoleId, outer: [Position?]) -> Shortfall {
+fn deepest_partial_match(
+  search: Search,
+  top: RoleId,
+  outer: [Position?],
+  pin: Position?,
+) -> Shortfall {
   proved require search.stops_before(top, outer)
   claim result.blames_fairly(search.tree)
 
@@ -156,8 +168,8 @@ fn deepest_partial_match(search: Search, top: RoleId, outer: [Position?]) -> Sho
   for index, role in search.goals[top].roles {
     invariant search.has_own_spans(top, reached) and search.stops_at(top, reached)
 
-    reached = search.find_first(top, index + 1, true, outer) else {
-      untimed = search.find_first(top, index + 1, false, outer)
+    reached = search.find_first(top, index + 1, true, outer, pin) else {
+      untimed = search.find_first(top, index + 1, false, outer, pin)
         else return vacancy_at(role, search, top, reached)
 
       return mistiming_at(role, search, top, untimed)

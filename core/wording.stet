@@ -15,6 +15,50 @@ pub Verdict is Shown {
   }
 }
 
+pub Survey is Shown {
+  fn text(self) -> Text { ([@outcome.name] + indented(@reasons())).join("\n") }
+}
+
+// Says how many spans were tried, and then spells out those that didn't match.
+pub fn Survey.reasons(self) -> List<Text> {
+  matched = @trials.count(trial => trial.verdict is :matched(_))
+  tried = "tried {@trials.size.with_noun("span")} for {@role}"
+  summary = if @trials.is_empty() {
+    "{tried}, as none was found"
+  } else {
+    "{tried}, of which {matched.with_commas()} matched"
+  }
+
+  var lines: List<Text> = [summary] + spelled_out(@role, @trials)
+  if not @missing_parents.is_empty() {
+    lines.push("in doubt: {Doubt.missing_parents(@missing_parents)}")
+  }
+
+  lines
+}
+
+// The spans that didn't match, each above its own partial match and reasons. Those that fail come
+// first, so that they aren't crowded out by doubts.
+fn spelled_out(role: Str, trials: [Trial]) -> List<Text> {
+  var lines = List<Text>(), count = 0
+  for outcome in [Outcome.mismatched, Outcome.uncertain] {
+    for trial in trials {
+      :uncertain(shortfall) | :mismatched(shortfall) = trial.verdict else continue
+      if trial.verdict.outcome() != outcome { continue }
+      count += 1
+      if count > most_shown { continue }
+
+      below = shortfall.partial.filled.filter(filled => filled.span.id != trial.span.id)
+      lines.push("{role} ({whereabouts(trial.span)}) is {outcome.name}")
+      lines.append(indented(below.map(filled => "{filled}") + shortfall.reasons()))
+    }
+  }
+
+  lines + left_out(count)
+}
+
+fn indented(lines: [Text]) -> List<Text> { lines.map(line => "  {line}") }
+
 fn report(heading: Str, found: Match, reasons: [Text]) -> Text {
   var text: Text = heading
   for line in found.filled.map(filled => "{filled}") + reasons { text.add("\n  {line}") }

@@ -1,0 +1,54 @@
+// Checks a whole recording, by trying a pattern on each span that fits its first role.
+
+part of verdicts
+
+// A kind of verdict, without its details.
+pub type Outcome = matched | uncertain | mismatched
+
+// The verdict with one span in the first role.
+pub data Trial { span: Span, verdict: Verdict }
+
+pub data Survey {
+  outcome: Outcome,
+  // The name of the pattern's first role.
+  role: Text,
+  // One for each span that fits that role, in the tree's order.
+  trials: List<Trial>,
+  missing_parents: List<Text>,
+}
+
+pub fn Verdict.outcome(self) -> Outcome {
+  match self {
+    :matched(_) => :matched
+    :uncertain(_) => :uncertain
+    :mismatched(_) => :mismatched
+  }
+}
+
+pub fn survey(tree: CallTree, pattern: Pattern) -> Survey {
+  search = Search(tree, pattern)
+  unfilled = Assignment.filled(pattern.roles.size, none)
+  trials = search.candidates(0, unfilled).map(span => trial_of(search, 0, unfilled, span))
+  Survey {
+    outcome: overall(tree, trials),
+    role: pattern.roles[0].name,
+    trials,
+    missing_parents: tree.missing_parents,
+  }
+}
+
+fn trial_of(search: Search, top: RoleId, outer: [Position?], span: Position) -> Trial {
+  proved require search.stops_before(top, outer)
+
+  Trial { span: search.tree.spans[span], verdict: verdict_on(search, top, outer, span) }
+}
+
+fn overall(tree: CallTree, trials: [Trial]) -> Outcome {
+  // A lost span could fit the first role, and could either match or not.
+  if not tree.is_complete() { return :uncertain }
+  if trials.is_empty() or trials.any(trial => trial.verdict is :mismatched(_)) {
+    return :mismatched
+  }
+
+  if trials.any(trial => trial.verdict is :uncertain(_)) { :uncertain } else { :matched }
+}
