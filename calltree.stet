@@ -31,6 +31,7 @@ pub type Vacancy = verdicts.Vacancy
 pub type Comparison = verdicts.Comparison
 pub type Sighting = verdicts.Sighting
 pub type Tally = verdicts.Tally
+pub type Lapses = verdicts.Lapses
 pub type Doubt = verdicts.Doubt
 pub type Survey = verdicts.Survey
 pub type Trial = verdicts.Trial

@@ -11,13 +11,13 @@ pub type RoleId = Int
 // Says which spans are of interest. A field that's none accepts anything.
 pub data Selector { name: Text?, machine: Text? = none, attributes: List<(Text, Text)> = [] }
 
-// What a clause asks of the descendants that match it.
-pub type Quantifier = forbidden | counted(Bounds)
+// How many descendants have to match a clause: none, some number, or all that fit its top role.
+pub type Quantifier = forbidden | counted(Bounds) | universal
 
 // Whether one more span could break the clause, so that it can't be confirmed while any is missing.
 pub fn Quantifier.forbids(self) -> Bool {
   match self {
-    :forbidden => true
+    :forbidden | :universal => true
     :counted(bounds) => bounds.most is not none
   }
 }
@@ -74,7 +74,7 @@ pub spec fn Pattern.required_roles(self) -> [RoleId] {
   range_list(0, @roles.size).filter(role => @scope_of(role) == 0)
 }
 
-// Whether it has a forbidden part or an upper bound, at any depth.
+// Whether it has a forbidden part, an upper bound or an "every", at any depth.
 pub spec fn Pattern.forbids_something(self) -> Bool {
   any role in @roles { role.forbids() }
 }
@@ -199,6 +199,16 @@ pub fn Pattern.containing_between(take self, least: Int, most: Int, part: Patter
   claim if succeeds { result.forbids_something() }
 
   @nest_counted(Bounds { least, most }, part)
+  self
+}
+
+// Asks that every descendant which fits the first role of `part` matches all of it. That holds if
+// none fits. A timing that mentions one of the part's roles is asked of each of them, as in "the
+// reserve is before every charge".
+pub fn Pattern.where_every(take self, part: Pattern) -> Pattern {
+  claim result.forbids_something()
+
+  @nest_clause(:universal, part)
   self
 }
 

@@ -160,7 +160,7 @@ fn Search.options_for(
 
   claim if result is some(options) { @are_selected(options) }
 
-  // A lost span could be a forbidden one, or one too many.
+  // A lost span could be a forbidden one, one too many, or one that fails an "every".
   if standard == :certain and not @tree.is_complete() and @pattern.forbids_within(top) {
     return none
   }
@@ -369,6 +369,7 @@ fn Search.keeps_clause(self, clause: Clause, standard: Standard, chosen: [Positi
       @candidates(top, chosen).size <= most
         or not @has_at_least(most + 1, top, standard.opposite(), chosen)
     }
+    :universal => @has_at_least(@candidates(top, chosen).size, top, standard, chosen)
   }
 }
 

@@ -55,6 +55,7 @@ test "roles are only twins if they count alike" {
     op("item").containing_at_least(2, op("read")),
     op("item").containing_exactly(2, op("read")),
     op("item").containing_at_most(2, op("read")),
+    op("item").where_every(op("read")),
   ]
 
   (a, b) = (each(0..parts.size), each(0..parts.size))

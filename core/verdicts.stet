@@ -55,6 +55,8 @@ pub type Blocker =
   | forbidden(Sighting)
   // A count is certainly outside its bounds.
   | miscounted(Tally)
+  // A span that an "every" covers certainly doesn't match.
+  | not_every(Lapses)
 
 // A role that wasn't filled. `under` is its parent, which the pattern's root doesn't have.
 pub data Vacancy { role: Text, under: Filled? }
@@ -82,6 +84,10 @@ pub data Tally {
   possible: List<Span>,
 }
 
+// The descendants of `under` that fail an "every" or are in doubt, each with its own reasons. They
+// all fit the part's first role, which is `role`.
+pub data Lapses { role: Text, under: Filled, trials: List<Trial> }
+
 pub type Doubt =
   // Clock error could make this relation either hold or not.
   | timing(Comparison)
@@ -89,6 +95,8 @@ pub type Doubt =
   | maybe_forbidden(Sighting)
   // A count may be either within its bounds or outside them.
   | maybe_miscounted(Tally)
+  // Some spans that an "every" covers are in doubt, and none certainly fails.
+  | maybe_not_every(Lapses)
   // Spans name these ids as their parents, so some of the trace was lost.
   | missing_parents(List<Text>)
 
@@ -236,6 +244,14 @@ fn shortfall_of(search: Search, top: RoleId, chosen: [Position?]) -> Shortfall {
           :certain => {}
         }
       }
+      :universal => {
+        lapses = lapses_of(search, clause, chosen)
+        if lapses.trials.any(trial => trial.verdict is :mismatched(_)) {
+          shortfall.blockers.push(:not_every(lapses))
+        } else if not lapses.trials.is_empty() {
+          shortfall.doubts.push(:maybe_not_every(lapses))
+        }
+      }
     }
   }
 
@@ -270,6 +286,18 @@ fn Tally.judge(self, tree: CallTree) -> Certainty {
     @certain.size,
     if tree.is_complete() { @certain.size + @possible.size } else { none },
   )
+}
+
+fn lapses_of(search: Search, clause: Clause, chosen: [Position?]) -> Lapses {
+  proved require search.stops_before(clause.top, chosen)
+
+  passed = Set.of(search.matching(clause.top, :certain, chosen))
+  others = search.candidates(clause.top, chosen).filter(span => not passed.has(span))
+  Lapses {
+    role: search.pattern.roles[clause.top].name,
+    under: filled_role(search, chosen, clause.parent),
+    trials: others.map(span => trial_of(search, clause.top, chosen, span)),
+  }
 }
 
 // The timings of the scope at `top` that are between filled roles and have this certainty.

@@ -65,10 +65,23 @@ fn report(heading: Str, found: Match, reasons: [Text]) -> Text {
   text
 }
 
-// A line for each blocker and each doubt.
+// A line for each blocker and each doubt. One about an "every" has its spans indented below it.
 pub fn Shortfall.reasons(self) -> List<Text> {
-  @blockers.map(blocker => "blocked: {blocker}") + @doubts.map(doubt => "in doubt: {doubt}")
+  var lines = List<Text>()
+  for blocker in @blockers {
+    lines.push("blocked: {blocker}")
+    if blocker is :not_every(lapses) { lines.append(lapses.details()) }
+  }
+
+  for doubt in @doubts {
+    lines.push("in doubt: {doubt}")
+    if doubt is :maybe_not_every(lapses) { lines.append(lapses.details()) }
+  }
+
+  lines
 }
+
+fn Lapses.details(self) -> List<Text> { indented(spelled_out(@role, @trials)) }
 
 pub Filled is Shown {
   fn text(self) -> Text { "{@role} ({whereabouts(@span)})" }
@@ -86,6 +99,7 @@ pub Blocker is Shown {
       :mistimed(pair) => "{pair.first} doesn't {pair.wording()}"
       :forbidden(seen) => "{seen.under} contains the forbidden {seen.found}"
       :miscounted(tally) => tally.wording()
+      :not_every(lapses) => "not every {lapses.role} under {lapses.under} matches"
     }
   }
 }
@@ -96,6 +110,7 @@ pub Doubt is Shown {
       :timing(pair) => "{pair.first} may or may not {pair.wording()}, as {pair.cause()}"
       :maybe_forbidden(seen) => "{seen.under} may contain the forbidden {seen.found}"
       :maybe_miscounted(tally) => tally.wording()
+      :maybe_not_every(lapses) => "not every {lapses.role} under {lapses.under} is sure to match"
       :missing_parents(ids) => "spans were lost, including {ids.join(", ")}"
     }
   }

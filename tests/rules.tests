@@ -46,6 +46,7 @@ fn blamed_part(blocker: Blocker) -> Int {
     :absent(_) | :all_taken(_) | :mistimed(_) => 0
     :forbidden(seen) => top_of(seen)
     :miscounted(tally) => part_of(tally)
+    :not_every(_) => panic("no generated pattern has an every")
   }
 }
 
@@ -185,6 +186,7 @@ fn expect_true_shortfall(world: World, sketch: Sketch, shortfall: Shortfall) {
       }
       :forbidden(seen) => _ = expect_sighting(world, sketch, seen, choice, yes)
       :miscounted(tally) => expect_tally(world, sketch, tally, choice)
+      :not_every(_) => panic("no generated pattern has an every")
     }
   }
 
@@ -313,6 +315,7 @@ test "the generated cases reach every kind of answer" {
             :mistimed(_) => "mistimed"
             :forbidden(_) => "forbidden"
             :miscounted(_) => "miscounted"
+            :not_every(_) => "not every"
           })
         }
 
@@ -321,6 +324,7 @@ test "the generated cases reach every kind of answer" {
             :timing(_) => "timing"
             :maybe_forbidden(_) => "maybe forbidden"
             :maybe_miscounted(_) => "maybe miscounted"
+            :maybe_not_every(_) => "maybe not every"
             :missing_parents(_) => "missing parents"
           })
         }
