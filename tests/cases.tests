@@ -76,7 +76,7 @@ pub fn random_run(edit rng: Rng, max_spans: Int = 10) -> Run {
 pub data Case { sketch: Sketch, pattern: Pattern }
 
 // How a part is added to its parent. Several parts may be added by one call.
-type Joining = one_by_one | in_order | in_parallel | forbidden | count(Int, Int?)
+type Joining = one_by_one | in_order | in_parallel | forbidden | count(Int, Int?) | each_one
 
 // A pattern as the calls that build it. Its rules count its nodes from its own root.
 type Recipe { node: Node, steps: List<(Joining, List<Recipe>)> = [], rules: List<Rule> = [] }
@@ -91,7 +91,8 @@ pub fn random_case(edit rng: Rng, room: Int) -> Case {
 // little.
 pub fn repeated_case(edit rng: Rng) -> Case { case_of(repeated_recipe(edit rng)) }
 
-// A pattern in which most of the parts that would have been forbidden are counted instead.
+// A pattern in which most of the parts that would have been forbidden are counted instead, or asked
+// of every span.
 pub fn quantified_case(edit rng: Rng, room: Int) -> Case {
   loop {
     var recipe = if room >= 5 and rng.chance(0.05) {
@@ -114,7 +115,8 @@ fn quantify(edit rng: Rng, edit recipe: Recipe) -> Bool {
 
     if step.0 != :forbidden or rng.chance(0.2) { continue }
     least = rng.below(3)
-    step.0 = :count(least, if rng.chance(0.3) { none } else { least + rng.below(3) })
+    most = if rng.chance(0.3) { none } else { some(least + rng.below(3)) }
+    step.0 = if rng.chance(0.4) { :each_one } else { :count(least, most) }
     has_changed = true
   }
 
@@ -244,6 +246,7 @@ fn sketch_of(recipe: Recipe) -> Sketch {
       :in_order | :in_parallel => sketch.rules.append(rules_among(tops, joining == :in_order))
       :forbidden => for top in tops { sketch.nodes[top].demand = :forbidden }
       :count(least, most) => for top in tops { sketch.nodes[top].demand = :count(least, most) }
+      :each_one => for top in tops { sketch.nodes[top].demand = :each_one }
     }
   }
 
@@ -283,6 +286,7 @@ fn pattern_of(recipe: Recipe, top: Int) -> Pattern {
       :in_parallel => pattern = pattern.containing_in_parallel(parts)
       :forbidden => for part in parts { pattern = pattern.without(part) }
       :count(least, most) => for part in parts { pattern = with_count(pattern, least, most, part) }
+      :each_one => for part in parts { pattern = pattern.where_every(part) }
     }
   }
 

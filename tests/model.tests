@@ -23,7 +23,7 @@ pub data Node {
 }
 
 // What a node's parent asks of it. A count has a least, and perhaps a most.
-pub type Demand = required | forbidden | count(Int, Int?)
+pub type Demand = required | forbidden | count(Int, Int?) | each_one
 
 // `leads` has every amount that the second machine's clock could be ahead of the first's. Apart
 // from that, any one reading of a clock may be up to `slack` too late.
@@ -138,7 +138,7 @@ pub fn Sketch.members(self, top: Int) -> List<Int> {
   List.filled_by(@nodes.size, node => node).filter(node => @top_of(node) == top)
 }
 
-// The top nodes of the parts that the part at `top` forbids or counts.
+// The top nodes of the parts that the part at `top` forbids, counts or asks of each span.
 pub fn Sketch.parts_of(self, top: Int) -> List<Int> {
   List.filled_by(@nodes.size, node => node).filter(node => {
     @nodes[node].demand != :required
@@ -147,7 +147,7 @@ pub fn Sketch.parts_of(self, top: Int) -> List<Int> {
   })
 }
 
-// Whether a part forbids something or has an upper bound, anywhere in it.
+// Whether a part forbids something, or has an upper bound or an "every", anywhere in it.
 fn Sketch.sets_a_limit(self, part: Int) -> Bool {
   @nodes[part].demand is not :count(_, none) or @parts_of(part).any(inner => @sets_a_limit(inner))
 }
@@ -187,6 +187,12 @@ pub fn each_recorded(world: World, sketch: Sketch, top: Int, outer: Choice) -> M
   }
 
   truths
+}
+
+// Whether the pattern holds of the whole recording.
+pub fn happened_everywhere(world: World, sketch: Sketch) -> Int {
+  if not world.is_complete() { return maybe }
+  each_recorded(world, sketch, 0, sketch.empty_choice()).values().min() else no
 }
 
 // Every way to give the nodes different spans, of the right kinds and with the right nesting.
@@ -246,11 +252,13 @@ fn obeyed(world: World, sketch: Sketch, part: Int, choice: Choice) -> Int {
     :required => panic("a required node isn't a part")
     :forbidden => yes - happened(world, sketch, part, choice)
     :count(least, most) => counted(each_recorded(world, sketch, part, choice), 0, least, most)
+    :each_one => each_recorded(world, sketch, part, choice).values().min() else yes
   }
 }
 
 // Whether a part's demand is met, once lost spans are allowed for.
 pub fn met(world: World, sketch: Sketch, part: Int, choice: Choice) -> Int {
+  if not world.is_complete() and sketch.nodes[part].demand == :each_one { return maybe }
   if not world.is_complete() and sketch.nodes[part].demand is :count(least, most) {
     // That's more than any bound that's generated.
     return counted(each_recorded(world, sketch, part, choice), 100, least, most)

@@ -1,8 +1,8 @@
 // Tries the rules in NOTES.md on generated traces and patterns.
 
 import calltree {
-  Blocker, CallTree, Comparison, Doubt, Filled, Match, Pattern, Shortfall, Sighting, Tally, Verdict,
-  assert_match, check,
+  Blocker, CallTree, Comparison, Doubt, Filled, Lapses, Match, NotAllMatch, Outcome, Pattern,
+  Shortfall, Sighting, Tally, Verdict, Trial, assert_all_match, assert_match, check, check_all,
 }
 import random { Rng }
 import ./cases { Case, quantified_case, random_case, random_run, repeated_case }
@@ -18,12 +18,20 @@ fn mixed_cases(edit rng: Rng) -> List<Case> {
     + List.filled_by(quantified_per_trace, _ => quantified_case(edit rng, max_roles))
 }
 
-fn truth_of(verdict: Verdict) -> Int {
-  match verdict {
-    :matched(_) => yes
-    :uncertain(_) => maybe
-    :mismatched(_) => no
-  }
+table truth_of(outcome: Outcome) -> Int {
+  :matched    => yes
+  :uncertain  => maybe
+  :mismatched => no
+}
+
+// What a verdict is about: the part at `top`, with `outer` around it, and perhaps with only the
+// span `pin` in its first role.
+data Site { top: Int, outer: Choice, pin: Int? }
+
+// Every way to fill the first `count` of the part's nodes.
+fn placements_at(world: World, sketch: Sketch, site: Site, count: Int) -> List<Choice> {
+  placements(world, sketch, sketch.members(site.top).first_items(count), site.outer)
+    .filter(choice => count == 0 or site.pin is none or choice[site.top] == site.pin)
 }
 
 // The verdict that an assertion passes or fails with.
@@ -34,11 +42,13 @@ fn asserted(tree: CallTree, pattern: Pattern) -> Verdict {
   })
 }
 
-fn node_of(filled: Filled) -> Int { filled.role.to_int() else panic("a role is a number") }
+fn node_named(role: Str) -> Int { role.to_int() else panic("a role is a number") }
+
+fn node_of(filled: Filled) -> Int { node_named(filled.role) }
+
+fn part_of(tally: Tally) -> Int { node_named(tally.role) }
 
 fn top_of(seen: Sighting) -> Int { node_of(seen.found.filled[0]) }
-
-fn part_of(tally: Tally) -> Int { tally.role.to_int() else panic("a role is a number") }
 
 // The top node of the part that a blocker blames, or 0 if it's about the required roles.
 fn blamed_part(blocker: Blocker) -> Int {
@@ -46,7 +56,7 @@ fn blamed_part(blocker: Blocker) -> Int {
     :absent(_) | :all_taken(_) | :mistimed(_) => 0
     :forbidden(seen) => top_of(seen)
     :miscounted(tally) => part_of(tally)
-    :not_every(_) => panic("no generated pattern has an every")
+    :not_every(lapses) => node_named(lapses.role)
   }
 }
 
@@ -99,6 +109,32 @@ fn expect_tally(world: World, sketch: Sketch, tally: Tally, outer: Choice) {
   }
 }
 
+// Expects just the spans that don't certainly match, each with a true verdict of its own.
+fn expect_lapses(world: World, sketch: Sketch, lapses: Lapses, outer: Choice) {
+  top = node_named(lapses.role)
+  expect sketch.nodes[top].demand == :each_one and sketch.nodes[top].parent == node_of(lapses.under)
+  expect outer[node_of(lapses.under)] == world.spans.find(lapses.under.span)
+
+  truths = model.each_recorded(world, sketch, top, outer).filter((_, truth) => truth != yes)
+  expect_trials(world, sketch, lapses.trials, top, outer, truths)
+}
+
+// Expects one trial for each span in `truths`.
+fn expect_trials(
+  world: World,
+  sketch: Sketch,
+  trials: [Trial],
+  top: Int,
+  outer: Choice,
+  truths: Map<Int, Int>,
+) {
+  expect trials.size == truths.size
+  for index, truth in truths {
+    trial = trials.first_where(trial => trial.span == world.spans[index]) else panic("not tried")
+    expect_true_verdict(world, sketch, trial.verdict, Site { top, outer, pin: index }, truth)
+  }
+}
+
 // Expects a doubt for each thing that's open in the part at `top`, at any depth, and counts them.
 fn expect_doubts(world: World, sketch: Sketch, doubts: [Doubt], choice: Choice, top: Int) -> Int {
   var count = 0
@@ -128,6 +164,21 @@ fn expect_doubts(world: World, sketch: Sketch, doubts: [Doubt], choice: Choice, 
       continue
     }
 
+    if sketch.nodes[part].demand == :each_one {
+      if model.met(world, sketch, part, choice) != maybe { continue }
+      if model.each_recorded(world, sketch, part, choice).all((_, truth) => truth == yes) {
+        continue
+      }
+
+      [:maybe_not_every(lapses)] = doubts.filter(
+        doubt => doubt is :maybe_not_every(lapses) and node_named(lapses.role) == part
+      ) else panic("expected one doubt about the every at {part}")
+
+      expect_lapses(world, sketch, lapses, choice)
+      count += 1
+      continue
+    }
+
     if model.recorded(world, sketch, part, choice) != maybe { continue }
     [:maybe_forbidden(seen)] = doubts.filter(
       doubt => doubt is :maybe_forbidden(seen) and top_of(seen) == part
@@ -140,24 +191,30 @@ fn expect_doubts(world: World, sketch: Sketch, doubts: [Doubt], choice: Choice, 
   count
 }
 
-fn expect_true_shortfall(world: World, sketch: Sketch, shortfall: Shortfall) {
-  (required, empty) = (sketch.members(0), sketch.empty_choice())
+// `recorded` is whether the spans that were collected match.
+fn expect_true_shortfall(
+  world: World,
+  sketch: Sketch,
+  shortfall: Shortfall,
+  site: Site,
+  recorded: Int,
+) {
+  (top, required) = (site.top, sketch.members(site.top))
   depth = shortfall.partial.filled.size
-  choice = choice_of(world, shortfall.partial, empty)
-  expect placements(world, sketch, required[..depth], empty).has(choice)
-  expect timed(world, sketch, choice, 0) != no
+  choice = choice_of(world, shortfall.partial, site.outer)
+  expect placements_at(world, sketch, site, depth).has(choice)
+  expect timed(world, sketch, choice, top) != no
 
+  deeper = if depth < required.size { placements_at(world, sketch, site, depth + 1) } else { [] }
   if depth < required.size {
-    deeper = placements(world, sketch, required[..depth + 1], empty)
-    expect deeper.all(other => timed(world, sketch, other, 0) == no)
+    expect deeper.all(other => timed(world, sketch, other, top) == no)
     expect not shortfall.blockers.is_empty()
   } else {
     expect shortfall.blockers.map(blocker => blamed_part(blocker))
-      == sketch.parts_of(0).filter(part => model.met(world, sketch, part, choice) == no)
+      == sketch.parts_of(top).filter(part => model.met(world, sketch, part, choice) == no)
 
     // A choice that fails a clause is only reported if they all do.
-    expect (clean(world, sketch, choice, 0) == no)
-      == (model.recorded(world, sketch, 0, empty) == no)
+    expect (clean(world, sketch, choice, top) == no) == (recorded == no)
   }
 
   for blocker in shortfall.blockers {
@@ -169,7 +226,7 @@ fn expect_true_shortfall(world: World, sketch: Sketch, shortfall: Shortfall) {
           or shortfall.partial.filled.any(filled => filled == vacancy.under)
         spans = placements(world, sketch, [required[depth]], choice)
         expect spans.is_empty() == (blocker is :absent(_))
-        expect spans.all(other => choice.has(other[required[depth]]))
+        expect spans.all(other => required.any(node => choice[node] == other[required[depth]]))
       }
       :mistimed(pair) => {
         expect timing_of(world, pair) == no and sketch.rules.has(rule_of(pair))
@@ -179,14 +236,14 @@ fn expect_true_shortfall(world: World, sketch: Sketch, shortfall: Shortfall) {
           (pair.second, pair.first)
         }
 
-        expect shortfall.partial.filled.has(other)
+        expect choice[node_of(other)] == world.spans.find(other.span)
         var longer = copy choice
         longer[node_of(next)] = world.spans.find(next.span)
-        expect placements(world, sketch, required[..depth + 1], empty).has(longer)
+        expect deeper.has(longer)
       }
       :forbidden(seen) => _ = expect_sighting(world, sketch, seen, choice, yes)
       :miscounted(tally) => expect_tally(world, sketch, tally, choice)
-      :not_every(_) => panic("no generated pattern has an every")
+      :not_every(lapses) => expect_lapses(world, sketch, lapses, choice)
     }
   }
 
@@ -195,28 +252,51 @@ fn expect_true_shortfall(world: World, sketch: Sketch, shortfall: Shortfall) {
   }
 
   expect shortfall.doubts.count(doubt => doubt is not :missing_parents(_))
-    == expect_doubts(world, sketch, shortfall.doubts, choice, 0)
+    == expect_doubts(world, sketch, shortfall.doubts, choice, top)
   expect shortfall.doubts.any(doubt => doubt is :missing_parents(_)) != world.is_complete()
+}
+
+fn expect_true_verdict(world: World, sketch: Sketch, verdict: Verdict, site: Site, recorded: Int) {
+  expect truth_of(verdict.outcome()) == max(recorded, if world.is_complete() { no } else { maybe })
+
+  match verdict {
+    :matched(found) => {
+      (top, choice) = (site.top, choice_of(world, found, site.outer))
+      expect placements_at(world, sketch, site, sketch.members(top).size).has(choice)
+      expect timed(world, sketch, choice, top) == yes and clean(world, sketch, choice, top) == yes
+    }
+    :uncertain(shortfall) => {
+      expect not shortfall.doubts.is_empty()
+      expect_true_shortfall(world, sketch, shortfall, site, recorded)
+    }
+    :mismatched(shortfall) => expect_true_shortfall(world, sketch, shortfall, site, recorded)
+  }
 }
 
 fn expect_model_verdict(tree: CallTree, world: World, case: Case) {
   Case { sketch, pattern } = case
-  empty = sketch.empty_choice()
+  site = Site { top: 0, outer: sketch.empty_choice(), pin: none }
   verdict = check(tree, pattern)
-  expect truth_of(verdict) == happened(world, sketch, 0, empty)
+  expect_true_verdict(world, sketch, verdict, site, model.recorded(world, sketch, 0, site.outer))
   expect asserted(tree, pattern) == verdict
+}
 
-  match verdict {
-    :matched(found) => {
-      choice = choice_of(world, found, empty)
-      expect placements(world, sketch, sketch.members(0), empty).has(choice)
-      expect timed(world, sketch, choice, 0) == yes and clean(world, sketch, choice, 0) == yes
-    }
-    :uncertain(shortfall) => {
-      expect not shortfall.doubts.is_empty()
-      expect_true_shortfall(world, sketch, shortfall)
-    }
-    :mismatched(shortfall) => expect_true_shortfall(world, sketch, shortfall)
+fn expect_model_survey(tree: CallTree, world: World, case: Case) {
+  Case { sketch, pattern } = case
+  (survey, empty) = (check_all(tree, pattern), sketch.empty_choice())
+  expect truth_of(survey.outcome) == model.happened_everywhere(world, sketch)
+  expect_trials(
+    world,
+    sketch,
+    survey.trials,
+    0,
+    empty,
+    model.each_recorded(world, sketch, 0, empty),
+  )
+  if survey.outcome == :matched {
+    expect assert_all_match(tree, pattern) == survey
+  } else {
+    expect assert_all_match(tree, pattern) fails NotAllMatch(refusal) and refusal.survey == survey
   }
 }
 
@@ -229,12 +309,22 @@ test "the verdict is the model's, and all that's reported with it is true" (seed
   }
 }
 
-test "the verdict is the model's on a pattern with counts" (seed: u64) {
+test "the verdict is the model's on a pattern with counts and everys" (seed: u64) {
   var rng = random.new(seed)
   run = random_run(edit rng)
   (tree, world) = (run.tree(), run.observed())
   for _ in 0..quantified_per_trace {
     expect_model_verdict(tree, world, quantified_case(edit rng, max_roles))
+  }
+}
+
+test "a check of the whole recording gives each span the model's verdict" (seed: u64) {
+  var rng = random.new(seed)
+  run = random_run(edit rng)
+  (tree, world) = (run.tree(), run.observed())
+  for _ in 0..20 {
+    expect_model_survey(tree, world, random_case(edit rng, max_roles))
+    expect_model_survey(tree, world, quantified_case(edit rng, max_roles))
   }
 }
 
@@ -265,8 +355,11 @@ test "a definite verdict agrees with what really happened, on true clocks with n
   (tree, reality) = (run.tree(), model.exact(run.actual))
   for case in mixed_cases(edit rng) {
     Case { sketch, pattern } = case
-    truth = truth_of(check(tree, pattern))
+    truth = truth_of(check(tree, pattern).outcome())
     expect truth == maybe or truth == happened(reality, sketch, 0, sketch.empty_choice())
+
+    overall = truth_of(check_all(tree, pattern).outcome)
+    expect overall == maybe or overall == model.happened_everywhere(reality, sketch)
   }
 }
 
@@ -278,6 +371,7 @@ test "shuffling or repeating spans changes nothing that's reported" (seed: u64) 
   (tree, other) = (run.tree(), CallTree(shuffled, run.tolerance))
   for case in mixed_cases(edit rng) {
     expect check(tree, case.pattern) == check(other, case.pattern)
+    expect check_all(tree, case.pattern) == check_all(other, case.pattern)
   }
 }
 
@@ -332,6 +426,6 @@ test "the generated cases reach every kind of answer" {
     }
   }
 
-  expect seen.size == 10
+  expect seen.size == 12
   expect seen.all((_, count) => count >= 5)
 }
