@@ -387,6 +387,7 @@ internal fn Pattern.first_roles(self, top: RoleId, count: Int) -> Pattern {
   Pattern { roles, timings: Set.of(timings) }
 }
 
-internal fn Pattern.without_timings_of(self, role: RoleId) -> Pattern {
-  Pattern { ..self, timings: @timings.filter(timing => not timing.involves(role)) }
+internal fn Pattern.without_timings_of(take self, role: RoleId) -> Pattern {
+  @timings.retain(timing => not timing.involves(role))
+  self
 }

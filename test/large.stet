@@ -1,6 +1,6 @@
 // Checks patterns against large traces, and prints how long each took.
 
-import calltree { CallTree, Pattern, Span, any_op, check, op }
+import calltree { CallTree, Pattern, Span, any_op, check, check_all, op }
 import random
 
 const size = 10_000
@@ -23,6 +23,20 @@ fn confirm(title: Str, tree: CallTree, pattern: Pattern, expected: Str) {
   verdict = "{check(tree, pattern)}"
   if not verdict.starts_with(expected) { panic("{title} should be {expected}, but is {verdict}") }
   Console.print("  {title}: {expected} in {Clock.monotonic() - began}")
+}
+
+// Runs a check, puts its answer into words, and looks for each of these in them.
+fn confirm_words(title: Str, expected: [Str], limit: Duration?, words: fn() -> Text) -> Text {
+  began = Clock.monotonic()
+  text = words()
+  took = Clock.monotonic() - began
+  if not text.starts_with(expected[0]) or not expected.all(part => text.contains(part)) {
+    panic("{title} should say {expected}, but says {text}")
+  }
+
+  if limit is some(most) and took > most { panic("{title} took {took}") }
+  Console.print("  {title}: {expected[0]} in {took}")
+  text
 }
 
 fn reads_at_once(count: Size) -> Pattern {
@@ -94,6 +108,56 @@ fn many_machines() {
   confirm("two at once", build("many machines", job() + spans), reads_at_once(2), "uncertain")
 }
 
+fn one_busy_job() {
+  spans = List.filled_by(100_000, n => span("query", n, "job 0", n, n + 1))
+  tree = build("one busy job", job() + spans)
+  (job_op, query) = (op("job"), op("query"))
+  exact = job_op.containing_exactly(100_000, query)
+  _ = confirm_words("exactly 100,000", ["matched"], 1s, () => "{check(tree, exact)}")
+
+  few = job_op.containing_at_most(50, query)
+  text = confirm_words("at most 50", ["mismatched", "99,990 more"], 1s, () => "{check(tree, few)}")
+  if text.count("span query") != 10 { panic("ten queries should be shown, in {text}") }
+
+  timed = job_op.containing_between(100_000, 1 << 60, query).where_overlapping("job", "query")
+  confirm("a vast bound on a timed part", tree, timed, "matched")
+
+  logged = query.containing(op("log"))
+  confirm("every query passes", tree, job_op.where_every(query.without(op("log"))), "matched")
+  confirm("every query fails", tree, job_op.where_every(logged), "mismatched")
+  _ = confirm_words("each query fails", ["mismatched", "99,990 more"], none, () => {
+    "{check_all(tree, logged)}"
+  })
+}
+
+fn one_wasteful_checkout() {
+  var spans = List<Span>()
+  for n in 0..1000 {
+    spans.push(span("checkout", n, none, 0, 200))
+    for k in 0..if n == 617 { 100 } else { 99 } {
+      spans.push(span("query", n * 100 + k, "checkout {n}", k, k + 1))
+    }
+  }
+
+  tree = build("one wasteful checkout", spans)
+  thrifty = op("checkout").containing_at_most(99, op("query"))
+  expected = ["mismatched", "tried 1,000 spans", "(span checkout 617 on web) is mismatched"]
+  text = confirm_words("at most 99 each", expected, 1s, () => "{check_all(tree, thrifty)}")
+  if text.lines().size != 4 { panic("only one checkout should be spelled out, in {text}") }
+
+  logged = op("checkout").where_every(op("query").containing(op("log")))
+  _ = confirm_words("every query of each", ["mismatched", "990 more"], none, () => {
+    "{check_all(tree, logged)}"
+  })
+}
+
+fn every_root_lost() {
+  tree = build("every root lost", List.filled_by(size, n => span("checkout", n, "lost {n}", 0, 1)))
+  _ = confirm_words("each checkout", ["uncertain", "lost 9999"], none, () => {
+    "{check_all(tree, op("checkout").without(op("refund")))}"
+  })
+}
+
 fn main() {
   many_checkouts()
   one_read_at_a_time()
@@ -101,4 +165,7 @@ fn main() {
   pool(12)
   deep_recursion()
   many_machines()
+  one_busy_job()
+  one_wasteful_checkout()
+  every_root_lost()
 }
