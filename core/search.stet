@@ -136,11 +136,20 @@ pub fn Search.matching(
   claim is_ascending(result)
 
   options = @options_for(top, standard, outer, none) else return []
-  var attempt = @attempt(top, standard), found = List<Position>()
+  var attempt = @attempt(top, standard), found = List<Position>(), chosen = copy outer
   for index, span in options[top] {
     left = options[top].size - index
     if wanted is some(count) and not (found.size < count <= found.size + left) { break }
-    if @fill_with(edit attempt, top, span, options, outer) is not none { found.push(span) }
+
+    // With only one role there's nothing to search for, and skipping that is several times as fast.
+    chosen[top] = span
+    is_match = if attempt.goal.roles.size == 1 {
+      @keeps_conditions(attempt.goal, top, standard, chosen)
+    } else {
+      @fill_with(edit attempt, top, span, options, outer) is not none
+    }
+
+    if is_match { found.push(span) }
   }
 
   found
