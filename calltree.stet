@@ -86,7 +86,12 @@ pub fn assert_match(tree: CallTree, pattern: Pattern) -> ignorable Match fails N
 
 // Tries the pattern on every span that fits its first role, at any depth. It's mismatched if none
 // does, so that a misspelled name can't pass.
-pub fn check_all(tree: CallTree, pattern: Pattern) -> Survey { verdicts.survey(tree, pattern) }
+pub fn check_all(tree: CallTree, pattern: Pattern) -> Survey {
+  claim result.covers(tree, pattern) and result.adds_up(tree)
+  claim every trial in result.trials { trial.is_sound(tree, pattern) }
+
+  verdicts.survey(tree, pattern)
+}
 
 // Holds a survey that's either uncertain or a mismatch, after its reasons, as NoMatch does.
 pub data NotAllMatch { reasons: List<Text>, survey: Survey }
@@ -97,6 +102,17 @@ pub NotAllMatch is Shown {
 
 // For a test that should only pass if every span that fits the first role certainly matches.
 pub fn assert_all_match(tree: CallTree, pattern: Pattern) -> ignorable Survey fails NotAllMatch {
+  // It never passes while a span is missing, on no spans, or with one that has no match of its own.
+  claim if succeeds {
+    tree.missing_parents.is_empty() and not result.trials.is_empty()
+  }
+
+  claim if succeeds {
+    result.covers(tree, pattern) and every trial in result.trials {
+      trial.verdict is :matched(_) and trial.is_sound(tree, pattern)
+    }
+  }
+
   survey = check_all(tree, pattern)
   if survey.outcome != :matched { fail NotAllMatch { reasons: survey.reasons(), survey } }
   survey

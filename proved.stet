@@ -64,13 +64,14 @@ pub proof fn true_nesting_is_enough(supplied: [Span], tolerance: Duration, error
   claim ran_inside_parents(supplied, errors, tolerance)
 }
 
-// Once `without` has marked a role as forbidden, no later call loses the mark.
+// Once a pattern has a forbidden part, an upper bound or an "every", no later call loses it.
 pub proof fn forbidding_is_kept(
   pattern: Pattern,
   other: Pattern,
   parts: [Pattern],
   a: Str,
   b: Str,
+  least: Int,
 ) {
   require pattern.forbids_something()
   claim pattern.named(a).forbids_something()
@@ -78,6 +79,8 @@ pub proof fn forbidding_is_kept(
   claim pattern.with_attribute(a, b).forbids_something()
   claim pattern.containing(other).forbids_something()
   claim other.containing(pattern).forbids_something()
+  claim if pattern.containing_at_least(least, other) returns outer { outer.forbids_something() }
+  claim if other.containing_at_least(least, pattern) returns outer { outer.forbids_something() }
   claim pattern.containing_in_order(parts).forbids_something()
   claim pattern.containing_in_parallel(parts).forbids_something()
   claim if any part in parts { part.forbids_something() } {

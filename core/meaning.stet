@@ -43,7 +43,7 @@ pub spec fn Match.keeps_timings(self, pattern: Pattern, errors: ClockErrors) -> 
   }
 }
 
-// It says nothing of the pattern's forbidden parts.
+// It says nothing of the pattern's clauses.
 pub spec fn Match.is_match(self, tree: CallTree, pattern: Pattern) -> Bool {
   @fills_roles(pattern, tree.spans)
     and @is_nested(pattern, tree.spans)
@@ -62,6 +62,40 @@ pub spec fn Shortfall.blames_fairly(self, tree: CallTree) -> Bool {
 spec fn Comparison.is_ruled_out(self, tree: CallTree) -> Bool {
   every errors: ClockErrors {
     if tree.allows(errors) { not really(@relation, @first.span, @second.span, errors) }
+  }
+}
+
+// Whether just the spans that fit the pattern's first role were tried.
+pub spec fn Survey.covers(self, tree: CallTree, pattern: Pattern) -> Bool {
+  selector = pattern.roles[0].selector
+  (every trial in @trials {
+    tree.spans.has(trial.span) and selector.describes(trial.span)
+  })
+    and every span in tree.spans {
+      if selector.describes(span) {
+        any trial in @trials { trial.span == span }
+      }
+    }
+}
+
+// Whether the outcome is the one that the spans' own verdicts call for.
+pub spec fn Survey.adds_up(self, tree: CallTree) -> Bool {
+  is_whole = tree.missing_parents.is_empty()
+  has_mismatch = @trials.is_empty() or any trial in @trials { trial.verdict is :mismatched(_) }
+  all_match = not @trials.is_empty() and every trial in @trials { trial.verdict is :matched(_) }
+  (@outcome == :matched) == (is_whole and all_match)
+    and (@outcome == :mismatched) == (is_whole and has_mismatch)
+}
+
+// Whether a span's own verdict keeps the rules that any verdict does. A match starts at that span.
+pub spec fn Trial.is_sound(self, tree: CallTree, pattern: Pattern) -> Bool {
+  is_whole = tree.missing_parents.is_empty()
+  match @verdict {
+    :matched(found) => found.is_match(tree, pattern)
+      and found.filled.first()?.span == @span
+      and (is_whole or not pattern.forbids_something())
+    :uncertain(shortfall) => shortfall.blames_fairly(tree)
+    :mismatched(shortfall) => is_whole and shortfall.blames_fairly(tree)
   }
 }
 

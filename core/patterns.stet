@@ -14,14 +14,6 @@ pub data Selector { name: Text?, machine: Text? = none, attributes: List<(Text, 
 // How many descendants have to match a clause: none, some number, or all that fit its top role.
 pub type Quantifier = forbidden | counted(Bounds) | universal
 
-// Whether one more span could break the clause, so that it can't be confirmed while any is missing.
-pub fn Quantifier.forbids(self) -> Bool {
-  match self {
-    :forbidden | :universal => true
-    :counted(bounds) => bounds.most is not none
-  }
-}
-
 // A place in a pattern, for one span to fill.
 pub data Role {
   name: Text,
@@ -76,10 +68,25 @@ pub spec fn Pattern.required_roles(self) -> [RoleId] {
 
 // Whether it has a forbidden part, an upper bound or an "every", at any depth.
 pub spec fn Pattern.forbids_something(self) -> Bool {
-  any role in @roles { role.forbids() }
+  any role in @roles { sets_a_limit(role.quantifier) }
 }
 
-fn Role.forbids(self) -> Bool { @quantifier is some(quantifier) and quantifier.forbids() }
+// Only a lower bound stays met whatever other spans there are.
+spec fn sets_a_limit(quantifier: Quantifier?) -> Bool {
+  quantifier is some(asked) and asked is not :counted(Bounds { most: none, .. })
+}
+
+// Whether one more span could break the role's clause, so that it can't be met while any is
+// missing.
+fn Role.forbids(self) -> Bool {
+  claim result == sets_a_limit(@quantifier)
+
+  quantifier = @quantifier else return false
+  match quantifier {
+    :forbidden | :universal => true
+    :counted(bounds) => bounds.most is not none
+  }
+}
 
 // Why a timing or a count was refused. Each case holds the role names or the bounds at fault.
 pub type PatternError =
@@ -281,7 +288,7 @@ fn Pattern.nest_counted(edit self, bounds: Bounds, part: Pattern) {
 }
 
 fn Pattern.nest_clause(edit self, quantifier: Quantifier, part: Pattern) {
-  claim if quantifier.forbids() or (old self).forbids_something() or part.forbids_something() {
+  claim if sets_a_limit(quantifier) or (old self).forbids_something() or part.forbids_something() {
     @forbids_something()
   }
 
@@ -322,8 +329,9 @@ internal fn Pattern.is_within(self, role: RoleId, top: RoleId) -> Bool {
 }
 
 internal spec fn Pattern.has_forbidden_under(self, top: RoleId) -> Bool {
-  @roles.get(top) is some(role)
-    and any id in top + 1..top + role.size { @roles.get(id) is some(inner) and inner.forbids() }
+  @roles.get(top) is some(role) and any id in top + 1..top + role.size {
+    @roles.get(id) is some(inner) and sets_a_limit(inner.quantifier)
+  }
 }
 
 // Whether a clause that forbids something is nested in `top`.

@@ -29,7 +29,9 @@ pub type Search {
   pub readonly goals: List<Goal>,
 }
   claim @selected.size == @pattern.roles.size and @goals.size == @pattern.roles.size
-  claim every role, spans in @selected { are_fit_for(@tree, @pattern, role, spans.value) }
+  claim every role, spans in @selected {
+    are_fit_up_to(@tree, @pattern, role, spans.value, @tree.spans.size)
+  }
   claim every top, goal in @goals { goal.is_for(@pattern, top) }
 
 pub fn Search.new(tree: read CallTree, pattern: read Pattern) -> Search {
@@ -37,7 +39,15 @@ pub fn Search.new(tree: read CallTree, pattern: read Pattern) -> Search {
 
   var selected = List.filled(pattern.roles.size, List<Position>())
   for position, span in tree.spans {
+    invariant selected.size == pattern.roles.size
+    invariant every id, spans in selected { are_fit_up_to(tree, pattern, id, spans, position) }
+
     for id, role in pattern.roles {
+      invariant selected.size == pattern.roles.size
+      invariant every other, spans in selected {
+        are_fit_up_to(tree, pattern, other, spans, if other < id { position + 1 } else { position })
+      }
+
       if role.selector.accepts(span) { selected[id].push(position) }
     }
   }
@@ -76,9 +86,8 @@ pub fn Search.find_under(
     @meets(@goals[top], standard, chosen, outer)
   }
 
-  claim if result is some(chosen) and pin is not none and @stops_before(top, outer) {
-    span_in(chosen, top) == pin
-  }
+  claim if result is some(chosen) and @stops_before(top, outer) { @stops_at(top, chosen) }
+  claim if result is some(chosen) and pin is not none { span_in(chosen, top) == pin }
 
   options = try @options_for(top, standard, outer, pin)
   var attempt = @attempt(top, standard)
@@ -120,7 +129,17 @@ pub fn Search.find_first(
 
   found = try search.find_under(top, :possible, stage_outer, pin)
   var chosen = copy outer
-  for index, role in stage_roles { chosen[roles[index]] = found[role] }
+  for index, role in stage_roles {
+    invariant @stops_at(top, chosen) or not @stops_before(top, outer)
+    invariant index <= roles.size
+    invariant every at, own in roles {
+      span_in(chosen, own)
+        == if at < index { span_in(found, stage_roles[at]) } else { span_in(outer, own) }
+    }
+
+    chosen[roles[index]] = found[role]
+  }
+
   chosen
 }
 
@@ -167,7 +186,7 @@ fn Search.options_for(
     result is none
   }
 
-  claim if result is some(options) { @are_selected(options) }
+  claim if result is some(options) { @are_selected(options) and is_pinned(options, top, pin) }
 
   // A lost span could be a forbidden one, one too many, or one that fails an "every".
   if standard == :certain and not @tree.is_complete() and @pattern.forbids_within(top) {
@@ -177,7 +196,7 @@ fn Search.options_for(
   roles = @goals[top].roles
   var options = Options.filled(@pattern.roles.size, [])
   for role in roles {
-    invariant @are_selected(options)
+    invariant @are_selected(options) and is_pinned(options, top, pin)
 
     spans = @selected[role].value
     options[role] = match pin {
@@ -191,7 +210,7 @@ fn Search.options_for(
   // From the inside out, drop each span that can't fill its role even with no rivals. Otherwise it
   // would be tried again for every way to fill the roles around it.
   for role in reverse roles[1..] {
-    invariant @are_selected(options)
+    invariant @are_selected(options) and is_pinned(options, top, pin)
 
     if @goals[role].is_unconditional() { continue }
     var attempt = @attempt(role, standard)
@@ -245,6 +264,11 @@ fn Search.fill_with(
     if result is some(chosen) { @meets(goal, standard, chosen, earlier) }
   }
 
+  claim if result is some(chosen) {
+    span_in(chosen, role) == span
+      and (span_in(earlier, role) is not none or adds_to(chosen, earlier))
+  }
+
   var chosen = copy earlier
   chosen[role] = span
   if not @keeps_conditions(attempt.goal, role, attempt.standard, chosen) { return none }
@@ -290,6 +314,8 @@ fn Search.fill_rest(
   claim if @is_on_track(goal, standard, options, chosen) and result is some(found) {
     @meets(goal, standard, found, chosen)
   }
+
+  claim if result is some(found) { adds_to(found, chosen) }
 
   role = @next_role(attempt, options, chosen) else {
     // No role is ready, so none is left unfilled.

@@ -45,6 +45,34 @@ spec fn are_fit_for(tree: CallTree, pattern: Pattern, role: RoleId, spans: [Posi
   is_ascending(spans) and every span in spans { fits(tree, pattern, role, span) }
 }
 
+// Whether these are all of the spans before `end` that fit a role.
+spec fn are_fit_up_to(
+  tree: CallTree,
+  pattern: Pattern,
+  role: RoleId,
+  spans: [Position],
+  end: Position,
+) -> Bool {
+  are_fit_for(tree, pattern, role, spans)
+    and (every span in spans { span < end })
+    and every span in 0..end {
+      if fits(tree, pattern, role, span) { spans.has(span) }
+    }
+}
+
+spec fn is_pinned(options: Options, top: RoleId, pin: Position?) -> Bool {
+  if pin is some(pinned) and options.get(top) is some(spans) {
+    every span in spans { span == pinned }
+  }
+}
+
+// Whether each role that was filled in `earlier` still has the same span.
+spec fn adds_to(chosen: [Position?], earlier: [Position?]) -> Bool {
+  every role in 0..earlier.size {
+    earlier[role] is none or span_in(chosen, role) == earlier[role]
+  }
+}
+
 spec fn Search.are_selected(self, options: Options) -> Bool {
   options.size == @pattern.roles.size
     and every role, spans in options { are_fit_for(@tree, @pattern, role, spans) }

@@ -26,6 +26,9 @@ pub fn Verdict.outcome(self) -> Outcome {
 }
 
 pub fn survey(tree: CallTree, pattern: Pattern) -> Survey {
+  claim result.covers(tree, pattern) and result.adds_up(tree)
+  claim every trial in result.trials { trial.is_sound(tree, pattern) }
+
   search = Search(tree, pattern)
   unfilled = Assignment.filled(pattern.roles.size, none)
   trials = search.candidates(0, unfilled).map(span => trial_of(search, 0, unfilled, span))
@@ -39,6 +42,8 @@ pub fn survey(tree: CallTree, pattern: Pattern) -> Survey {
 
 fn trial_of(search: Search, top: RoleId, outer: [Position?], span: Position) -> Trial {
   proved require search.stops_before(top, outer)
+  claim result.span == search.tree.spans[span]
+  claim if top == 0 { result.is_sound(search.tree, search.pattern) }
 
   Trial { span: search.tree.spans[span], verdict: verdict_on(search, top, outer, span) }
 }

@@ -8,7 +8,7 @@ import ./goals { Clause }
 import ./patterns { Pattern, RoleId }
 import ./reality { ClockErrors, really }
 import ./search { Assignment, Search, span_in }
-import ./spans { Span, lies_under }
+import ./spans { Span, have_unique_ids, lies_under }
 import ./timing { Certainty, Relation }
 import ./trees { CallTree, Position }
 
@@ -75,14 +75,21 @@ pub data Comparison {
 pub data Sighting { found: Match, under: Filled }
 
 // The descendants of `under` that match a counted part, whose first role is `role`.
-pub data Tally {
-  role: Text,
-  under: Filled,
-  bounds: Bounds,
-  certain: List<Span>,
+pub type Tally {
+  pub readonly role: Text,
+  pub readonly under: Filled,
+  pub readonly bounds: Bounds,
+  pub readonly certain: List<Span>,
   // The others that may match.
-  possible: List<Span>,
+  pub readonly possible: List<Span>,
 }
+  // No span is counted twice.
+  claim have_unique_ids(@certain) and have_unique_ids(@possible)
+  claim every sure in @certain {
+    every other in @possible { sure.id != other.id }
+  }
+
+pub Tally is Equal
 
 // The descendants of `under` that fail an "every" or are in doubt, each with its own reasons. They
 // all fit the part's first role, which is `role`.
@@ -130,7 +137,11 @@ fn verdict_on(search: Search, top: RoleId, outer: [Position?], pin: Position?) -
   proved require search.stops_before(top, outer)
   claim if not tree.is_complete() { result is not :mismatched(_) }
   claim if not tree.is_complete() and pattern.has_forbidden_under(top) { result is :uncertain(_) }
-  claim if top == 0 and result is :matched(found) { found.is_match(tree, pattern) }
+  claim if top == 0 and result is :matched(found) {
+    found.is_match(tree, pattern)
+      and if pin is some(span) { found.filled.first()?.span == tree.spans.get(span) }
+  }
+
   claim if result is :uncertain(shortfall) | :mismatched(shortfall) {
     shortfall.blames_fairly(tree)
   }
