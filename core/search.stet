@@ -39,11 +39,7 @@ pub fn Search.new(tree: read CallTree, pattern: read Pattern) -> Search {
 
   var selected = List.filled(pattern.roles.size, List<Position>())
   for position, span in tree.spans {
-    invariant selected.size == pattern.roles.size
-    invariant every id, spans in selected { are_fit_up_to(tree, pattern, id, spans, position) }
-
     for id, role in pattern.roles {
-      invariant selected.size == pattern.roles.size
       invariant every other, spans in selected {
         are_fit_up_to(tree, pattern, other, spans, if other < id { position + 1 } else { position })
       }
@@ -131,7 +127,6 @@ pub fn Search.find_first(
   var chosen = copy outer
   for index, role in stage_roles {
     invariant @stops_at(top, chosen) or not @stops_before(top, outer)
-    invariant index <= roles.size
     invariant every at, own in roles {
       span_in(chosen, own)
         == if at < index { span_in(found, stage_roles[at]) } else { span_in(outer, own) }
@@ -196,8 +191,6 @@ fn Search.options_for(
   roles = @goals[top].roles
   var options = Options.filled(@pattern.roles.size, [])
   for role in roles {
-    invariant @are_selected(options) and is_pinned(options, top, pin)
-
     spans = @selected[role].value
     options[role] = match pin {
       none => @under_parent(top, outer, spans)

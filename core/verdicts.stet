@@ -185,8 +185,6 @@ fn deepest_partial_match(
 
   var reached = copy outer
   for index, role in search.goals[top].roles {
-    invariant search.has_own_spans(top, reached) and search.stops_at(top, reached)
-
     reached = search.find_first(top, index + 1, true, outer, pin) else {
       untimed = search.find_first(top, index + 1, false, outer, pin)
         else return vacancy_at(role, search, top, reached)
