@@ -105,6 +105,21 @@ pub fn quantified_case(edit rng: Rng, room: Int) -> Case {
   }
 }
 
+// A pattern with one clause inside another, and timings that cross into them.
+pub fn nested_case(edit rng: Rng) -> Case {
+  var recipe = random_recipe(edit rng, 1 + rng.below(2), 0.3)
+  for _ in 0..2 {
+    inner = recipe
+    recipe = random_recipe(edit rng, 1 + rng.below(2), 0.1)
+    recipe.steps.push((:forbidden, [inner]))
+    (first, second) = (rng.below(size_of(recipe)), rng.below(size_of(recipe)))
+    add_rule(edit recipe, Rule { is_order: rng.chance(0.5), first, second })
+  }
+
+  _ = quantify(edit rng, edit recipe)
+  case_of(recipe)
+}
+
 // Returns whether it changed anything.
 fn quantify(edit rng: Rng, edit recipe: Recipe) -> Bool {
   var has_changed = false

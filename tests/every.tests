@@ -1,4 +1,4 @@
-import calltree { Lapses, Outcome, Pattern, op }
+import calltree { Lapses, Outcome, Pattern, Span, op }
 import ../core/helpers { span }
 import ./recordings {
   early_charge, job_of, mismatch, nested_retries, remote_charge, two_charges, uncertainty,
@@ -46,8 +46,8 @@ test "a span in doubt leaves an every uncertain" {
   expect shortfall.reasons() == [
     "in doubt: not every charge under checkout (span checkout on web) is sure to match",
     "  charge (span charge A on pay) is uncertain",
-    "    in doubt: reserve (span reserve on web) may or may not end before charge (span charge A on "
-      + "pay) starts, as the clock of pay minus that of web is between 4910 ns and 5 us",
+    "    in doubt: reserve (span reserve on web) may or may not end before charge (span charge A "
+      + "on pay) starts, as the clock of pay minus that of web is between 4910 ns and 5 us",
   ]
 }
 
@@ -89,6 +89,25 @@ test "an every nests with counts, and holds if no span fits" {
   [:not_every(lapses)] = shortfall.blockers else panic("expected one every")
   expect outcomes(lapses) == [("retry inner", :mismatched)]
   expect lapses.trials[0].verdict is :mismatched(own) and own.blockers is [:miscounted(_)]
+}
+
+test "an every that's in doubt leaves the clause around it in doubt" {
+  spans = [span("request", "", 0, 100)]
+    + remote_charge().map(inner => Span { ..inner, parent: inner.parent else "request" })
+
+  (request, checkout) = (op("request"), reserve_before_every_charge())
+  expect uncertainty(spans, request.without(checkout)).doubts
+    is [:maybe_forbidden(_), :maybe_not_every(_)]
+  expect uncertainty(spans, request.containing_exactly(1, checkout)).doubts
+      is [:maybe_miscounted(tally)]
+    and tally.certain.is_empty()
+    and tally.possible.size == 1
+  expect uncertainty(spans, request.where_every(checkout)).reasons()[..4] == [
+    "in doubt: not every checkout under request (span request on web) is sure to match",
+    "  checkout (span checkout on web) is uncertain",
+    "    reserve (span reserve on web)",
+    "    in doubt: not every charge under checkout (span checkout on web) is sure to match",
+  ]
 }
 
 test "an every's words show ten spans at most" {

@@ -5,7 +5,7 @@ import calltree {
   Shortfall, Sighting, Tally, Verdict, Trial, assert_all_match, assert_match, check, check_all,
 }
 import random { Rng }
-import ./cases { Case, quantified_case, random_case, random_run, repeated_case }
+import ./cases { Case, nested_case, quantified_case, random_case, random_run, repeated_case }
 import ./model { Choice, Rule, Sketch, World, clean, happened, maybe, no, placements, timed, yes }
 
 const patterns_per_trace = 120
@@ -16,6 +16,7 @@ const max_roles = 6
 fn mixed_cases(edit rng: Rng) -> List<Case> {
   List.filled_by(patterns_per_trace, _ => random_case(edit rng, max_roles))
     + List.filled_by(quantified_per_trace, _ => quantified_case(edit rng, max_roles))
+    + List.filled_by(10, _ => nested_case(edit rng))
 }
 
 table truth_of(outcome: Outcome) -> Int {
@@ -315,6 +316,17 @@ test "the verdict is the model's on a pattern with counts and everys" (seed: u64
   (tree, world) = (run.tree(), run.observed())
   for _ in 0..quantified_per_trace {
     expect_model_verdict(tree, world, quantified_case(edit rng, max_roles))
+  }
+}
+
+test "the verdict is the model's on clauses inside clauses" (seed: u64) {
+  var rng = random.new(seed)
+  run = random_run(edit rng)
+  (tree, world) = (run.tree(), run.observed())
+  for _ in 0..20 {
+    case = nested_case(edit rng)
+    expect_model_verdict(tree, world, case)
+    expect_model_survey(tree, world, case)
   }
 }
 

@@ -30,7 +30,8 @@ test "each span that fits the first role gets its own verdict, and one mismatch 
     "  tried 3 spans for checkout, of which 1 matched",
     "  checkout (span checkout 2 on web) is mismatched",
     "    charge (span charge 2 on web)",
-    "    blocked: checkout (span checkout 2 on web) contains the forbidden refund (span refund on web)",
+    "    blocked: checkout (span checkout 2 on web) contains the forbidden "
+      + "refund (span refund on web)",
     "  checkout (span checkout 3 on web) is mismatched",
     "    blocked: found no span for charge under checkout (span checkout 3 on web)",
   ]
