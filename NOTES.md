@@ -1,7 +1,11 @@
 # Notes
 
 ## Open questions
-None.
+- **Is it enough that a bound adds no work of its own?** A small bound can still be quicker, since
+  counting stops once the answer is plain. That only shows when a timed count is redone for many
+  choices that fail. With 1,000 reserves and 100,000 charges, "at most 5 after the reserve" is
+  refuted in 0.1 s, and "at most 50,000" in 2 s. Closing that gap would take an index of the spans
+  by time.
 
 ## Rules that must always hold
 These hold for every pattern, and for a check of the whole recording too.
@@ -47,7 +51,8 @@ A *clause* is a forbidden part, a counted part or an "every".
 - If one choice of spans for the required roles fails a clause, the other choices are still tried.
 - Which of several equally good matches is returned isn't promised, but it doesn't depend on the
   order of the spans.
-- A check never gives up, however long it takes. A large bound doesn't slow it.
+- A check never gives up, however long it takes.
+- A large bound doesn't slow a check: a count's work is limited by the spans that could count.
 
 ### Missing parents
 - One missing parent affects the whole set of spans, since the lost span could have been anything,

@@ -1,8 +1,9 @@
 # calltree
 
 Assertions on call trees, for integration tests. You supply recorded spans and a pattern of nested,
-ordered, overlapping and forbidden operations. The package rebuilds the tree, bounds each machine's
-clock error from the rule that children run inside their parents, and searches for a match.
+ordered, overlapping, counted and forbidden operations. The package rebuilds the tree, bounds each
+machine's clock error from the rule that children run inside their parents, and searches for a
+match.
 
 Add it to a Stet project with `stet add PATH/TO/THIS/FOLDER tools/calltree`.
 
@@ -71,17 +72,30 @@ Each `op` is a *role*, for one span to fill. The root role may be filled at any 
 | `.containing_in_order(parts)` | A descendant for each part, each ending before the later ones start |
 | `.containing_in_parallel(parts)` | A descendant for each part, each overlapping all the others |
 | `.without(part)` | No descendant that matches `part` |
+| `.containing_exactly(n, part)`, `.containing_at_least(n, part)`, `.containing_at_most(n, part)`, `.containing_between(least, most, part)` | That many descendants, at any depth, that match `part`. The bounds are inclusive |
+| `.where_every(part)` | That each descendant which fits the first role of `part` matches all of it. That holds if none fits |
 | `.where_before(a, b)`, `.where_overlapping(a, b)` | A timing between two roles at any depth, by name |
 
+A count fails with a `PatternError` if a bound is negative, or the least is above the most.
+
 A required role only needs *some* span, so the example would pass if there were also an earlier
-charge, or a second checkout with a refund. To speak of every span, use `without`:
+charge. To speak of all of a span's descendants, forbid them, count them or use `where_every`. Those
+parts nest in one another freely, and a timing may cross into them. It narrows what's forbidden or
+counted, and "every" asks it of each span.
 
 ```stet
-// No charge ends before the reservation starts.
-op("checkout").containing(op("reserve")).without(op("charge")).where_before("charge", "reserve")
+// At most 50 queries.
+op("checkout").containing_at_most(50, op("query"))
+
+// Exactly one charge comes after the reservation. There may be others before it.
+reserving = op("checkout").containing(op("reserve"))
+reserving.containing_exactly(1, op("charge")).where_before("reserve", "charge")
+
+// Every charge comes after the reservation.
+reserving.where_every(op("charge")).where_before("reserve", "charge")
 
 // Every retry logs something.
-op("checkout").without(op("retry").without(op("log")))
+op("checkout").where_every(op("retry").containing(op("log")))
 
 // No checkout in the request runs two writes at once.
 op("request").without(op("checkout").containing_in_parallel([op("write"), op("write")]))
@@ -100,20 +114,50 @@ which can be printed or taken apart:
 `shortfall.partial` is the deepest partial match. It fills as many of the required roles as can be
 filled, in the order that they're written, with no timing between them plainly broken.
 
+A count lies between the spans that certainly match and those that may. It's met if that whole range
+is within its bounds, broken if none of it is, and otherwise uncertain. Its reason is a `Tally`,
+with the span that it's under, its bounds, and both lists of spans. An "every" is met if each span
+certainly matches, broken if one certainly doesn't, and otherwise uncertain. Its reason is a
+`Lapses`, with each span that fails or is in doubt, and that span's own verdict.
+
 A lost span that had no children leaves no sign, so collect all of the spans before you check.
+
+## The whole recording
+`check` is content with one match, so one good checkout hides a bad one. `check_all(tree, pattern)`
+tries the pattern on every span that fits its first role, at any depth, and `assert_all_match` fails
+unless they all certainly match. Both return a `Survey`, whose `trials` have each span's own
+verdict. Its `outcome` is the first of these that applies:
+
+| Outcome | When |
+|-|-|
+| `:uncertain` | A parent is missing. See `survey.missing_parents` |
+| `:mismatched` | A span is mismatched, or none fits, so that a misspelled name can't pass |
+| `:uncertain` | A span is uncertain |
+| `:matched` | Otherwise |
+
+In words, it only spells out the spans that didn't match:
+
+    mismatched
+      tried 3 spans for checkout, of which 2 matched
+      checkout (span 7 on web) is mismatched
+        blocked: checkout (span 7 on web) should contain exactly 1 of charge: found none
 
 ## Speed
 Building a tree of 100,000 spans takes about 0.1 s, and checking an ordinary pattern against it
-about 20 ms. The problem is NP-complete, so some patterns cost much more, above all when they don't
-match, and a check has no time limit:
+about 20 ms. Giving each of those spans its own reasons takes about 0.3 s. The problem is
+NP-complete, so some patterns cost much more, above all when they don't match, and a check has no
+time limit:
 
 - Showing that no 13 of 10,000 reads on 12 machines ran at once takes several seconds.
 - Asking for a sequence of three or more steps many times under one parent takes exponential time,
   if the trace has nearly enough. That can be 10 s for 30 spans. Repeated pairs are usually quick.
 - A forbidden role that's timed against a required one is quadratic in the spans that fit them.
   Against two it's cubic: "no lock between a read and a write" can take 10 s with 1,000 of each.
+  The same goes for a count or an "every". Counting 100,000 charges anew for each of 1,000 reserves
+  that fail can take 10 s, even with a small bound.
 - Time is quadratic in the depth of a recursion whose spans all fit a role, and gains about a power
-  for each `without` that's nested in another.
+  for each forbidden, counted or "every" part that's nested in another. `check_all` is like one more
+  of those, and the counts that it reports there can take quadratic memory too.
 - A mismatch of a pattern with 100 roles takes about a second, and one with 200 can take over 20 s.
 - Memory is quadratic in the number of machines, at about 32 MB for 1,000. If those all call each
   other, building the tree takes several seconds.
@@ -126,9 +170,15 @@ every child ran inside its parent, as far as `is_detached` asks.
 - **A match is one.** In what `check` or `assert_match` returns as a match, every required role has
   one of your spans, with the name, machine and attributes that it asks for. That span lies under
   the span of the role's parent, by parent links. Every timing between required roles held under the
-  true clock errors. That nothing forbidden happened is only tested.
+  true clock errors. That nothing forbidden happened, and that each count and "every" is met, is
+  only tested.
+- **A check of the whole recording tries just the spans that fit the first role,** and leaves none
+  out. Its outcome follows the table above, and each span's own match is a match, as above, with
+  that span in the first role. `assert_all_match` only passes if each of them has one.
 - **No span fills two roles,** in a match, in a partial match or in a forbidden part that's
   reported.
+- **No span is listed twice in a count that's reported.**
+- **A count is refused** exactly when a bound is negative, or the least is above the most.
 - **The order of the spans** changes neither the tree, which is all that a check sees of them, nor
   the reason why they're refused.
 - **A timing that clock error could reverse is never relied on by a match, or blamed as
@@ -137,9 +187,10 @@ every child ran inside its parent, as far as `is_detached` asks.
 - **Comparing two spans' times,** with given bounds on their clocks and a tolerance, gives
   "uncertain" exactly when errors within those could decide it either way.
 - **While a parent is missing, no verdict says "never happened".** A tree lists a missing parent
-  exactly when there is one, and the verdict is then never a mismatch. If `without` was used
-  anywhere in the pattern, it's uncertain, and `assert_match` fails. What's listed with that verdict
-  is only tested. It may include `:absent`, which then only says that no such span was supplied.
+  exactly when there is one, and the verdict is then never a mismatch. If `without`, an upper bound
+  or `where_every` was used anywhere in the pattern, it's uncertain, and `assert_match` fails. The
+  same goes for each span's own verdict from `check_all`. What's listed with a verdict is only
+  tested. It may include `:absent`, which then only says that no such span was supplied.
 
 ## What's only tested
 The proofs would all hold of a search that never found anything. So these are only tested:
@@ -147,13 +198,18 @@ The proofs would all hold of a search that never found anything. So these are on
 - That a match is found whenever there is one, and so that a mismatch is right. That includes giving
   an uncertain verdict, and not a mismatch, when the only match depends on clock error.
 - That forbidden parts are found, or are left in doubt when their timings are.
+- That a count finds the right spans, each once, and so that it's met or broken whatever the clocks'
+  errors were when it's said to be.
+- That an "every" never passes while a span that it covers fails or is in doubt, and that it reports
+  just those spans, with true reasons.
 - That a partial match is the deepest, that its other blockers are true, and that no blocker or
   doubt is left out.
-- That the calls which build a pattern give it the roles and timings that they say.
+- That the calls which build a pattern give it the roles, timings and bounds that they say.
 - That the bounds on the clocks are as tight as they can be, that spans are refused just when they
   should be, and that no call panics.
 
 The tests compare verdicts with a model that tries every clock error and every choice of spans, and
 with what really happened in generated runs whose clocks were skewed or drifted and whose spans
 were lost. Those have up to 40 spans on three machines, with and without a tolerance, and their
-patterns use every call in the table above. test/large.stet runs traces of up to 100,000 spans.
+patterns use every call in the table of patterns. test/large.stet runs traces of up to 100,000
+spans.

@@ -113,7 +113,7 @@ pub fn Match.span(self, role: Str) -> Span? {
 }
 
 pub fn decide(tree: CallTree, pattern: Pattern) -> Verdict {
-  // While spans are missing, neither the pattern nor a forbidden part is said not to have happened.
+  // While spans are missing, the pattern is never ruled out, and no limit is said to be kept.
   claim if not tree.missing_parents.is_empty() { result is not :mismatched(_) }
   claim if not tree.missing_parents.is_empty() and pattern.forbids_something() {
     result is :uncertain(_)
