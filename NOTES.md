@@ -1,11 +1,13 @@
 # Notes
 
 ## Open questions
-- **Is it enough that a bound adds no work of its own?** A small bound can still be quicker, since
-  counting stops once the answer is plain. That only shows when a timed count is redone for many
-  choices that fail. With 1,000 reserves and 100,000 charges, "at most 5 after the reserve" is
-  refuted in 0.1 s, and "at most 50,000" in 2 s. Closing that gap would take an index of the spans
-  by time.
+- **Should a span whose parent is missing still fill a role once operations are left out?** It may
+  really have run under one of them, but nothing shows that. Today it stays, since rule 5 says that
+  a match in my spans is found, and a name that no span has should change nothing. So if the span
+  between a probe and its checkout is lost, `check` can match that checkout with "probe" left out.
+  A check of the whole recording is uncertain, as it is whenever a parent is missing. The other
+  choice is to call such a match uncertain. A recording whose roots all name an unrecorded caller
+  could then never match with anything left out.
 
 ## Rules that must always hold
 These hold for every pattern, and for a check of the whole recording too.
@@ -20,6 +22,10 @@ These hold for every pattern, and for a check of the whole recording too.
 7. If I'm told that a count is met or broken, that's true whatever the clocks' errors were, and no
    span was counted twice.
 8. "Every" never passes while a span that it covers fails or is in doubt.
+9. A span that I left out, or one that's under it, never fills a role, is never counted and is never
+   blamed. "Under" goes by the parent links of the spans that I supplied.
+10. After I leave operations out, a timing between two spans that remain is as certain, as doubtful
+    or as broken as it was before.
 
 ## Other rules
 A *clause* is a forbidden part, a counted part or an "every".
@@ -52,7 +58,8 @@ A *clause* is a forbidden part, a counted part or an "every".
 - Which of several equally good matches is returned isn't promised, but it doesn't depend on the
   order of the spans.
 - A check never gives up, however long it takes.
-- A large bound doesn't slow a check: a count's work is limited by the spans that could count.
+- A count's bound adds no work of its own: the work is limited by the spans that could count. A
+  small bound may still be quicker, since counting stops once the answer is plain.
 
 ### Missing parents
 - One missing parent affects the whole set of spans, since the lost span could have been anything,
@@ -63,6 +70,14 @@ A *clause* is a forbidden part, a counted part or an "every".
   certainly has too many is still a blocker.
 - A verdict or a check of the whole recording names all of the missing parents. Each span's own
   verdict inside it repeats only the first ten.
+
+### Leaving operations out
+- A parent that was missing stays missing, even if every span that named it is left out. The lost
+  span was above the noise, and could have had other children, so rule 4 still applies.
+- A span that's left out isn't a missing parent, and a missing parent's id isn't a name.
+- `clock_skew` still answers for a machine whose spans were all left out.
+- Spans are refused before any can be left out, so noise that sticks out of its parent still needs
+  `is_detached` or a tolerance.
 
 ### Reasons
 - The deepest partial match fills the most roles in the order that they're written, stopping at the
