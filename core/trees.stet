@@ -12,7 +12,8 @@ pub type Position = Int
 pub type CallTree {
   // Each span comes before its descendants, and siblings are in order of their recorded starts.
   pub readonly spans: List<Span>,
-  // The ids that are named as a parent but belong to no span, in ascending order.
+  // The ids that are named as a parent but belong to no span, in ascending order. Leaving spans out
+  // doesn't change them.
   pub readonly missing_parents: List<Text>,
   internal readonly tolerance: Tolerance,
   subtree_ends: List<Position>,
@@ -298,6 +299,40 @@ fn Evidence.to_clocks(self, machine_count: Size) -> Clocks {
     ids.dedup()
     fail SpanError.outside_parent(ids)
   }
+}
+
+// The same tree without the spans that have one of these names, or any of their descendants.
+pub fn CallTree.leaving_out(self, names: [Str]) -> CallTree {
+  kept = positions_kept(@spans, names)
+  spans = kept.map(position => @spans[position])
+
+  // What's left out still shows how far the clocks differ, and that a parent was lost. So those are
+  // carried over, and not worked out again from the spans that remain.
+  CallTree {
+    subtree_ends: subtree_ends_of(spans),
+    spans,
+    missing_parents: @missing_parents,
+    machines: kept.map(position => @machines[position]),
+    clocks: @clocks,
+    start_ranks: kept.map(position => @start_ranks[position]),
+    tolerance: @tolerance,
+    machine_named: @machine_named,
+  }
+}
+
+// A parent comes before its children, so one pass finds all of the descendants.
+fn positions_kept(spans: [Span], names: [Str]) -> List<Position> {
+  unwanted = Set.of(names)
+  var kept = List<Position>(), dropped = Set<Str>()
+  for position, span in spans {
+    if unwanted.has(span.name) or (span.parent is some(parent) and dropped.has(parent)) {
+      dropped.add(span.id)
+    } else {
+      kept.push(position)
+    }
+  }
+
+  kept
 }
 
 pub fn CallTree.is_complete(self) -> Bool { @missing_parents.is_empty() }
