@@ -5,6 +5,7 @@ import random { Rng }
 import ./model { Node, Rule, Sketch, World, machines }
 
 const names: List<Text> = ["a", "b"]
+const noise: List<Text> = ["audit", "probe"]
 
 // What really happened, in true time, and the part of it that was collected, as the clocks recorded
 // it. Every time is a multiple of `tick`.
@@ -70,6 +71,25 @@ pub fn random_run(edit rng: Rng, max_spans: Int = 10) -> Run {
   var collected = spans.filter(span => span.id != lost)
   rng.shuffle(edit collected)
   Run { actual, collected, tolerance: slack * 1us, tick }
+}
+
+// A run in which about a fifth of the spans have names that no pattern asks for.
+pub fn noisy_run(edit rng: Rng, max_spans: Int) -> Run {
+  var run = random_run(edit rng, max_spans)
+  for edit span in run.actual {
+    if rng.chance(0.8) { continue }
+    span.name = noise[rng.below(noise.size)]
+    if edit run.collected.first_where(other => other.id == span.id) is some(recorded) {
+      recorded.name = span.name
+    }
+  }
+
+  run
+}
+
+// Some names to leave out. They're mostly noise, since little is left without the others.
+pub fn random_names(edit rng: Rng) -> List<Text> {
+  noise.filter(_ => rng.chance(0.7)) + names.filter(_ => rng.chance(0.05))
 }
 
 // A sketch for the model, and the pattern that a user would write for it.

@@ -26,8 +26,14 @@ pub data Node {
 pub type Demand = required | forbidden | count(Int, Int?) | each_one
 
 // `leads` has every amount that the second machine's clock could be ahead of the first's. Apart
-// from that, any one reading of a clock may be up to `slack` too late.
-pub data World { spans: List<Span>, leads: Map<(Text, Text), Set<Int>>, slack: Int }
+// from that, any one reading of a clock may be up to `slack` too late. Spans that are `left_out`
+// were recorded, but a pattern doesn't see them.
+pub data World {
+  spans: List<Span>,
+  leads: Map<(Text, Text), Set<Int>>,
+  slack: Int,
+  left_out: List<Span> = [],
+}
 
 // Holds a span's index for each node that's filled.
 pub type Choice = List<Int?>
@@ -82,7 +88,14 @@ fn machine_of(span: Span) -> Int { machines.find(span.machine) else panic("an un
 pub fn World.is_possible(self) -> Bool { @leads.all((_, leads) => not leads.is_empty()) }
 
 pub fn World.is_complete(self) -> Bool {
-  @spans.all(child => child.parent is none or @spans.any(span => span.id == child.parent))
+  supplied = @spans + @left_out
+  supplied.all(child => child.parent is none or supplied.any(span => span.id == child.parent))
+}
+
+pub fn World.leaving_out(self, names: [Text]) -> World {
+  named = @spans.filter(span => names.has(span.name))
+  gone = @spans.filter(span => named.any(top => span == top or @is_under(span, top)))
+  World { ..self, spans: @spans.filter(span => not gone.has(span)), left_out: @left_out + gone }
 }
 
 pub fn World.is_under(self, span: Span, ancestor: Span) -> Bool {

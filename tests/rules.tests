@@ -5,7 +5,10 @@ import calltree {
   Shortfall, Sighting, Tally, Verdict, Trial, assert_all_match, assert_match, check, check_all,
 }
 import random { Rng }
-import ./cases { Case, nested_case, quantified_case, random_case, random_run, repeated_case }
+import ./cases {
+  Case, nested_case, noisy_run, quantified_case, random_case, random_names, random_run,
+  repeated_case,
+}
 import ./model { Choice, Rule, Sketch, World, clean, happened, maybe, no, placements, timed, yes }
 
 const patterns_per_trace = 120
@@ -372,6 +375,58 @@ test "a definite verdict agrees with what really happened, on true clocks with n
 
     overall = truth_of(check_all(tree, pattern).outcome)
     expect overall == maybe or overall == model.happened_everywhere(reality, sketch)
+  }
+}
+
+// The model's clock errors come from all of the spans, so this covers the timings that remain too.
+test "with operations left out, the spans and the verdicts are the model's" (seed: u64) {
+  var rng = random.new(seed)
+  (max_spans, room) = if rng.chance(0.2) { (40, 3) } else { (12, max_roles) }
+  (run, names) = (noisy_run(edit rng, max_spans), random_names(edit rng))
+  (tree, world) = (run.tree().leaving_out(names), run.observed().leaving_out(names))
+  expect tree.spans == run.tree().spans.filter(span => world.spans.has(span))
+  for _ in 0..10 {
+    for case in [random_case(edit rng, room), quantified_case(edit rng, room)] {
+      expect_model_verdict(tree, world, case)
+      expect_model_survey(tree, world, case)
+    }
+  }
+}
+
+test "with operations left out, a definite verdict agrees with what really happened" (seed: u64) {
+  var rng = random.new(seed)
+  (run, names) = (noisy_run(edit rng, 10), random_names(edit rng))
+  (tree, whole) = (run.tree().leaving_out(names), model.exact(run.actual))
+  reality = whole.leaving_out(names)
+  for case in mixed_cases(edit rng) {
+    Case { sketch, pattern } = case
+    overall = truth_of(check_all(tree, pattern).outcome)
+    expect overall == maybe or overall == model.happened_everywhere(reality, sketch)
+
+    verdict = check(tree, pattern)
+    if verdict is :matched(found) and reality.left_out.any(span => span.id == found.span("0")?.id) {
+      // Only a lost span can hide that a match ran under noise. See the open question in NOTES.md.
+      lost = run.actual.filter(span => tree.missing_parents.has(span.id))
+      expect lost.any(span => {
+        reality.left_out.has(span) and whole.is_under(found.filled[0].span, span)
+      })
+    } else {
+      truth = truth_of(verdict.outcome())
+      expect truth == maybe or truth == happened(reality, sketch, 0, sketch.empty_choice())
+    }
+  }
+}
+
+test "leaving out two lists in turn reports just what leaving out both does" (seed: u64) {
+  var rng = random.new(seed)
+  tree = noisy_run(edit rng, 12).tree()
+  (first, second) = (random_names(edit rng), random_names(edit rng))
+  (in_turn, at_once) =
+    (tree.leaving_out(first).leaving_out(second), tree.leaving_out(second + first))
+  expect in_turn.spans == at_once.spans
+  for case in mixed_cases(edit rng) {
+    expect check(in_turn, case.pattern) == check(at_once, case.pattern)
+    expect check_all(in_turn, case.pattern) == check_all(at_once, case.pattern)
   }
 }
 
