@@ -151,6 +151,42 @@ fn one_wasteful_checkout() {
   })
 }
 
+fn audited_checkouts() {
+  var spans = List<Span>()
+  for n in 0..1000 {
+    spans.push(span("checkout", n, none, 0, 200))
+    spans.push(span("audit", n, "checkout {n}", 49, 98))
+    for k in 0..98 {
+      parent = if k < 49 { "checkout {n}" } else { "audit {n}" }
+      spans.push(span("query", n * 98 + k, parent, k, k + 1))
+    }
+  }
+
+  tree = build("audited checkouts", spans)
+  exact = op("checkout").containing_exactly(49, op("query"))
+  _ = confirm_words("leaving out the audits", ["matched", "tried 1,000 spans"], 1s, () => {
+    "{check_all(tree.leaving_out(["audit"]), exact)}"
+  })
+
+  names = List.filled_by(100_000, n => "noise {n}") + ["audit"]
+  _ = confirm_words("leaving out 100,000 names", ["matched", "tried 1,000 spans"], 1s, () => {
+    "{check_all(tree.leaving_out(names), exact)}"
+  })
+}
+
+// Each of the audits is under all of the earlier ones.
+fn deep_noise() {
+  depth = 100_000
+  spans = List.filled_by(depth, n => {
+    span("audit", n, if n == 0 { "job 0" } else { "audit {n - 1}" }, n, 2 * depth - n)
+  })
+
+  tree = build("deep noise", job() + spans)
+  _ = confirm_words("leaving it out", ["matched"], 1s, () => {
+    "{check(tree.leaving_out(["audit"]), op("job").without(any_op()))}"
+  })
+}
+
 fn every_root_lost() {
   tree = build("every root lost", List.filled_by(size, n => span("checkout", n, "lost {n}", 0, 1)))
   _ = confirm_words("each checkout", ["uncertain", "lost 9999"], none, () => {
@@ -167,5 +203,7 @@ fn main() {
   many_machines()
   one_busy_job()
   one_wasteful_checkout()
+  audited_checkouts()
+  deep_noise()
   every_root_lost()
 }
