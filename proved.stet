@@ -1,6 +1,6 @@
 // Laws that take more than one call to state. This file is only here for its proofs.
 
-import ./calltree { CallTree, Pattern, Span, SpanError, check }
+import ./calltree { CallTree, Match, Pattern, Span, SpanError, Survey, Verdict, check, check_all }
 import ./core/reality { ClockErrors, ran_inside_parents, really, true_end, true_start }
 import ./core/spans
 
@@ -62,6 +62,23 @@ pub proof fn true_nesting_is_enough(supplied: [Span], tolerance: Duration, error
   }
 
   claim ran_inside_parents(supplied, errors, tolerance)
+}
+
+// Nothing that's left out, or under something that is, fills a role in a match or is tried by a
+// check of the whole recording.
+pub fn check_without_noise(tree: CallTree, names: [Str], pattern: Pattern) -> (Verdict, Survey) {
+  claim if result.0 is :matched(found) { avoids(found, tree, names) }
+  claim every trial in result.1.trials { not spans.is_left_out(tree.spans, trial.span, names) }
+  claim every trial in result.1.trials {
+    if trial.verdict is :matched(found) { avoids(found, tree, names) }
+  }
+
+  quiet = tree.leaving_out(names)
+  (check(quiet, pattern), check_all(quiet, pattern))
+}
+
+spec fn avoids(found: Match, tree: CallTree, names: [Str]) -> Bool {
+  every filled in found.filled { not spans.is_left_out(tree.spans, filled.span, names) }
 }
 
 // Once a pattern has a forbidden part, an upper bound or an "every", no later call loses it.

@@ -49,6 +49,11 @@ pub spec fn is_within_levels(spans: [Span], span: Span, ancestor: Span, levels: 
   }
 }
 
+// Whether a span has one of the names, or lies under a span that has.
+pub spec fn is_left_out(spans: [Span], span: Span, names: [Str]) -> Bool {
+  names.has(span.name) or any top in spans { names.has(top.name) and lies_under(spans, span, top) }
+}
+
 pub spec fn have_unique_ids(spans: [Span]) -> Bool {
   every i in 0..spans.size {
     every j in 0..spans.size { i == j or spans[i].id != spans[j].id }

@@ -2,7 +2,9 @@
 
 import ./clocks { Clocks, Limit, Machine, Skew, true_lead }
 import ./reality { ClockErrors, error_on, ran_inside_parents, really }
-import ./spans { Span, SpanError, canonical, have_unique_ids, is_within_levels, lies_under }
+import ./spans {
+  Span, SpanError, canonical, have_unique_ids, is_left_out, is_within_levels, lies_under,
+}
 import ./timing { Certainty, Period, Relation, Tolerance }
 
 // A span's place in a depth-first walk of the tree. Its descendants take the places just after it.
@@ -23,10 +25,16 @@ pub type CallTree {
   clocks: Clocks,
   start_ranks: List<Int>,
 }
-  claim have_unique_ids(@spans)
+  claim have_unique_ids(@spans) and has_parents_first(@spans)
   claim @subtree_ends.size == @spans.size
   claim every top, end in @subtree_ends { is_subtree(@spans, top, end) }
   claim is_numbering(@machine_named, @machines, @spans)
+
+spec fn has_parents_first(spans: [Span]) -> Bool {
+  every child in 0..spans.size {
+    every later in child..spans.size { spans[child].parent != spans[later].id }
+  }
+}
 
 // Whether each span between `top` and `end` is a child of an earlier one, from `top` on.
 spec fn is_subtree(spans: [Span], top: Position, end: Position) -> Bool {
@@ -134,6 +142,8 @@ fn parents_of(spans: [Span]) -> List<Int?> {
     result.size == spans.size and every child, found in result {
       if found is some(parent) {
         0 <= parent < spans.size and spans[child].parent == spans[parent].id
+      } else {
+        every other in spans { spans[child].parent != other.id }
       }
     }
   }
@@ -210,9 +220,17 @@ spec fn has_no_repeats(indexes: [Int]) -> Bool {
   }
 }
 
+spec fn follows_parents(order: [Int], parents: [Int?]) -> Bool {
+  every at, index in order {
+    if parents.get(index) is some(some(parent)) {
+      any earlier in 0..at { order[earlier] == parent }
+    }
+  }
+}
+
 // Lists the spans' indexes. It doesn't recurse, since a trace may be of any depth.
 fn depth_first_order(spans: [Span], parents: [Int?]) -> List<Int> {
-  claim if succeeds { has_no_repeats(result) }
+  claim if succeeds { has_no_repeats(result) and follows_parents(result, parents) }
   claim if succeeds {
     every index in 0..spans.size { result.has(index) }
   }
@@ -223,12 +241,21 @@ fn depth_first_order(spans: [Span], parents: [Int?]) -> List<Int> {
   // The latest is first in each of these lists, so that the earliest is popped first.
   var pending = List<Int>(), children = List.filled(spans.size, List<Int>())
   for index in reverse by_start {
+    invariant every root in pending { parents.get(root) is some(none) }
+    invariant every parent, below in children {
+      every child in below { parents.get(child) is some(some(above)) and above == parent }
+    }
+
     if parents[index] is some(parent) { children[parent].push(index) } else { pending.push(index) }
   }
 
   var order = List<Int>(), is_reached = List.filled(spans.size, false)
   for step in 0..spans.size {
     invariant every index in 0..spans.size { is_reached[index] == order.has(index) }
+    invariant follows_parents(order, parents)
+    invariant every waiting in pending {
+      if parents.get(waiting) is some(some(parent)) { order.has(parent) }
+    }
 
     // A repeat would waste a step, and then there wouldn't be enough to reach every span.
     invariant is_reached.count_of(true) <= step
@@ -303,6 +330,19 @@ fn Evidence.to_clocks(self, machine_count: Size) -> Clocks {
 
 // The same tree without the spans that have one of these names, or any of their descendants.
 pub fn CallTree.leaving_out(self, names: [Str]) -> CallTree {
+  // Just the spans that have one of the names, or lie under one that has, are gone.
+  claim every span in result.spans { @spans.has(span) and not is_left_out(@spans, span, names) }
+  claim every span in @spans { result.spans.has(span) or is_left_out(@spans, span, names) }
+
+  // Nothing that's known about lost spans or about the clocks changes.
+  claim result.missing_parents == @missing_parents
+  claim every errors: ClockErrors { result.allows(errors) == @allows(errors) }
+  claim every reference: Text {
+    every machine: Text {
+      result.clock_skew(reference, machine) == @clock_skew(reference, machine)
+    }
+  }
+
   kept = positions_kept(@spans, names)
   spans = kept.map(position => @spans[position])
 
@@ -322,9 +362,24 @@ pub fn CallTree.leaving_out(self, names: [Str]) -> CallTree {
 
 // A parent comes before its children, so one pass finds all of the descendants.
 fn positions_kept(spans: [Span], names: [Str]) -> List<Position> {
+  proved require has_parents_first(spans) and have_unique_ids(spans)
+  claim is_ascending(result) and every position in result { 0 <= position < spans.size }
+  claim every position, span in spans { result.has(position) != is_left_out(spans, span, names) }
+
   unwanted = Set.of(names)
   var kept = List<Position>(), dropped = Set<Str>()
   for position, span in spans {
+    invariant is_ascending(kept) and every earlier in kept { 0 <= earlier < position }
+    invariant every earlier in 0..position {
+      kept.has(earlier) != is_left_out(spans, spans[earlier], names)
+        and kept.has(earlier) != dropped.has(spans[earlier].id)
+    }
+
+    invariant every id in dropped {
+      any earlier in 0..position { spans[earlier].id == id }
+    }
+
+    proof left_out_by_parent(spans, position, names)
     if unwanted.has(span.name) or (span.parent is some(parent) and dropped.has(parent)) {
       dropped.add(span.id)
     } else {
@@ -333,6 +388,45 @@ fn positions_kept(spans: [Span], names: [Str]) -> List<Position> {
   }
 
   kept
+}
+
+proof fn left_out_by_parent(spans: [Span], position: Position, names: [Str]) {
+  require has_parents_first(spans), 0 <= position < spans.size
+  claim is_left_out(spans, spans[position], names)
+    == (names.has(spans[position].name) or any parent in 0..position {
+      spans[position].parent == spans[parent].id and is_left_out(spans, spans[parent], names)
+    })
+
+  prove every parent in 0..position {
+    every top in spans {
+      lies_under(spans, spans[parent], top)
+        == is_within_levels(spans, spans[parent], top, spans.size - 1)
+    }
+  } by {
+    enough_levels(spans, parent, top, spans.size, spans.size - 1)
+  }
+}
+
+// A span has no more ancestors than there are spans before it.
+proof fn enough_levels(
+  spans: [Span],
+  position: Position,
+  top: Span,
+  some_levels: Int,
+  other_levels: Int,
+) {
+  require has_parents_first(spans), 0 <= position < spans.size, spans.has(top)
+  require position <= some_levels, position <= other_levels
+  claim is_within_levels(spans, spans[position], top, some_levels)
+    == is_within_levels(spans, spans[position], top, other_levels)
+  decreases position
+
+  prove every parent in 0..position {
+    is_within_levels(spans, spans[parent], top, some_levels - 1)
+      == is_within_levels(spans, spans[parent], top, other_levels - 1)
+  } by {
+    enough_levels(spans, parent, top, some_levels - 1, other_levels - 1)
+  }
 }
 
 pub fn CallTree.is_complete(self) -> Bool { @missing_parents.is_empty() }
@@ -437,6 +531,23 @@ internal fn CallTree.judge(
   // Otherwise any write would count as "a write that overlaps this one".
   if first == second { return :impossible }
   timing.judge(relation, @period(first), @period(second), @skew_between(first, second), @tolerance)
+}
+
+// Two spans that remain get the same answer as before, at their new positions.
+pub proof fn leaving_out_keeps_timings(
+  tree: CallTree,
+  names: [Str],
+  relation: Relation,
+  before: (Position, Position),
+  after: (Position, Position),
+) {
+  claim if tree.leaving_out(names) returns quiet
+      and tree.spans.get(before.0) is some(first)
+      and tree.spans.get(before.1) is some(second)
+      and quiet.spans.get(after.0) == first
+      and quiet.spans.get(after.1) == second {
+    quiet.judge(relation, after.0, after.1) == tree.judge(relation, before.0, before.1)
+  }
 }
 
 internal fn CallTree.machine_of(self, position: Position) -> Machine { @machines[position] }
