@@ -74,7 +74,6 @@ A *clause* is a forbidden part, a counted part or an "every".
 ### Leaving operations out
 - A parent that was missing stays missing, even if every span that named it is left out. The lost
   span was above the noise, and could have had other children, so rule 4 still applies.
-- A span that's left out isn't a missing parent, and a missing parent's id isn't a name.
 - `clock_skew` still answers for a machine whose spans were all left out.
 - Spans are refused before any can be left out, so noise that sticks out of its parent still needs
   `is_detached` or a tolerance.

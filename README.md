@@ -142,11 +142,29 @@ In words, it only spells out the spans that didn't match:
       checkout (span 7 on web) is mismatched
         blocked: checkout (span 7 on web) should contain exactly 1 of charge: found none
 
+## Leaving out noise
+`tree.leaving_out(names)` returns a tree without the spans that have one of those names, or any of
+their descendants, detached or not. Check it or assert on it like any other. The first tree is
+unchanged.
+
+```stet
+// The audit logger runs queries of its own, and the health probe makes a dummy checkout.
+quiet = tree.leaving_out(["audit", "probe"])
+assert_all_match(quiet, op("checkout").containing_between(1, 50, op("query")))
+```
+
+Names match exactly, and one that no span has is fine. Leaving out one list and then another is the
+same as leaving out both. What's left out still bounds the clocks, so no timing changes.
+
+A missing parent stays missing, even if only noise named it. A span whose parent is missing can't be
+traced to the noise that it may have run under, so it stays unless it has one of the names, and
+`check` may match it. `assert_all_match` never passes while a parent is missing.
+
 ## Speed
-Building a tree of 100,000 spans takes about 0.1 s, and checking an ordinary pattern against it
-about 20 ms. Giving each of those spans its own reasons takes about 0.3 s. The problem is
-NP-complete, so some patterns cost much more, above all when they don't match, and a check has no
-time limit:
+Building a tree of 100,000 spans takes about 0.1 s, leaving operations out of it about 10 ms, and
+checking an ordinary pattern against it about 20 ms. Giving each of those spans its own reasons
+takes about 0.3 s. The problem is NP-complete, so some patterns cost much more, above all when they
+don't match, and a check has no time limit:
 
 - Showing that no 13 of 10,000 reads on 12 machines ran at once takes several seconds.
 - Asking for a sequence of three or more steps many times under one parent takes exponential time,
@@ -187,10 +205,14 @@ every child ran inside its parent, as far as `is_detached` asks.
 - **Comparing two spans' times,** with given bounds on their clocks and a tolerance, gives
   "uncertain" exactly when errors within those could decide it either way.
 - **While a parent is missing, no verdict says "never happened".** A tree lists a missing parent
-  exactly when there is one, and the verdict is then never a mismatch. If `without`, an upper bound
-  or `where_every` was used anywhere in the pattern, it's uncertain, and `assert_match` fails. The
-  same goes for each span's own verdict from `check_all`. What's listed with a verdict is only
-  tested. It may include `:absent`, which then only says that no such span was supplied.
+  exactly when your spans had one, and the verdict is then never a mismatch. If `without`, an upper
+  bound or `where_every` was used anywhere in the pattern, it's uncertain, and `assert_match` fails.
+  The same goes for each span's own verdict from `check_all`. What's listed with a verdict is only
+  tested. It may include `:absent`, which then only says that the tree has no such span.
+- **`leaving_out` removes just the spans with those names, and those under them** by parent links.
+  None of those fills a role in a match, or is tried by a check of the whole recording.
+- **Leaving spans out changes no timing.** Comparing two spans that remain gives the same answer as
+  before. The bounds on the clocks and the missing parents are the same too.
 
 ## What's only tested
 The proofs would all hold of a search that never found anything. So these are only tested:
@@ -204,6 +226,8 @@ The proofs would all hold of a search that never found anything. So these are on
   just those spans, with true reasons.
 - That a partial match is the deepest, that its other blockers are true, and that no blocker or
   doubt is left out.
+- That a span that's left out is never counted, blamed or in a partial match, and that leaving out
+  two lists in turn is the same as leaving out both.
 - That the calls which build a pattern give it the roles, timings and bounds that they say.
 - That the bounds on the clocks are as tight as they can be, that spans are refused just when they
   should be, and that no call panics.
@@ -211,5 +235,5 @@ The proofs would all hold of a search that never found anything. So these are on
 The tests compare verdicts with a model that tries every clock error and every choice of spans, and
 with what really happened in generated runs whose clocks were skewed or drifted and whose spans
 were lost. Those have up to 40 spans on three machines, with and without a tolerance, and their
-patterns use every call in the table of patterns. test/large.stet runs traces of up to 100,000
-spans.
+patterns use every call in the table of patterns. Some have operations left out. test/large.stet
+runs traces of up to 100,000 spans.

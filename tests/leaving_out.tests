@@ -122,3 +122,9 @@ test "the names may be texts that were made at run time" {
   names = "audit probe".words().map(word => "{word}")
   expect CallTree(with_probe()).leaving_out(names).spans.size == 3
 }
+
+test "the example in README.md" {
+  tree = CallTree(with_probe())
+  quiet = tree.leaving_out(["audit", "probe"])
+  assert_all_match(quiet, op("checkout").containing_between(1, 50, op("query")))
+}
