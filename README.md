@@ -181,36 +181,41 @@ don't match, and a check has no time limit:
   other, building the tree takes several seconds.
 
 ## What's proved
-These hold for any spans and any pattern, whenever a call returns. "The true clock errors" are any
-errors, of up to 292 years, that vary by no more than the tolerance on each clock, and under which
-every child ran inside its parent, as far as `is_detached` asks.
+These hold for any spans and any pattern, whenever a call returns. Two limits apply to all of them:
 
-- **A match is one.** In what `check` or `assert_match` returns as a match, every required role has
-  one of your spans, with the name, machine and attributes that it asks for. That span lies under
-  the span of the role's parent, by parent links. Every timing between required roles held under the
-  true clock errors. That nothing forbidden happened, and that each count and "every" is met, is
-  only tested.
-- **A check of the whole recording tries just the spans that fit the first role,** and leaves none
-  out. Its outcome follows the table above, and each span's own match is a match, as above, with
-  that span in the first role. `assert_all_match` only passes if each of them has one.
+- A match is only proved to be right about its required roles. **That nothing forbidden happened,
+  and that each count and "every" is met, is only tested,** as are the timings that involve those
+  parts. That goes for both checks and both assertions.
+- What's said of clocks assumes that each child really ran inside its parent, as far as
+  `is_detached` asks, and that no clock rounded or drifted by more than your tolerance, which is
+  zero unless you give one. A clock may be off by up to 292 years.
+
+The rules are:
+
+- **A match fills every required role correctly.** Each has one of your spans, with the name,
+  machine and attributes that it asks for, and under the span of the role's parent.
+- **Clock error can't reverse a timing between required roles** that a match relies on, or that's
+  blamed as `:mistimed`.
+- **`clock_skew`'s bounds hold the true difference between two clocks,** rounding and drift aside.
+- **Comparing two spans' times gives "uncertain" exactly when it could go either way,** for given
+  bounds on their clocks and a tolerance. That's about one comparison, and not a whole verdict.
 - **No span fills two roles,** in a match, in a partial match or in a forbidden part that's
   reported.
 - **No span is listed twice in a count that's reported.**
 - **A count is refused** exactly when a bound is negative, or the least is above the most.
-- **The order of the spans** changes neither the tree, which is all that a check sees of them, nor
-  the reason why they're refused.
-- **A timing that clock error could reverse is never relied on by a match, or blamed as
-  `:mistimed`.** This covers the timings between required roles, and rounding or drift up to the
-  tolerance. The constant part of the true errors is within the bounds that `clock_skew` gives.
-- **Comparing two spans' times,** with given bounds on their clocks and a tolerance, gives
-  "uncertain" exactly when errors within those could decide it either way.
-- **While a parent is missing, no verdict says "never happened".** A tree lists a missing parent
-  exactly when your spans had one, and the verdict is then never a mismatch. If `without`, an upper
-  bound or `where_every` was used anywhere in the pattern, it's uncertain, and `assert_match` fails.
-  The same goes for each span's own verdict from `check_all`. What's listed with a verdict is only
-  tested. It may include `:absent`, which then only says that the tree has no such span.
-- **`leaving_out` removes just the spans with those names, and those under them** by parent links.
-  None of those fills a role in a match, or is tried by a check of the whole recording.
+- **The order in which you supply the spans doesn't matter.** You get the same tree, and so the same
+  verdicts, or the same reason why they're refused.
+- **A check of the whole recording tries every span that fits the first role, and no other.** Its
+  outcome follows the table above. `assert_all_match` only passes if each of those spans has a match
+  with itself in the first role.
+- **A missing parent is always noticed, and no verdict is then a mismatch.** If the pattern has a
+  `without`, an upper bound or a `where_every` anywhere in it, the verdict is uncertain, and
+  `assert_match` fails. The same goes for each span's own verdict from `check_all`. The ids and
+  reasons that are listed are only tested. A reason may be `:absent`, which then only says that the
+  tree has no such span.
+- **`leaving_out` removes just the spans with those names, and those under them.** None of those
+  fills a role in a match, or is tried by a check of the whole recording. "Under" follows parent
+  links, so it stops at a lost span: noise below that one stays, and can still be matched.
 - **Leaving spans out changes no timing.** Comparing two spans that remain gives the same answer as
   before. The bounds on the clocks and the missing parents are the same too.
 
