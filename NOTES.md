@@ -1,13 +1,7 @@
 # Notes
 
 ## Open questions
-- **Should a span whose parent is missing still fill a role once operations are left out?** It may
-  really have run under one of them, but nothing shows that. Today it stays, since rule 5 says that
-  a match in my spans is found, and a name that no span has should change nothing. So if the span
-  between a probe and its checkout is lost, `check` can match that checkout with "probe" left out.
-  A check of the whole recording is uncertain, as it is whenever a parent is missing. The other
-  choice is to call such a match uncertain. A recording whose roots all name an unrecorded caller
-  could then never match with anything left out.
+None.
 
 ## Rules that must always hold
 These hold for every pattern, and for a check of the whole recording too.
@@ -34,9 +28,11 @@ A *clause* is a forbidden part, a counted part or an "every".
 - A span that's supplied twice counts once. Two different spans with one id are refused, even if
   they're from different traces, or only list their attributes in another order.
 - A `parent` of `""` is an id like any other, so it's a missing parent and doesn't make a root.
-- If no clock error can put every child inside its parent, the spans are refused, since any bound
-  drawn from them could be wrong. That's so even on one machine, where it could mean that the clock
-  was stepped.
+- If no constant error for each clock can put every child inside its parent, to within the
+  tolerance, the spans are refused, since any bound drawn from them could be wrong. That's so even
+  on one machine, where it could mean that the clock was stepped.
+- The tolerance is allowed for between each child and its own parent. So a deep descendant may stick
+  out of its ancestor by several tolerances, even on one machine, and still be accepted.
 - A span that ends just as another starts is before it, and doesn't overlap it. Two instants at the
   same time are in neither relation, and no span is in a relation with itself.
 - A tolerance applies within one machine too: two times that are within it of each other could be in
@@ -72,6 +68,9 @@ A *clause* is a forbidden part, a counted part or an "every".
   verdict inside it repeats only the first ten.
 
 ### Leaving operations out
+- A span whose parent is missing still fills a role, unless it has one of the names. It may really
+  have run under something that's left out, but nothing shows that. So if the span between a probe
+  and its checkout is lost, `check` can match that checkout with "probe" left out.
 - A parent that was missing stays missing, even if every span that named it is left out. The lost
   span was above the noise, and could have had other children, so rule 4 still applies.
 - `clock_skew` still answers for a machine whose spans were all left out.

@@ -58,6 +58,10 @@ drift over the whole recording. A timing that it could reverse is then uncertain
 machine. So spans that were recorded in whole milliseconds as 1 to 5 and 5 to 9 aren't matched as in
 order, since they may have run from 1.0 to 5.9 and from 5.1 to 9.0.
 
+**Being accepted doesn't show that the tolerance is large enough.** It's allowed for between each
+child and its parent, so a deep descendant may stick out of its ancestor by several tolerances and
+still be accepted. If the clocks vary by more than you said, a verdict can be wrong.
+
 `tree.clock_skew("web", "stock")` gives the bounds on how far the second clock is ahead.
 
 ## Patterns

@@ -121,3 +121,10 @@ test "any spans at all are either built into a tree or refused" (spans: List<Spa
   tree = CallTree(spans) catch _ { return }
   expect Set.of(tree.spans) == Set.of(spans)
 }
+
+test "a tolerance is allowed for between each child and its parent, so it adds up with depth" {
+  (checkout, write) = (span("checkout", "", 0, 10_000), span("write", "query", 12_000, 13_000))
+  between = [span("save", "checkout", 5000, 11_000), span("query", "save", 6000, 12_000)]
+  expect CallTree([checkout, write] + between, 1us) succeeds
+  expect CallTree([checkout, Span { ..write, parent: "checkout" }], 1us) fails :outside_parent(_)
+}
