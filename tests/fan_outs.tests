@@ -1,9 +1,12 @@
 // A job that calls many machines, whose clocks are too loosely bounded to order their reads. Each
 // read is then in a possible relation with most others, and only their number rules a match out.
 
-import calltree { Pattern, Span, op }
+import calltree { CallTree, Pattern, Span, check, op }
+import random
 import ../core/helpers { span }
 import ./recordings { mismatch, uncertainty, verdict_on }
+
+const ms = 1_000_000
 
 // Ten machines with ten reads each, which start `step` apart.
 fn ten_by_ten(step: Int) -> List<Span> {
@@ -43,4 +46,34 @@ test "ten machines that each run their reads together never run eleven in order"
   spans = ten_by_ten(step: 0)
   expect roles_reached(spans, in_order(11)) == job_and_reads(10)
   expect uncertainty(spans, in_order(10)).blockers.is_empty()
+}
+
+test "a fan-out may reach the sum of what its machines reach, and no more" (seed: u64) {
+  // Each machine runs some waves of reads, one wave after another, in a call with room to spare.
+  var rng = random.new(seed), spans: List<Span> = [span("job", "", 0, 1000 * ms)]
+  var most_at_once = 0, most_in_order = 0
+  for m in 0..rng.between(6, 10) {
+    (waves, width) = (rng.between(1, 3), rng.between(1, 3))
+    (began, error) = (rng.between(400, 450), rng.between(-5000, 5000))
+    spans.push(span("call {m}", "job", rng.below(10) * ms, rng.between(990, 1000) * ms))
+    for n in 0..waves * width {
+      start = error + began + n / width * 10 + rng.below(3)
+      id = "read {rng.below(1000)}.{m}.{n}"
+      spans.push(span(id, "call {m}", start * ms, (start + rng.between(4, 6)) * ms, "db {m}"))
+    }
+
+    most_at_once += width
+    most_in_order += waves
+  }
+
+  tree = CallTree(spans, if rng.chance(0.5) { 0us } else { 100us })
+  (reached, too_many) = if rng.chance(0.5) {
+    (at_once(most_at_once), at_once(most_at_once + 1))
+  } else {
+    (in_order(most_in_order), in_order(most_in_order + 1))
+  }
+
+  :uncertain(possible) = check(tree, reached) else panic("expected an uncertain verdict")
+  expect check(tree, too_many) is :mismatched(shortfall)
+    and shortfall.partial.filled.size == possible.partial.filled.size
 }
