@@ -14,7 +14,11 @@ pub data Goal {
   clauses: List<Clause>,
   // For each role, the ways in which its span limits those of the goal's other roles.
   links: List<List<Link>>,
+  groups: List<Group>,
 }
+
+// Three or more roles, each of which is in this relation with all of the others.
+pub data Group { relation: Relation, roles: List<RoleId> }
 
 // An indirect link passes over a role that's tied in the same way to both of its ends. The links
 // through that role do most of its work, so it's only followed from a role with one option left.
@@ -106,7 +110,8 @@ pub fn goal_for(pattern: Pattern, top: RoleId) -> Goal {
       and is_in_reach(pattern, top, timing.second)
   })
 
-  Goal { links: links_among(pattern, roles, timings), roles, timings, clauses }
+  links = links_among(pattern, roles, timings)
+  Goal { groups: groups_among(pattern, roles, links), roles, timings, clauses, links }
 }
 
 fn links_among(pattern: Pattern, roles: [RoleId], timings: [Timing]) -> List<List<Link>> {
@@ -140,6 +145,41 @@ fn links_among(pattern: Pattern, roles: [RoleId], timings: [Timing]) -> List<Lis
   }
 
   links
+}
+
+// Finds the groups that `containing_in_order` and `containing_in_parallel` make, and others like
+// them. The roles in one that ask for the same kind of span are a group of their own too.
+fn groups_among(pattern: Pattern, roles: [RoleId], links: [List<Link>]) -> List<Group> {
+  var groups = List<Group>()
+  for first in roles {
+    for relation in Relation.all {
+      later = links[first].filter_map(link => {
+        if link.target > first and link.tie is :timed(tied, _) and tied == relation {
+          link.target
+        } else {
+          none
+        }
+      })
+
+      if later.size < 2 { continue }
+      if groups.any(known => known.relation == relation and known.roles.ends_with(later)) {
+        continue
+      }
+
+      var members: List<RoleId> = [first]
+      for role in later {
+        if members.all(member => pattern.relates(relation, member, role)) { members.push(role) }
+      }
+
+      for _, alike in members.group_by(role => pattern.roles[role].selector) {
+        if 3 <= alike.size < members.size { groups.push(Group { relation, roles: alike }) }
+      }
+
+      if members.size >= 3 { groups.push(Group { relation, roles: members }) }
+    }
+  }
+
+  groups
 }
 
 // Whether any span that the top role's selector accepts will do.

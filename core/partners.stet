@@ -51,38 +51,46 @@ fn Pairing.unpaired(self, spans: [Position], group: [Position]) -> List<Position
     return spans.filter(span => not @has_partner(span, group))
   }
 
-  best = @best_case(group)
+  var batch = Batch.of(@tree, group[0])
+  for partner in group { batch.add(@tree.period(partner)) }
+
   var hopeful = List<Position>(), hopeless = List<Position>()
   for span in spans {
-    if @would_pair(span, best, group[0]) { hopeful.push(span) } else { hopeless.push(span) }
+    if @may_pair(span, batch) { hopeful.push(span) } else { hopeless.push(span) }
   }
 
   middle = group.size / 2
   hopeless + @unpaired(@unpaired(hopeful, group[..middle]), group[middle..])
 }
 
-// An imaginary partner that's at least as good as any in the group, since it has the most helpful
-// start and the most helpful end.
-fn Pairing.best_case(self, group: [Position]) -> Period {
-  var earliest = @tree.period(group[0]), latest = @tree.period(group[0])
-  for partner in group {
-    Period { start, end } = @tree.period(partner)
-    earliest = Period { start: min(earliest.start, start), end: min(earliest.end, end) }
-    latest = Period { start: max(latest.start, start), end: max(latest.end, end) }
-  }
+// Stands for some spans from one machine, of which `member` is one. `whole` runs from their
+// earliest start to their latest end.
+pub type Batch { member: Position, whole: Period, first_to_end: Period, last_to_start: Period }
 
-  match @relation {
-    :before => if @is_first { latest } else { earliest }
-    :overlapping => Period { start: earliest.start, end: latest.end }
-  }
+pub fn Batch.of(tree: CallTree, span: Position) -> Batch {
+  period = tree.period(span)
+  Batch { member: span, whole: period, first_to_end: period, last_to_start: period }
 }
 
-// Whether a span would pair with one that ran for `period`, on the same machine as `neighbor`.
-fn Pairing.would_pair(self, span: Position, period: Period, neighbor: Position) -> Bool {
+pub fn Batch.add(edit self, period: Period) {
+  Period { start, end } = period
+  @whole = Period { start: min(@whole.start, start), end: max(@whole.end, end) }
+  if (end, start) < (@first_to_end.end, @first_to_end.start) { @first_to_end = period }
+  if (start, end) > (@last_to_start.start, @last_to_start.end) { @last_to_start = period }
+}
+
+// Returns false only if the span has no partner in the batch. It tries a period that would make at
+// least as good a partner as any of them.
+pub fn Pairing.may_pair(self, span: Position, batch: Batch) -> Bool {
+  best = match @relation {
+    :before => if @is_first { batch.last_to_start } else { batch.first_to_end }
+    :overlapping => batch.whole
+  }
+
   (first, second, skew) = if @is_first {
-    (@tree.period(span), period, @tree.skew_between(span, neighbor))
+    (@tree.period(span), best, @tree.skew_between(span, batch.member))
   } else {
-    (period, @tree.period(span), @tree.skew_between(neighbor, span))
+    (best, @tree.period(span), @tree.skew_between(batch.member, span))
   }
 
   @standard.accepts(timing.judge(@relation, first, second, skew, @tree.tolerance))

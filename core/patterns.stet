@@ -347,6 +347,12 @@ internal fn Pattern.has_timing(self, timing: Timing) -> Bool {
   @timings.has(timing) or (timing.relation == :overlapping and @timings.has(reversed))
 }
 
+// Whether a timing puts two roles in this relation, with either of them first.
+internal fn Pattern.relates(self, relation: Relation, a: RoleId, b: RoleId) -> Bool {
+  @timings.has(Timing { relation, first: a, second: b })
+    or @timings.has(Timing { relation, first: b, second: a })
+}
+
 // The pattern in which the scope at `top` has only its first `count` roles, and no clauses. The
 // roles up to `top` keep their ids.
 internal fn Pattern.first_roles(self, top: RoleId, count: Int) -> Pattern {

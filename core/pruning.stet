@@ -22,6 +22,7 @@ fn Search.prune(self, attempt: Attempt, edit options: Options, shrunk: [RoleId])
   }
 
   has_enough_spans(attempt.goal.roles, options)
+    and attempt.goal.groups.all(group => @has_room_for(group, attempt.standard, options))
 }
 
 spec fn are_narrowed(left: Options, options: Options) -> Bool {
@@ -93,4 +94,31 @@ fn has_enough_spans(roles: [RoleId], options: Options) -> Bool {
     else panic("each edge joins a role's node to a span's")
 
   network.maximum_matching()[..scarce.size].all(partner => partner is not none)
+}
+
+// Whether a group's options could supply enough spans that are all related. The links only compare
+// two roles at a time, so they can't see that ten machines in turn never run eleven reads at once.
+fn Search.has_room_for(self, group: Group, standard: Standard, options: Options) -> Bool {
+  if group.roles.all(role => options[role].size == 1) { return true }
+
+  var spans = List<Position>()
+  for role in group.roles { spans = union(spans, options[role]) }
+  lanes.has_enough_lanes(@tree, group.relation, standard, spans, group.roles.size)
+}
+
+// Both lists are in ascending order, and so is the result.
+fn union(a: [Position], b: [Position]) -> List<Position> {
+  var merged = List<Position>(), next = 0
+  merged.reserve(a.size + b.size)
+  for span in a {
+    while next < b.size and b[next] <= span {
+      if b[next] < span { merged.push(b[next]) }
+      next += 1
+    }
+
+    merged.push(span)
+  }
+
+  merged.extend(b[next..])
+  merged
 }

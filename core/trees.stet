@@ -129,7 +129,7 @@ fn rebuild(spans: [Span], tolerance: Tolerance) -> CallTree {
     missing_parents: missing_parents_of(spans),
     machines: order.map(index => machines[index]),
     clocks: machine_clocks,
-    start_ranks: ranks(starts),
+    start_ranks: ranks(starts, ordered),
     tolerance,
     machine_named,
   }
@@ -204,15 +204,19 @@ fn missing_parents_of(spans: [Span]) -> List<Text> {
   missing
 }
 
-// Where each time would be in sorted order. No two get the same rank.
-fn ranks(times: [i128]) -> List<Int> {
-  var by_time = List.filled_by(times.size, index => index)
-  by_time.sort_with((a, b) => times[a] < times[b])
+// Where each span would be in order of these starts, and then of ends. No two get the same rank.
+fn ranks(starts: [i128], spans: [Span]) -> List<Int> {
+  var by_time = List.filled_by(starts.size, index => index)
+  by_time.sort_with((a, b) => {
+    starts[a] < starts[b] or (starts[a] == starts[b] and length_of(spans[a]) < length_of(spans[b]))
+  })
 
-  var rank_of = List.filled(times.size, 0)
+  var rank_of = List.filled(starts.size, 0)
   for rank, index in by_time { rank_of[index] = rank }
   rank_of
 }
+
+fn length_of(span: Span) -> i128 { i128(span.end) - span.start }
 
 spec fn has_no_repeats(indexes: [Int]) -> Bool {
   every i in 0..indexes.size {
@@ -436,6 +440,12 @@ internal fn CallTree.subtree_end(self, position: Position) -> Position { @subtre
 
 // Orders all spans by a guess at their true starts. It only guides the search, and decides nothing.
 internal fn CallTree.start_rank(self, position: Position) -> Int { @start_ranks[position] }
+
+internal fn CallTree.by_start(self, positions: [Position]) -> List<Position> {
+  var sorted = copy positions
+  sorted.sort_by_int(position => @start_ranks[position])
+  sorted
+}
 
 internal spec fn CallTree.is_under(self, position: Position, ancestor: Position) -> Bool {
   0 <= ancestor < @spans.size and ancestor < position < @subtree_ends[ancestor]
