@@ -1,4 +1,4 @@
-import calltree { Bounds, Pattern, op }
+import calltree { Bounds, Pattern, Span, op }
 import ../core/helpers { ids_of, span }
 import ./recordings {
   early_charge, job_of, mismatch, nested_retries, remote_charge, two_charges, uncertainty,
@@ -127,4 +127,38 @@ test "a count's words give its bounds, and ten spans at most" {
     mismatch(job_of(count, "query"), op("job").containing_between(least, most, op("query")))
   expect shortfall.reasons() == ["blocked: job (span job on web) should contain {words}"]
   expect shortfall.blockers is [:miscounted(tally)] and tally.certain.size == count
+}
+
+// The only charge fails, and starts before the reserve ends.
+fn failed_charge() -> List<Span> {
+  [
+    span("checkout", "", 0, 100),
+    span("reserve", "checkout", 10, 30),
+    Span { ..span("charge", "checkout", 20, 25), attributes: [("status", "error")] },
+  ]
+}
+
+fn one_of(part: Pattern) -> Pattern { op("checkout").containing_exactly(1, part) }
+
+test "a count's words show the timing that narrows it, whether it's broken or in doubt" {
+  wanted = "checkout (span checkout on web) should contain exactly 1 of charge after reserve"
+  expect mismatch(failed_charge(), after_reserve(charges(1, 1))).reasons()
+    == ["blocked: {wanted}: found none"]
+
+  remote = failed_charge()[..2] + [span("charge", "checkout", 5020, 5025, "pay")]
+  expect uncertainty(remote, after_reserve(charges(1, 1))).reasons()
+    == ["in doubt: {wanted}: found none for certain, and possibly 1 (span charge on pay) besides"]
+}
+
+test "a count's words show its attributes, its machine and that it has parts" {
+  charge = op("charge")
+  (pattern, words) = each(
+    (one_of(charge.with_attribute("status", "ok")), `1 of charge with status = "ok": found none`),
+    (one_of(charge.on("pay")), "1 of charge on pay: found none"),
+    (one_of(charge.containing(op("log"))), "1 of charge with parts of its own: found none"),
+    (charges(2, 2), "2 of charge: found 1 (span charge on web)"),
+  )
+
+  expect mismatch(failed_charge(), pattern).reasons()
+    == ["blocked: checkout (span checkout on web) should contain exactly {words}"]
 }
