@@ -147,6 +147,11 @@ pub fn Sketch.top_of(self, node: Int) -> Int {
   if @nodes[node].demand != :required { node } else { @top_of(parent) }
 }
 
+// Whether a node is `top`, or is nested in it.
+pub fn Sketch.is_in(self, node: Int, top: Int) -> Bool {
+  node == top or (@nodes[node].parent is some(parent) and @is_in(parent, top))
+}
+
 pub fn Sketch.members(self, top: Int) -> List<Int> {
   List.filled_by(@nodes.size, node => node).filter(node => @top_of(node) == top)
 }

@@ -111,6 +111,46 @@ fn expect_tally(world: World, sketch: Sketch, tally: Tally, outer: Choice) {
     expect listed.map(span => world.spans.find(span) else panic("an unknown span")).sorted()
       == truths.filter((_, found) => found == truth).keys().sorted()
   }
+
+  expect_honest_words(world, sketch, tally)
+}
+
+// Expects a count's words to show all that narrows it, and only to be bare if nothing does.
+fn expect_honest_words(world: World, sketch: Sketch, tally: Tally) {
+  (top, node) = (part_of(tally), sketch.nodes[part_of(tally)])
+  words = "{Blocker.miscounted(tally)}"
+  expect "{Doubt.maybe_miscounted(tally)}" == words
+
+  // Bare words say that every span of the name was counted.
+  is_bare = words.contains(" of {top}: found ")
+  if is_bare {
+    expect tally.certain.size == world.spans.count(span => {
+      span.name == (node.name else span.name) and world.is_under(span, tally.under.span)
+    })
+  }
+
+  var shown = node.attributes.map(((key, value)) => "{key} = \"{value}\"")
+  if node.machine is some(machine) { shown.push(" on {machine}") }
+  if sketch.nodes.any(other => other.parent == top) { shown.push("parts of its own") }
+  for Rule { is_order, first, second } in sketch.rules {
+    (is_first_in, is_second_in) = (sketch.is_in(first, top), sketch.is_in(second, top))
+    (forward, backward) = if is_order {
+      ("before", "after")
+    } else {
+      ("overlapping", "overlapping")
+    }
+
+    if first == top and not is_second_in {
+      shown.push("{forward} {second}")
+    } else if second == top and not is_first_in {
+      shown.push("{backward} {first}")
+    } else if is_first_in or is_second_in {
+      shown.push("{first} {forward} {second}")
+    }
+  }
+
+  expect is_bare == shown.is_empty()
+  for part in shown { expect words.contains(part) }
 }
 
 // Expects just the spans that don't certainly match, each with a true verdict of its own.
