@@ -20,6 +20,7 @@ These hold for every pattern, and for a check of the whole recording too.
    blamed. "Under" goes by the parent links of the spans that I supplied.
 10. After I leave operations out, a timing between two spans that remain is as certain, as doubtful
     or as broken as it was before.
+11. A count's words never read as if it counted every span of a name when it didn't.
 
 ## Other rules
 A *clause* is a forbidden part, a counted part or an "every".
@@ -87,6 +88,8 @@ A *clause* is a forbidden part, a counted part or an "every".
   clauses that are broken or in doubt under one such choice of spans.
 - A count's `possible` spans leave out its `certain` ones, and are those that may match with the
   spans that were supplied.
+- A count's words call the counted part by its role. They don't spell out its own parts, but they
+  give each timing that mentions one.
 - In words, each list shows ten spans at most: a count's certain spans, its possible ones, an
   "every"'s, and those that a check of the whole recording spells out. Spans that fail come before
   those that are in doubt.

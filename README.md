@@ -120,9 +120,14 @@ filled, in the order that they're written, with no timing between them plainly b
 
 A count lies between the spans that certainly match and those that may. It's met if that whole range
 is within its bounds, broken if none of it is, and otherwise uncertain. Its reason is a `Tally`,
-with the span that it's under, its bounds, and both lists of spans. An "every" is met if each span
-certainly matches, broken if one certainly doesn't, and otherwise uncertain. Its reason is a
-`Lapses`, with each span that fails or is in doubt, and that span's own verdict.
+with the span that it's under, its bounds, and both lists of spans. Its words show whatever narrows
+it, which is any machine, attribute or timing, and whether the counted role has parts of its own:
+
+    blocked: checkout (span 1 on web) should contain exactly 1 of charge after reserve: found none
+
+An "every" is met if each span certainly matches, broken if one certainly doesn't, and otherwise
+uncertain. Its reason is a `Lapses`, with each span that fails or is in doubt, and that span's own
+verdict.
 
 A lost span that had no children leaves no sign, so collect all of the spans before you check.
 
@@ -231,6 +236,7 @@ The proofs would all hold of a search that never found anything. So these are on
 - That forbidden parts are found, or are left in doubt when their timings are.
 - That a count finds the right spans, each once, and so that it's met or broken whatever the clocks'
   errors were when it's said to be.
+- That a count's words show all that narrows it.
 - That an "every" never passes while a span that it covers fails or is in doubt, and that it reports
   just those spans, with true reasons.
 - That a partial match is the deepest, that its other blockers are true, and that no blocker or

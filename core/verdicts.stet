@@ -5,7 +5,7 @@ part meaning, surveys, wording
 import ./clocks { Skew }
 import ./counts { Bounds }
 import ./goals { Clause }
-import ./patterns { Pattern, RoleId }
+import ./patterns { Pattern, RoleId, Timing }
 import ./reality { ClockErrors, really }
 import ./search { Assignment, Search, span_in }
 import ./spans { Span, have_unique_ids, lies_under }
@@ -77,6 +77,8 @@ pub data Sighting { found: Match, under: Filled }
 // The descendants of `under` that match a counted part, whose first role is `role`.
 pub type Tally {
   pub readonly role: Text,
+  // In words, whatever a span needs besides its name to be counted, such as "after reserve".
+  pub readonly conditions: List<Text>,
   pub readonly under: Filled,
   pub readonly bounds: Bounds,
   pub readonly certain: List<Span>,
@@ -282,6 +284,7 @@ fn tally_of(search: Search, clause: Clause, bounds: Bounds, chosen: [Position?])
   possible = search.matching(clause.top, :possible, chosen).filter(span => not counted.has(span))
   Tally {
     role: search.pattern.roles[clause.top].name,
+    conditions: conditions_on(search.pattern, clause.top),
     under: filled_role(search, chosen, clause.parent),
     bounds,
     certain: certain.map(span => search.tree.spans[span]),

@@ -121,9 +121,43 @@ fn Vacancy.wording(self) -> Text {
 }
 
 fn Tally.wording(self) -> Text {
-  wanted = "{@under} should contain {@bounds} of {@role}"
+  var wanted = "{@under} should contain {@bounds} of {@role}"
+  if not @conditions.is_empty() { wanted.add(" {@conditions.join(", ")}") }
   if @possible.is_empty() { return "{wanted}: found {listing(@certain)}" }
   "{wanted}: found {listing(@certain)} for certain, and possibly {listing(@possible)} besides"
+}
+
+// Whatever narrows the spans of its name that the part at `top` matches, as a phrase for each.
+fn conditions_on(pattern: Pattern, top: RoleId) -> List<Text> {
+  role = pattern.roles[top]
+  var conditions = List<Text>(), timed_parts = Set<Text>()
+  if role.selector.machine is some(machine) { conditions.push("on {machine}") }
+  for (key, value) in role.selector.attributes { conditions.push("with {key} = \"{value}\"") }
+
+  for Timing { relation, first, second } in pattern.timings {
+    (is_first_in, is_second_in) = (pattern.is_within(first, top), pattern.is_within(second, top))
+    (first_name, second_name) = (pattern.roles[first].name, pattern.roles[second].name)
+    if first == top and not is_second_in {
+      conditions.push("{relation.name} {second_name}")
+    } else if second == top and not is_first_in {
+      conditions.push("{converse_of(relation)} {first_name}")
+    } else if is_first_in or is_second_in {
+      timed_parts.add("{first_name} {relation.name} {second_name}")
+    }
+  }
+
+  if role.size > 1 {
+    timings = if timed_parts.is_empty() { "" } else { " ({timed_parts.keys().join(", ")})" }
+    conditions.push("with parts of its own{timings}")
+  }
+
+  conditions
+}
+
+// What the second span of a relation is to the first.
+table converse_of(relation: Relation) -> Str {
+  :before      => "after"
+  :overlapping => "overlapping"
 }
 
 // How many spans there are, and which come first.

@@ -76,7 +76,7 @@ test "a count lies between the spans that certainly match and those that may" {
   [:maybe_miscounted(tally)] = shortfall.doubts else panic("expected one count")
   expect ids_of(tally.certain) == ["charge B"] and ids_of(tally.possible) == ["charge A"]
   expect shortfall.reasons() == [
-    "in doubt: checkout (span checkout on web) should contain exactly 1 of charge: "
+    "in doubt: checkout (span checkout on web) should contain exactly 1 of charge after reserve: "
       + "found 1 (span charge B on web) for certain, and possibly 1 (span charge A on pay) besides",
   ]
 }
@@ -161,4 +161,17 @@ test "a count's words show its attributes, its machine and that it has parts" {
 
   expect mismatch(failed_charge(), pattern).reasons()
     == ["blocked: checkout (span checkout on web) should contain exactly {words}"]
+}
+
+test "a count's words show each of several conditions, and the timings of its parts" {
+  part = op("charge").on("web").containing_in_order([op("check"), op("log")])
+  pattern = after_reserve(one_of(part))
+    .where_overlapping("checkout", "charge")
+    .where_before("reserve", "log")
+
+  expect mismatch(failed_charge(), pattern).reasons() == [
+    "blocked: checkout (span checkout on web) should contain exactly 1 of charge on web, "
+      + "after reserve, overlapping checkout, "
+      + "with parts of its own (check before log, reserve before log): found none",
+  ]
 }
