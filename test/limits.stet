@@ -1,6 +1,7 @@
 // Runs checks that are hard for a search, and holds each to 5 seconds and 500 MB.
 
 import calltree { CallTree, Match, Pattern, Span, Verdict, check, op }
+import random { Rng }
 import tasks
 
 const end_of_time = 1_000_000
@@ -69,7 +70,45 @@ fn a_write_for_each_task() {
   confirm_culprits("a write for each task", CallTree(spans), writes_at_once(2), [])
 }
 
+// Puts each span under a random worker of a request's child, so that the tree's order says nothing
+// about time. The workers are shared among some machines, each with its own clock error.
+fn scattered(edit rng: Rng, parent: Str, spans: [Span], machines: Int = 1) -> CallTree {
+  errors = List.filled_by(machines, _ => rng.between(-end_of_time, end_of_time))
+  workers = List.filled_by(rng.between(machines, 5000), n => {
+    (error, machine) = (errors[n % machines], "host {n % machines}")
+    span("worker", n, "{parent} 0", error, error + end_of_time, machine)
+  })
+
+  CallTree(
+    request_with(parent) + workers + spans.map(one => {
+      Span { id, machine, start, .. } = workers[rng.below(workers.size)]
+      Span { ..one, parent: id, machine, start: start + one.start, end: start + one.end }
+    })
+  )
+}
+
+// Each write overlaps the next few, except that one may run on for long enough to overlap another.
+fn scattered_writes(edit rng: Rng, machines: Int, has_late_write: Bool) {
+  most = if machines > 10 { 1 } else { rng.between(1, 3) }
+  var writes = List.filled_by(99_990, n => span("write", n, none, 10 * n, 10 * (n + most) - 1))
+  var culprits = List<Text>()
+  if has_late_write {
+    late = rng.below(writes.size - most)
+    writes[late].end += 2
+    culprits = writes[late..=late + most].map(write => write.id)
+  }
+
+  title = "{most + 1} scattered writes on {machines.with_noun("machine")}"
+  tree = scattered(edit rng, "checkout", writes, machines)
+  confirm_culprits(title, tree, writes_at_once(most + 1), culprits)
+}
+
 fn main() {
   workers_in_turn()
   a_write_for_each_task()
+
+  var rng = random.new(1)
+  for machines in [1, 1, 1, 10, 300] {
+    for has_late_write in [false, true] { scattered_writes(edit rng, machines, has_late_write) }
+  }
 }
