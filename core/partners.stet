@@ -18,22 +18,33 @@ pub fn Pairing.paired(self, spans: [Position], partners: [Position]) -> List<Pos
     return spans.filter(span => @has_partner(span, partners))
   }
 
-  // A partner is usually a neighbor in the tree, or else at one end of the list.
+  // A partner is usually a neighbor in the tree or in time, so those are tried first.
+  unplaced = @unpaired_nearby(spans, partners, span => span)
+  if unplaced.is_empty() { return spans }
+
+  in_time = @tree.by_start(partners)
+  lonely = @unpaired_nearby(@tree.by_start(unplaced), in_time, span => @tree.start_rank(span))
+  lonely_set = Set.of(@unpaired(lonely, in_time))
+  spans.filter(span => not lonely_set.has(span))
+}
+
+// The spans with no partner beside them or at either end of the list. Both lists are sorted by
+// `place`.
+fn Pairing.unpaired_nearby(
+  self,
+  spans: [Position],
+  partners: [Position],
+  place: fn(Position) -> Int,
+) -> List<Position> {
   var lonely = List<Position>(), next = 0
   for span in spans {
-    while next < partners.size and partners[next] < span { next += 1 }
+    while next < partners.size and place(partners[next]) < place(span) { next += 1 }
     neighbors = partners[max(next - 1, 0)..min(next + 2, partners.size)]
     ends = [partners[0], partners[partners.size - 1]]
     if not @has_partner(span, ends) and not @has_partner(span, neighbors) { lonely.push(span) }
   }
 
-  if lonely.is_empty() { return spans }
-  for _, group in partners.group_by(partner => @tree.machine_of(partner)) {
-    lonely = @unpaired(lonely, group)
-  }
-
-  lonely_set = Set.of(lonely)
-  spans.filter(span => not lonely_set.has(span))
+  lonely
 }
 
 fn Pairing.has_partner(self, span: Position, partners: [Position]) -> Bool {
@@ -43,8 +54,35 @@ fn Pairing.has_partner(self, span: Position, partners: [Position]) -> Bool {
   })
 }
 
-// The spans that have no partner in a group from one machine, in no particular order.
-fn Pairing.unpaired(self, spans: [Position], group: [Position]) -> List<Position> {
+// The spans that have no partner, in no particular order. The partners are in order of their
+// starts, so that a run of them covers only a short time, wherever they are in the tree.
+fn Pairing.unpaired(self, spans: [Position], partners: [Position]) -> List<Position> {
+  decreases partners.size
+
+  if spans.is_empty() or partners.size <= few_partners {
+    return spans.filter(span => not @has_partner(span, partners))
+  }
+
+  groups = partners.group_by(partner => @tree.machine_of(partner))
+
+  // Rather than try each span on each of many machines, first split the work by time. That only
+  // pays while the clocks are close enough for most spans to be near just one half.
+  if @relation == :overlapping and groups.size > few_partners {
+    (early, late) = (partners[..partners.size / 2], partners[partners.size / 2..])
+    (first, second) = (@stretch_of(early), @stretch_of(late))
+    if 2 * spans.count(span => @is_near(span, first) and @is_near(span, second)) <= spans.size {
+      (near, far) = split(spans, span => @is_near(span, first))
+      (still_near, apart) = split(far + @unpaired(near, early), span => @is_near(span, second))
+      return apart + @unpaired(still_near, late)
+    }
+  }
+
+  var lonely = copy spans
+  for _, group in groups { lonely = @unpaired_on_one_machine(lonely, group) }
+  lonely
+}
+
+fn Pairing.unpaired_on_one_machine(self, spans: [Position], group: [Position]) -> List<Position> {
   decreases group.size
 
   if group.size <= few_partners or spans.size <= 1 {
@@ -54,13 +92,47 @@ fn Pairing.unpaired(self, spans: [Position], group: [Position]) -> List<Position
   var batch = Batch.of(@tree, group[0])
   for partner in group { batch.add(@tree.period(partner)) }
 
-  var hopeful = List<Position>(), hopeless = List<Position>()
+  (hopeful, hopeless) = split(spans, span => @may_pair(span, batch))
+  middle = group.size / 2
+  left = @unpaired_on_one_machine(hopeful, group[..middle])
+  hopeless + @unpaired_on_one_machine(left, group[middle..])
+}
+
+// The spans that pass a test, and those that don't.
+fn split(spans: [Position], passes: fn(Position) -> Bool) -> (List<Position>, List<Position>) {
+  var passed = List<Position>(), failed = List<Position>()
   for span in spans {
-    if @may_pair(span, batch) { hopeful.push(span) } else { hopeless.push(span) }
+    if passes(span) { passed.push(span) } else { failed.push(span) }
   }
 
-  middle = group.size / 2
-  hopeless + @unpaired(@unpaired(hopeful, group[..middle]), group[middle..])
+  (passed, failed)
+}
+
+// Covers the times of some spans, as `times_of` gives them.
+type Stretch { reference: Position, start: i128, end: i128 }
+
+// Puts a span on a common clock, such that it has no partner whose times don't overlap its own.
+fn Pairing.times_of(self, span: Position, reference: Position) -> (i128, i128) {
+  match @standard {
+    :certain => @tree.plausible_times(span)
+    :possible => @tree.outer_times(span, reference)
+  }
+}
+
+fn Pairing.stretch_of(self, spans: [Position]) -> Stretch {
+  var stretch = Stretch { reference: spans[0], start: i128.max_value(), end: i128.min_value() }
+  for span in spans {
+    (start, end) = @times_of(span, stretch.reference)
+    stretch.start = min(stretch.start, start)
+    stretch.end = max(stretch.end, end)
+  }
+
+  stretch
+}
+
+fn Pairing.is_near(self, span: Position, stretch: Stretch) -> Bool {
+  (start, end) = @times_of(span, stretch.reference)
+  start < stretch.end and stretch.start < end
 }
 
 // Stands for some spans from one machine, of which `member` is one. `whole` runs from their

@@ -6,11 +6,13 @@ test "the spans with partners are those that comparing every pair finds" (seed: 
   var rng = random.new(seed)
   var recorded: List<Span> = [span("job", "", 0, 1000)]
   (spread, longest, slack) = (rng.between(1, 900), rng.between(0, 20), rng.between(0, 5))
+  machines = each(2, 30)
   for n in 0..60 {
     start = rng.below(spread)
     end = start + rng.between(0, longest)
     recorded.push(span("call {n}", "job", start, end + slack))
-    recorded.push(span("read {n}", "call {n}", start - 70, end - 70, "db {rng.below(2)}"))
+    remote = span("read {n}", "call {n}", start - 70, end - 70, "db {rng.below(machines)}")
+    recorded.push(Span { ..remote, is_detached: rng.chance(0.02) })
   }
 
   // A tolerance is in whole microseconds, so these times are too.

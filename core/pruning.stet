@@ -4,25 +4,46 @@
 
 part of search
 
-// Follows the links from each role whose options have shrunk, until nothing more can be dropped.
+// Pruning stops once a round keeps more options than this for each that it drops. Otherwise roles
+// with thousands of options could pass over them all again and again, to drop one each time.
+const most_kept_per_drop = 16
+
+// With this few options to spare among a group's roles, it's quicker to search than to count lanes.
+const few_spare_options = 24
+
+// Follows the links from each role whose options have shrunk, until little more can be dropped.
 // Returns false if that shows that the goal can't be met.
 fn Search.prune(self, attempt: Attempt, edit options: Options, shrunk: [RoleId]) -> Bool {
   claim are_narrowed(options, old options)
 
-  var pending = Deque.of(copy shrunk)
-  while pending.pop_front() is some(source) {
-    for link in attempt.goal.links[source] {
-      if link.is_indirect and options[source].size > 1 { continue }
-      kept = @supported(link.tie, attempt.standard, options[link.target], options[source])
-      if kept.is_empty() { return false }
-      if kept.size == options[link.target].size { continue }
-      options[link.target] = kept
-      if not pending.has(link.target) { pending.push_back(link.target) }
+  roles = attempt.goal.roles
+  var is_pending = List.filled(options.size, false)
+  for role in shrunk { is_pending[role] = true }
+  loop {
+    if not attempt.goal.groups.all(group => @has_room_for(group, attempt.standard, options)) {
+      return false
     }
+
+    // Going forward and then backward carries a change along a whole sequence in one round.
+    var dropped = 0
+    for step in 0..2 * roles.size {
+      source = roles[min(step, 2 * roles.size - 1 - step)]
+      if not replace(edit is_pending[source], false) { continue }
+      for link in attempt.goal.links[source] {
+        if link.is_indirect and options[source].size > 1 { continue }
+        kept = @supported(link.tie, attempt.standard, options[link.target], options[source])
+        if kept.is_empty() { return false }
+        if kept.size == options[link.target].size { continue }
+        dropped += options[link.target].size - kept.size
+        options[link.target] = kept
+        is_pending[link.target] = true
+      }
+    }
+
+    if dropped * most_kept_per_drop < roles.sum(role => options[role].size) { break }
   }
 
   has_enough_spans(attempt.goal.roles, options)
-    and attempt.goal.groups.all(group => @has_room_for(group, attempt.standard, options))
 }
 
 spec fn are_narrowed(left: Options, options: Options) -> Bool {
@@ -99,7 +120,7 @@ fn has_enough_spans(roles: [RoleId], options: Options) -> Bool {
 // Whether a group's options could supply enough spans that are all related. The links only compare
 // two roles at a time, so they can't see that ten machines in turn never run eleven reads at once.
 fn Search.has_room_for(self, group: Group, standard: Standard, options: Options) -> Bool {
-  if group.roles.all(role => options[role].size == 1) { return true }
+  if group.roles.sum(role => options[role].size - 1) <= few_spare_options { return true }
 
   var spans = List<Position>()
   for role in group.roles { spans = union(spans, options[role]) }

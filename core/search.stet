@@ -330,8 +330,7 @@ fn Search.fill_rest(
 
   // The other spans are tried a half at a time. Pruning can often refuse a whole half, and the role
   // is picked anew for each, since the real trouble may be with another.
-  middle = (spans.size + 1) / 2
-  for half in [spans[1..middle], spans[middle..]] {
+  for half in @halves_in_time(spans[1..]) {
     if half.is_empty() { continue }
     var left = copy options
     left[role] = half
@@ -340,6 +339,19 @@ fn Search.fill_rest(
   }
 
   none
+}
+
+// Splits spans into those that start early and those that start late. Half of the tree might have
+// spans from all of the recording, and so rule out no partner.
+fn Search.halves_in_time(self, spans: [Position]) -> [List<Position>; 2] {
+  claim if is_ascending(spans) { narrows(result[0], spans) and narrows(result[1], spans) }
+
+  ranks = spans.map(span => @tree.start_rank(span))
+  middle = ((ranks.min() else 0) + (ranks.max() else 0)) / 2
+  [
+    spans.filter(span => @tree.start_rank(span) <= middle),
+    spans.filter(span => @tree.start_rank(span) > middle),
+  ]
 }
 
 // Of the roles that are ready to be filled, picks the one that's likeliest to fail.

@@ -565,3 +565,22 @@ internal fn CallTree.machine_of(self, position: Position) -> Machine { @machines
 internal fn CallTree.period(self, position: Position) -> Period {
   Period { start: @spans[position].start, end: @spans[position].end }
 }
+
+// The earliest that a span may have started and the latest that it may have ended, on the clock of
+// `reference`. Two spans can't overlap unless these times do, so the end allows for the tolerance.
+internal fn CallTree.outer_times(self, position: Position, reference: Position) -> (i128, i128) {
+  Skew { least, most } = @skew_between(reference, position)
+  Period { start, end } = @period(position)
+  slack = i128(@tolerance.micros()) * 1000
+  (
+    most.map(lead => start - lead) else i128.min_value(),
+    least.map(lead => end - lead + slack) else i128.max_value(),
+  )
+}
+
+// A span's start and end under one set of clock errors that's within the bounds. A relation that's
+// certain holds of these times too.
+internal fn CallTree.plausible_times(self, position: Position) -> (i128, i128) {
+  error = @clocks.plausible_errors[@machines[position]]
+  (@spans[position].start - error, @spans[position].end - error)
+}
