@@ -70,6 +70,25 @@ fn a_write_for_each_task() {
   confirm_culprits("a write for each task", CallTree(spans), writes_at_once(2), [])
 }
 
+// Reads and writes take turns, and the last read is `late` to end.
+fn reads_and_writes(late: Int) -> List<Span> {
+  var reads = List.filled_by(50_000, n => span("read", n, "job 0", 20 * n, 20 * n + 9))
+  reads[49_999].end += late
+  reads + List.filled_by(50_000, n => span("write", n, "job 0", 20 * n + 10, 20 * n + 19))
+}
+
+fn during_a_backup(others: [Span]) {
+  job = request_with("job") + [span("backup", 0, "job 0", 0, end_of_time)] + others
+  (in_turn, one_late) = (CallTree(job + reads_and_writes(0)), CallTree(job + reads_and_writes(6)))
+  names = ["read", "backup", "write"]
+  for order in [[0, 1, 2], [0, 2, 1], [1, 0, 2], [1, 2, 0], [2, 0, 1], [2, 1, 0]] {
+    title = order.map(index => names[index]).join(", ")
+    part = op("job").containing_in_parallel(order.map(index => op(names[index])))
+    confirm_culprits(title, in_turn, part, [])
+    confirm_culprits(title, one_late, part, ["backup 0", "read 49999", "write 49999"])
+  }
+}
+
 // Puts each span under a random worker of a request's child, so that the tree's order says nothing
 // about time. The workers are shared among some machines, each with its own clock error.
 fn scattered(edit rng: Rng, parent: Str, spans: [Span], machines: Int = 1) -> CallTree {
@@ -106,6 +125,10 @@ fn scattered_writes(edit rng: Rng, machines: Int, has_late_write: Bool) {
 fn main() {
   workers_in_turn()
   a_write_for_each_task()
+  during_a_backup([])
+
+  // Three spans now run at once, though they aren't the three that are asked for.
+  during_a_backup([span("read", 50_000, "job 0", 0, 9)])
 
   var rng = random.new(1)
   for machines in [1, 1, 1, 10, 300] {
