@@ -122,6 +122,43 @@ fn scattered_writes(edit rng: Rng, machines: Int, has_late_write: Bool) {
   confirm_culprits(title, tree, writes_at_once(most + 1), culprits)
 }
 
+// No read overlaps a write, though each overlaps much else. The parts are listed in a random order.
+fn parts_in_any_order(edit rng: Rng) {
+  var spans = reads_and_writes(0), names: List<Text> = ["read", "write"]
+  for n in 0..1000 {
+    spans.push(Span { ..spans[rng.below(100_000)], id: "copy {n}" })
+  }
+
+  for kind in 0..rng.between(1, 3) {
+    count = [1, 10, 1000][rng.below(3)]
+    length = end_of_time / count
+    for n in 0..count {
+      spans.push(span("task{kind}", n, none, n * length, (n + 1) * length))
+    }
+
+    names.push("task{kind}")
+  }
+
+  tree = scattered(edit rng, "job", spans)
+  for _ in 0..3 {
+    rng.shuffle(edit names)
+    part = op("job").containing_in_parallel(names.map(name => op(name)))
+    confirm_culprits(names.join(", "), tree, part, [])
+  }
+}
+
+// The backup could have run at any time, so it doesn't show that the reads are all after the
+// writes.
+fn a_loose_step_between() {
+  var spans = request_with("job") + [span("backup", 0, "job 0", 0, 1, "db")]
+  for n in 0..100_000 {
+    spans.push(span(if n < 50_000 { "write" } else { "read" }, n, "job 0", 10 * n, 10 * n + 9))
+  }
+
+  part = op("job").containing_in_order([op("read"), op("backup"), op("write")])
+  confirm_culprits("a loose step between", CallTree(spans), part, [])
+}
+
 fn main() {
   workers_in_turn()
   a_write_for_each_task()
@@ -134,4 +171,7 @@ fn main() {
   for machines in [1, 1, 1, 10, 300] {
     for has_late_write in [false, true] { scattered_writes(edit rng, machines, has_late_write) }
   }
+
+  for _ in 0..4 { parts_in_any_order(edit rng) }
+  a_loose_step_between()
 }
