@@ -20,8 +20,8 @@ pub data Goal {
 // Three or more roles, each of which is in this relation with all of the others.
 pub data Group { relation: Relation, roles: List<RoleId> }
 
-// An indirect link passes over a role that's tied in the same way to both of its ends. The links
-// through that role do most of its work, so it's only followed from a role with one option left.
+// An indirect link passes over a role that's tied in the same way to both of its ends, and whose
+// links do most of its work. So it's seldom followed.
 pub data Link { target: RoleId, tie: Tie, is_indirect: Bool = false }
 
 // What the target's span has to be to the other. The Bool is whether it comes first in the
@@ -126,7 +126,9 @@ fn links_among(pattern: Pattern, roles: [RoleId], timings: [Timing]) -> List<Lis
     links[parent].push(Link { target: role, tie: :is_under })
   }
 
+  var earlier_twins = Map<RoleId, RoleId>()
   for (earlier, later) in twins_among(pattern, roles) {
+    earlier_twins[later] = earlier
     links[later].push(Link { target: earlier, tie: :earlier_twin })
     links[earlier].push(Link { target: later, tie: :later_twin })
   }
@@ -134,17 +136,25 @@ fn links_among(pattern: Pattern, roles: [RoleId], timings: [Timing]) -> List<Lis
   for timing in timings {
     Timing { relation, first, second } = timing
     if not roles.has(first) or not roles.has(second) { continue }
-    is_indirect = roles.any(middle => {
-      first < middle < second
-        and pattern.has_timing(Timing { relation, first, second: middle })
-        and pattern.has_timing(Timing { relation, first: middle, second })
-    })
+
+    // Order carries over from one role to the next. Overlap doesn't, since one long span can
+    // overlap two that are far apart, so there only a twin can stand in for a role.
+    is_indirect = match relation {
+      :before => roles.any(middle => passes_over(pattern, timing, middle))
+      :overlapping => earlier_twins.get(second) is some(twin) and passes_over(pattern, timing, twin)
+    }
 
     links[second].push(Link { target: first, tie: :timed(relation, true), is_indirect })
     links[first].push(Link { target: second, tie: :timed(relation, false), is_indirect })
   }
 
   links
+}
+
+fn passes_over(pattern: Pattern, timing: Timing, middle: RoleId) -> Bool {
+  timing.first < middle < timing.second
+    and pattern.has_timing(Timing { ..timing, second: middle })
+    and pattern.has_timing(Timing { ..timing, first: middle })
 }
 
 // Finds the groups that `containing_in_order` and `containing_in_parallel` make, and others like

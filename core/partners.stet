@@ -41,7 +41,7 @@ fn Pairing.unpaired_nearby(
     while next < partners.size and place(partners[next]) < place(span) { next += 1 }
     neighbors = partners[max(next - 1, 0)..min(next + 2, partners.size)]
     ends = [partners[0], partners[partners.size - 1]]
-    if not @has_partner(span, ends) and not @has_partner(span, neighbors) { lonely.push(span) }
+    if not @has_partner(span, neighbors) and not @has_partner(span, ends) { lonely.push(span) }
   }
 
   lonely

@@ -30,7 +30,7 @@ fn Search.prune(self, attempt: Attempt, edit options: Options, shrunk: [RoleId])
       source = roles[min(step, 2 * roles.size - 1 - step)]
       if not replace(edit is_pending[source], false) { continue }
       for link in attempt.goal.links[source] {
-        if link.is_indirect and options[source].size > 1 { continue }
+        if not is_worth_following(link, options[source], shrunk == [source]) { continue }
         kept = @supported(link.tie, attempt.standard, options[link.target], options[source])
         if kept.is_empty() { return false }
         if kept.size == options[link.target].size { continue }
@@ -44,6 +44,12 @@ fn Search.prune(self, attempt: Attempt, edit options: Options, shrunk: [RoleId])
   }
 
   has_enough_spans(attempt.goal.roles, options)
+}
+
+// An indirect link is cheap from a role with one option. It's also needed from a role in a sequence
+// that's being halved, since a step on a loose clock says nothing of the steps around it.
+fn is_worth_following(link: Link, sources: [Position], is_halved: Bool) -> Bool {
+  not link.is_indirect or sources.size == 1 or (is_halved and link.tie is :timed(:before, _))
 }
 
 spec fn are_narrowed(left: Options, options: Options) -> Bool {

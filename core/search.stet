@@ -4,7 +4,7 @@
 part pruning, soundness
 
 import graph
-import ./goals { Clause, Goal, Group, Tie, goal_for }
+import ./goals { Clause, Goal, Group, Link, Tie, goal_for }
 import ./lanes
 import ./partners { Pairing }
 import ./patterns { Pattern, RoleId, Timing }
