@@ -89,6 +89,16 @@ fn during_a_backup(others: [Span]) {
   }
 }
 
+fn reads_in_order(asked: Size, recorded: Size) {
+  reads = List.filled_by(recorded, n => span("read", n, "job 0", 10 * n, 10 * n + 9))
+  title = "{asked} of {recorded} reads in order"
+  pattern = op("job").containing_in_order(List.filled(asked, op("read")))
+  verdict = verdict_on(title, CallTree([span("job", 0, none, 0, end_of_time)] + reads), pattern)
+  :matched(found) = verdict else panic("{title} is {verdict}")
+  starts = found.filled[1..].map(filled => filled.span.start)
+  if Set.of(starts).size != asked or not starts.is_sorted() { panic("{title} is {verdict}") }
+}
+
 // Puts each span under a random worker of a request's child, so that the tree's order says nothing
 // about time. The workers are shared among some machines, each with its own clock error.
 fn scattered(edit rng: Rng, parent: Str, spans: [Span], machines: Int = 1) -> CallTree {
@@ -166,6 +176,9 @@ fn main() {
 
   // Three spans now run at once, though they aren't the three that are asked for.
   during_a_backup([span("read", 50_000, "job 0", 0, 9)])
+
+  reads_in_order(500, 500)
+  reads_in_order(100, 100_000)
 
   var rng = random.new(1)
   for machines in [1, 1, 1, 10, 300] {
