@@ -1,6 +1,6 @@
 // Runs checks that are hard for a search, and holds each to 5 seconds and 500 MB.
 
-import calltree { CallTree, Match, Pattern, Span, Verdict, check, op }
+import calltree { CallTree, Match, Outcome, Pattern, Span, Verdict, check, op }
 import random { Rng }
 import tasks
 
@@ -169,6 +169,37 @@ fn a_loose_step_between() {
   confirm_culprits("a loose step between", CallTree(spans), part, [])
 }
 
+// Steps of a few kinds come round in turn, and each overlaps the next few. The sequence may ask for
+// a log in each, and is tried in each place where a pattern can have it.
+fn a_long_sequence(edit rng: Rng) {
+  (kinds, asked) = (rng.between(1, 3), rng.between(100, 600))
+  (recorded, has_logs) = (rng.between(20 * asked, 50_000), rng.chance(0.5))
+  steps = List.filled_by(recorded, n => {
+    span("step{n % kinds}", n, none, 10 * n, 10 * n + rng.between(1, 50))
+  })
+
+  spans = scattered(edit rng, "job", steps, rng.between(1, 4)).spans
+  logs = spans.filter(one => one.name.starts_with("step") and rng.chance(0.7)).map(step => {
+    Span { ..step, id: "log of {step.id}", parent: step.id, name: "log" }
+  })
+
+  sequence = op("job").containing_in_order(List.filled_by(asked, n => {
+    if has_logs { op("step{n % kinds}").containing(op("log")) } else { op("step{n % kinds}") }
+  }))
+
+  (tree, request) = (CallTree(spans + logs), op("request"))
+  for (place, pattern, expected) in [
+    ("by itself", sequence, Outcome.matched),
+    ("required", request.containing(sequence), Outcome.matched),
+    ("forbidden", request.without(sequence), Outcome.mismatched),
+    ("counted", request.containing_exactly(1, sequence), Outcome.matched),
+    ("of every job", request.where_every(sequence), Outcome.matched),
+  ] {
+    title = "{asked} of {recorded} steps, {place}"
+    if verdict_on(title, tree, pattern).outcome() != expected { panic("{title} is wrong") }
+  }
+}
+
 fn main() {
   workers_in_turn()
   a_write_for_each_task()
@@ -187,4 +218,5 @@ fn main() {
 
   for _ in 0..4 { parts_in_any_order(edit rng) }
   a_loose_step_between()
+  for _ in 0..4 { a_long_sequence(edit rng) }
 }
