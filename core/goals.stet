@@ -11,6 +11,8 @@ pub data Goal {
   // In ascending order, so the top role is first.
   roles: List<RoleId>,
   timings: List<Timing>,
+  // For each role, those of the timings that mention it.
+  timings_of: List<List<Timing>>,
   clauses: List<Clause>,
   // For each role, the ways in which its span limits those of the goal's other roles.
   links: List<List<Link>>,
@@ -44,7 +46,17 @@ pub spec fn Goal.follows(self, pattern: Pattern) -> Bool {
   is_ascending(@roles)
     and (every role in @roles { 0 <= role < pattern.roles.size })
     and (every timing in @timings { @roles.has(timing.first) or @roles.has(timing.second) })
+    and is_index_of(@timings, @timings_of)
     and are_links_among(pattern, @roles, @links)
+}
+
+spec fn is_index_of(timings: [Timing], timings_of: [List<Timing>]) -> Bool {
+  every timing in timings {
+    timings_of.get(timing.first) is some(first)
+      and first.has(timing)
+      and timings_of.get(timing.second) is some(second)
+      and second.has(timing)
+  }
 }
 
 // A role is linked to its parent, and only waits for that or for a later sibling.
@@ -83,9 +95,43 @@ spec fn Goal.has_all_required(self, pattern: Pattern) -> Bool {
   }
 }
 
+// The goal that each role is the top of.
+pub fn goals_for(pattern: Pattern) -> List<Goal> {
+  claim result.size == pattern.roles.size
+    and every top, goal in result { goal.is_for(pattern, top) }
+
+  nearby = timings_within(pattern)
+  List.filled_by(pattern.roles.size, top => goal_for(pattern, top, nearby))
+}
+
+// For each role, the timings that its goal or its clause might need, in the pattern's order. A long
+// sequence has a timing for each pair of steps, which are too many for every step to look through.
+fn timings_within(pattern: Pattern) -> List<List<Timing>> {
+  claim result.size == pattern.roles.size
+    and every timing in pattern.timings { result[0].has(timing) }
+
+  var nearby = List.filled(pattern.roles.size, List<Timing>())
+  for timing in pattern.timings {
+    // A timing belongs to the innermost scope that it mentions.
+    (first, second) = (pattern.roles[timing.first].scope, pattern.roles[timing.second].scope)
+    var role = if first > second { timing.first } else { timing.second }
+    while pattern.roles[role].parent is some(parent) {
+      decreases role
+
+      if first != second or pattern.is_within(timing.first, role) { nearby[role].push(timing) }
+      role = parent
+    }
+  }
+
+  nearby[0] = pattern.timings.keys()
+  nearby
+}
+
 // The goal of filling `top` and the roles under it that share its scope. It leaves out conditions
 // that depend on the rest of that scope.
-pub fn goal_for(pattern: Pattern, top: RoleId) -> Goal {
+fn goal_for(pattern: Pattern, top: RoleId, nearby: [List<Timing>]) -> Goal {
+  proved require nearby.size == pattern.roles.size
+    and every timing in pattern.timings { nearby[0].has(timing) }
   claim result.is_for(pattern, top)
 
   scope = pattern.roles[top].scope
@@ -99,19 +145,32 @@ pub fn goal_for(pattern: Pattern, top: RoleId) -> Goal {
     if pattern.roles[id].scope == scope {
       roles.push(id)
     } else if pattern.roles[id].parent is some(parent) and pattern.roles[parent].scope == scope {
-      clause = clause_for(pattern, id, parent)
+      clause = clause_for(pattern, id, parent, nearby[id])
       if clause.needs.all(need => is_in_reach(pattern, top, need)) { clauses.push(clause) }
     }
   }
 
-  timings = pattern.timings.keys().filter(timing => {
-    (roles.has(timing.first) or roles.has(timing.second))
+  timings = nearby[top].filter(timing => {
+    (pattern.roles[timing.first].scope == scope or pattern.roles[timing.second].scope == scope)
       and is_in_reach(pattern, top, timing.first)
       and is_in_reach(pattern, top, timing.second)
   })
 
   links = links_among(pattern, roles, timings)
-  Goal { groups: groups_among(pattern, roles, links), roles, timings, clauses, links }
+  groups = groups_among(pattern, roles, links)
+  Goal { timings_of: index_of(pattern, timings), roles, timings, clauses, links, groups }
+}
+
+fn index_of(pattern: Pattern, timings: [Timing]) -> List<List<Timing>> {
+  claim is_index_of(timings, result)
+
+  var timings_of = List.filled(pattern.roles.size, List<Timing>())
+  for timing in timings {
+    timings_of[timing.first].push(timing)
+    timings_of[timing.second].push(timing)
+  }
+
+  timings_of
 }
 
 fn links_among(pattern: Pattern, roles: [RoleId], timings: [Timing]) -> List<List<Link>> {
@@ -135,12 +194,14 @@ fn links_among(pattern: Pattern, roles: [RoleId], timings: [Timing]) -> List<Lis
 
   for timing in timings {
     Timing { relation, first, second } = timing
-    if not roles.has(first) or not roles.has(second) { continue }
+    if pattern.roles[first].scope != pattern.roles[second].scope { continue }
 
     // Order carries over from one role to the next. Overlap doesn't, since one long span can
     // overlap two that are far apart, so there only a twin can stand in for a role.
     is_indirect = match relation {
-      :before => roles.any(middle => passes_over(pattern, timing, middle))
+      :before => roles[roles.partition_point(role => role <= first)..].any(
+        middle => passes_over(pattern, timing, middle)
+      )
       :overlapping => earlier_twins.get(second) is some(twin) and passes_over(pattern, timing, twin)
     }
 
@@ -203,9 +264,9 @@ fn is_in_reach(pattern: Pattern, top: RoleId, role: RoleId) -> Bool {
   scope < top_scope or (scope == top_scope and pattern.is_within(role, top))
 }
 
-fn clause_for(pattern: Pattern, top: RoleId, parent: RoleId) -> Clause {
+fn clause_for(pattern: Pattern, top: RoleId, parent: RoleId, timings: [Timing]) -> Clause {
   var needs: List<RoleId> = [parent]
-  for timing in pattern.timings {
+  for timing in timings {
     for (inner, outer) in [(timing.first, timing.second), (timing.second, timing.first)] {
       if pattern.is_within(inner, top) and not pattern.is_within(outer, top) {
         needs.push_unique(outer)

@@ -4,10 +4,10 @@
 part pruning, soundness
 
 import graph
-import ./goals { Clause, Goal, Group, Link, Tie, goal_for }
+import ./goals { Clause, Goal, Group, Link, Tie, goals_for }
 import ./lanes
 import ./partners { Pairing }
-import ./patterns { Pattern, RoleId, Timing }
+import ./patterns { Pattern, RoleId, Selector, Timing }
 import ./timing { Certainty, Standard }
 import ./trees { CallTree, Position, is_ascending, narrows }
 
@@ -38,30 +38,39 @@ pub type Search {
 pub fn Search.new(tree: read CallTree, pattern: read Pattern) -> Search {
   claim identical(result.tree, tree) and identical(result.pattern, pattern)
 
+  // Roles that ask for the same kind of span share the list of the first of them.
+  firsts = pattern.roles.map(role => first_like(pattern, role.selector))
   var selected = List.filled(pattern.roles.size, List<Position>())
   for position, span in tree.spans {
     for id, role in pattern.roles {
       invariant every other, spans in selected {
-        are_fit_up_to(tree, pattern, other, spans, if other < id { position + 1 } else { position })
+        firsts[other] != other
+          or are_fit_up_to(
+            tree,
+            pattern,
+            other,
+            spans,
+            if other < id { position + 1 } else { position },
+          )
       }
 
-      if role.selector.accepts(span) { selected[id].push(position) }
+      if firsts[id] == id and role.selector.accepts(span) { selected[id].push(position) }
     }
   }
 
-  goals = List.filled_by(pattern.roles.size, role => goal_for(pattern, role))
-  Search { tree, pattern, selected: selected.map(spans => Frozen.of(spans)), goals }
+  lists = selected.map(spans => Frozen.of(spans))
+  Search { tree, pattern, selected: firsts.map(first => lists[first]), goals: goals_for(pattern) }
+}
+
+fn first_like(pattern: Pattern, selector: Selector) -> RoleId {
+  pattern.roles.find_where(role => role.selector == selector)
+    else panic("the selector is one of the pattern's")
 }
 
 // A search for a pattern that has some of this one's roles.
 fn Search.narrowed_to(self, pattern: read Pattern) -> Search {
-  selected = pattern.roles.map(role => {
-    original = @pattern.roles.find_where(other => other.selector == role.selector)
-    @selected[original else panic("the pattern has no new roles")]
-  })
-
-  goals = List.filled_by(pattern.roles.size, role => goal_for(pattern, role))
-  Search { tree: @tree, pattern, selected, goals }
+  selected = pattern.roles.map(role => @selected[first_like(@pattern, role.selector)])
+  Search { tree: @tree, pattern, selected, goals: goals_for(pattern) }
 }
 
 // Fills the scope that starts at `top`. `outer` fills the roles that it needs of enclosing scopes.
@@ -381,14 +390,13 @@ fn Search.keeps_conditions(
   standard: Standard,
   chosen: [Position?],
 ) -> Bool {
-  claim if result and standard == :certain {
+  claim if result and standard == :certain and goal.follows(@pattern) {
     every timing in goal.timings {
       if timing.first == role or timing.second == role { @keeps_timing(timing, chosen) }
     }
   }
 
-  for timing in goal.timings {
-    if not timing.involves(role) { continue }
+  for timing in goal.timings_of[role] {
     if @judge(timing, chosen) is some(certainty) and not standard.accepts(certainty) {
       return false
     }

@@ -28,6 +28,9 @@ spec fn are_siblings_in(pattern: Pattern, roles: [RoleId], earlier: RoleId, late
 // brings its write in "ten reads, each before a write of its own".
 fn can_swap(pattern: Pattern, a: RoleId, b: RoleId) -> Bool {
   if pattern.roles[a].parent != pattern.roles[b].parent { return false }
+
+  // This would be found below too, but only after reading most of a long sequence's timings.
+  if pattern.has_timing(Timing { relation: :before, first: a, second: b }) { return false }
   [pattern.roles[a].size, b - a].any(size => keeps_meaning(pattern, Swap { a, b, size }))
 }
 

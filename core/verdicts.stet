@@ -174,8 +174,8 @@ fn verdict_on(search: Search, top: RoleId, outer: [Position?], pin: Position?) -
   if shortfall.blockers.is_empty() { :uncertain(shortfall) } else { :mismatched(shortfall) }
 }
 
-// Asks for one more of the scope's roles at a time, until the spans can't supply it. If they supply
-// all of them, then a clause is in the way.
+// Finds how many of the scope's roles the spans can supply, by bisection. If they supply all of
+// them, then a clause is in the way.
 fn deepest_partial_match(
   search: Search,
   top: RoleId,
@@ -185,17 +185,23 @@ fn deepest_partial_match(
   proved require search.stops_before(top, outer)
   claim result.blames_fairly(search.tree)
 
-  var reached = copy outer
-  for index, role in search.goals[top].roles {
-    reached = search.find_first(top, index + 1, true, outer, pin) else {
-      untimed = search.find_first(top, index + 1, false, outer, pin)
-        else return vacancy_at(role, search, top, reached)
-
-      return mistiming_at(role, search, top, untimed)
+  roles = search.goals[top].roles
+  var reached = copy outer, depth = 0, too_deep = roles.size + 1
+  while depth + 1 < too_deep {
+    count = (depth + too_deep) / 2
+    if search.find_first(top, count, true, outer, pin) is some(chosen) {
+      reached = chosen
+      depth = count
+    } else {
+      too_deep = count
     }
   }
 
-  shortfall_of(search, top, reached)
+  role = roles.get(depth) else return shortfall_of(search, top, reached)
+  untimed = search.find_first(top, depth + 1, false, outer, pin)
+    else return vacancy_at(role, search, top, reached)
+
+  mistiming_at(role, search, top, untimed)
 }
 
 // Says why a role can't be filled, if `chosen` only fills it by breaking its timings.
