@@ -1,14 +1,14 @@
 // Finds spans to fill a pattern's roles, by backtracking. The problem is NP-complete, so the search
 // is arranged to find out early, and only once, that some part of a pattern can't be matched.
 
-part pruning, soundness
+part first_fit, pruning, soundness
 
 import graph
 import ./goals { Clause, Goal, Group, Link, Tie, goals_for }
 import ./lanes
 import ./partners { Pairing }
 import ./patterns { Pattern, RoleId, Selector, Timing }
-import ./timing { Certainty, Standard }
+import ./timing { Certainty, Relation, Standard }
 import ./trees { CallTree, Position, is_ascending, narrows }
 
 // The span that fills each role, if one does.
@@ -95,6 +95,9 @@ pub fn Search.find_under(
   claim if result is some(chosen) and @stops_before(top, outer) { @stops_at(top, chosen) }
   claim if result is some(chosen) and pin is not none { span_in(chosen, top) == pin }
 
+  if @is_ruled_out(top, standard) { return none }
+  if @is_long(top) and @first_fit(top, standard, outer, pin) is some(chosen) { return chosen }
+
   options = try @options_for(top, standard, outer, pin)
   var attempt = @attempt(top, standard)
   for span in options[top] {
@@ -150,6 +153,7 @@ pub fn Search.find_first(
 
 // The spans with which the clause at `top` matches, each judged by itself. If only a number of them
 // is `wanted`, it stops as soon as it has that many, or can't have.
+// allow(may-not-terminate): each call goes one clause deeper into the pattern.
 pub fn Search.matching(
   self,
   top: RoleId,
@@ -159,24 +163,42 @@ pub fn Search.matching(
 ) -> List<Position> {
   claim is_ascending(result)
 
-  options = @options_for(top, standard, outer, none) else return []
-  var attempt = @attempt(top, standard), found = List<Position>(), chosen = copy outer
-  for index, span in options[top] {
-    left = options[top].size - index
-    if wanted is some(count) and not (found.size < count <= found.size + left) { break }
+  if @is_ruled_out(top, standard) { return [] }
+  if @is_long(top) {
+    spans = @candidates(top, outer)
+    return passing(spans, wanted, span => @find_under(top, standard, outer, span) is not none)
+  }
 
+  options = @options_for(top, standard, outer, none) else return []
+  var attempt = @attempt(top, standard), chosen = copy outer
+  passing(options[top], wanted, span => {
     // With only one role there's nothing to search for, and skipping that is several times as fast.
     chosen[top] = span
-    is_match = if attempt.goal.roles.size == 1 {
+    if attempt.goal.roles.size == 1 {
       @keeps_conditions(attempt.goal, top, standard, chosen)
     } else {
       @fill_with(edit attempt, top, span, options, outer) is not none
     }
+  })
+}
 
-    if is_match { found.push(span) }
+// The spans that pass a test. It stops once it has as many as are `wanted`, or can't have.
+fn passing(spans: [Position], wanted: Int?, is_match: fn(Position) -> Bool) -> List<Position> {
+  claim if is_ascending(spans) { narrows(result, spans) }
+
+  var found = List<Position>()
+  for index, span in spans {
+    left = spans.size - index
+    if wanted is some(count) and not (found.size < count <= found.size + left) { break }
+    if is_match(span) { found.push(span) }
   }
 
   found
+}
+
+// A lost span could be a forbidden one, one too many, or one that fails an "every".
+fn Search.is_ruled_out(self, top: RoleId, standard: Standard) -> Bool {
+  standard == :certain and not @tree.is_complete() and @pattern.forbids_within(top)
 }
 
 // Where a search of the scope at `top` starts from. Returns none if it plainly can't succeed.
@@ -187,26 +209,12 @@ fn Search.options_for(
   outer: [Position?],
   pin: Position?,
 ) -> Options? {
-  claim if standard == :certain and not @tree.is_complete() and @pattern.has_forbidden_under(top) {
-    result is none
-  }
-
   claim if result is some(options) { @are_selected(options) and is_pinned(options, top, pin) }
-
-  // A lost span could be a forbidden one, one too many, or one that fails an "every".
-  if standard == :certain and not @tree.is_complete() and @pattern.forbids_within(top) {
-    return none
-  }
 
   roles = @goals[top].roles
   var options = Options.filled(@pattern.roles.size, [])
   for role in roles {
-    spans = @selected[role].value
-    options[role] = match pin {
-      none => @under_parent(top, outer, spans)
-      some(span) => if role == top { only(span, spans) } else { @tree.under(span, spans) }
-    }
-
+    options[role] = @within_reach(top, role, outer, pin)
     if options[role].is_empty() { return none }
   }
 
@@ -223,6 +231,21 @@ fn Search.options_for(
   }
 
   options
+}
+
+// The spans of the right kind for a role, in the part of the tree where the scope at `top` may be.
+fn Search.within_reach(
+  self,
+  top: RoleId,
+  role: RoleId,
+  outer: [Position?],
+  pin: Position?,
+) -> [Position] {
+  spans = @selected[role].value
+  match pin {
+    none => @under_parent(top, outer, spans)
+    some(span) => if role == top { only(span, spans) } else { @tree.under(span, spans) }
+  }
 }
 
 // Picks out one span, if it's there, from a list in ascending order.

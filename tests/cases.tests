@@ -140,6 +140,40 @@ pub fn nested_case(edit rng: Rng) -> Case {
   case_of(recipe)
 }
 
+const padding = 12
+
+// A run under a span named top. Its first span has a child for each role that `padded_case` adds.
+pub fn padded_run(edit rng: Rng) -> Run {
+  var run = random_run(edit rng, 6)
+  edit first = run.collected.first_where(span => span.id == run.actual[0].id) else return run
+  top = Span { ..first, id: "top", name: "top" }
+  first.parent = top.id
+  run.collected.push(top)
+  for n in 0..padding {
+    run.collected.push(Span { ..top, id: "pad{n}", parent: run.actual[0].id, name: "pad{n}" })
+  }
+
+  run
+}
+
+// A small pattern with a dozen more roles that are easy to fill. It may be a clause of another.
+pub fn padded_case(edit rng: Rng) -> Case {
+  var recipe = random_recipe(edit rng, 4, 0.6)
+  _ = quantify(edit rng, edit recipe)
+  recipe.node = random_node(edit rng, 0.0)
+  pads = List.filled_by(padding, n => {
+    Recipe { node: Node { name: "pad{n}", machine: none, attributes: [] } }
+  })
+
+  recipe.steps.push((:one_by_one, pads))
+  if rng.chance(0.5) { return case_of(recipe) }
+
+  var outer = Recipe { node: Node { name: "top", machine: none, attributes: [] } }
+  outer.steps.push((:forbidden, [recipe]))
+  _ = quantify(edit rng, edit outer)
+  case_of(outer)
+}
+
 // Returns whether it changed anything.
 fn quantify(edit rng: Rng, edit recipe: Recipe) -> Bool {
   var has_changed = false

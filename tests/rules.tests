@@ -6,8 +6,8 @@ import calltree {
 }
 import random { Rng }
 import ./cases {
-  Case, nested_case, noisy_run, quantified_case, random_case, random_names, random_run,
-  repeated_case,
+  Case, nested_case, noisy_run, padded_case, padded_run, quantified_case, random_case, random_names,
+  random_run, repeated_case,
 }
 import ./model { Choice, Rule, Sketch, World, clean, happened, maybe, no, placements, timed, yes }
 
@@ -400,6 +400,14 @@ test "the verdict is the model's on a pattern that repeats itself" (seed: u64) {
   run = random_run(edit rng)
   (tree, world) = (run.tree(), run.observed())
   for _ in 0..30 { expect_model_verdict(tree, world, repeated_case(edit rng)) }
+}
+
+// The search takes a shortcut first, if there are many roles.
+test "the verdict is the model's on a pattern with many roles" (seed: u64) {
+  var rng = random.new(seed)
+  run = padded_run(edit rng)
+  (tree, world) = (run.tree(), run.observed())
+  for _ in 0..20 { expect_model_verdict(tree, world, padded_case(edit rng)) }
 }
 
 test "a definite verdict agrees with what really happened, on true clocks with no span lost" (
