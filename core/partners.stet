@@ -24,7 +24,10 @@ pub fn Pairing.paired(self, spans: [Position], partners: [Position]) -> List<Pos
 
   in_time = @tree.by_start(partners)
   lonely = @unpaired_nearby(@tree.by_start(unplaced), in_time, span => @tree.start_rank(span))
-  lonely_set = Set.of(@unpaired(lonely, in_time))
+  unpaired = @unpaired(lonely, in_time)
+  if unpaired.size == spans.size { return [] }
+
+  lonely_set = Set.of(unpaired)
   spans.filter(span => not lonely_set.has(span))
 }
 

@@ -174,8 +174,8 @@ fn verdict_on(search: Search, top: RoleId, outer: [Position?], pin: Position?) -
   if shortfall.blockers.is_empty() { :uncertain(shortfall) } else { :mismatched(shortfall) }
 }
 
-// Finds how many of the scope's roles the spans can supply, by bisection. If they supply all of
-// them, then a clause is in the way.
+// Finds how many of the scope's roles the spans can supply, by doubling and then by bisection. If
+// they supply all of them, then a clause is in the way.
 fn deepest_partial_match(
   search: Search,
   top: RoleId,
@@ -188,7 +188,7 @@ fn deepest_partial_match(
   roles = search.goals[top].roles
   var reached = copy outer, depth = 0, too_deep = roles.size + 1
   while depth + 1 < too_deep {
-    count = (depth + too_deep) / 2
+    count = min(max(2 * depth, 1), (depth + too_deep) / 2)
     if search.find_first(top, count, true, outer, pin) is some(chosen) {
       reached = chosen
       depth = count
@@ -198,6 +198,7 @@ fn deepest_partial_match(
   }
 
   role = roles.get(depth) else return shortfall_of(search, top, reached)
+  if search.goals[top].timings_of[role].is_empty() { return vacancy_at(role, search, top, reached) }
   untimed = search.find_first(top, depth + 1, false, outer, pin)
     else return vacancy_at(role, search, top, reached)
 
