@@ -13,14 +13,19 @@ const few_spare_options = 24
 
 // Follows the links from each role whose options have shrunk, until little more can be dropped.
 // Returns false if that shows that the goal can't be met.
-fn Search.prune(self, attempt: Attempt, edit options: Options, shrunk: [RoleId]) -> Bool {
+fn Search.prune(self, edit attempt: Attempt, edit options: Options, shrunk: [RoleId]) -> Bool {
+  claim identical(attempt.goal, old attempt.goal) and attempt.standard == old attempt.standard
   claim are_narrowed(options, old options)
 
   roles = attempt.goal.roles
   var is_pending = List.filled(options.size, false)
   for role in shrunk { is_pending[role] = true }
   loop {
-    if not attempt.goal.groups.all(group => @has_room_for(group, attempt.standard, options)) {
+    for group in attempt.goal.groups {
+      if @has_room_for(group, attempt.standard, options) { continue }
+
+      // The trouble is with these roles, whichever one was filled last.
+      for role in group.roles { attempt.dead_ends[role] += 1 }
       return false
     }
 

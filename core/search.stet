@@ -323,7 +323,7 @@ fn Search.fill_with(
 
   shrunk = attempt.goal.roles.filter(other => @pattern.is_within(other, role))
   prove if is_fair { @is_on_track(goal, standard, left, chosen) }
-  if not @prune(attempt, edit left, shrunk) { return none }
+  if not @prune(edit attempt, edit left, shrunk) { return none }
   prove if is_fair { @is_on_track(goal, standard, left, chosen) }
   @fill_rest(edit attempt, left, chosen)
 }
@@ -366,7 +366,7 @@ fn Search.fill_rest(
     if half.is_empty() { continue }
     var left = copy options
     left[role] = half
-    if not @prune(attempt, edit left, [role]) { continue }
+    if not @prune(edit attempt, edit left, [role]) { continue }
     if @fill_rest(edit attempt, left, chosen) is some(found) { return found }
   }
 
