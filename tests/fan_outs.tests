@@ -4,6 +4,8 @@
 import calltree { CallTree, Pattern, Span, check, op }
 import random
 import ../core/helpers { span }
+import ./cases { random_run }
+import ./model { no, yes }
 import ./recordings { mismatch, uncertainty, verdict_on }
 
 const ms = 1_000_000
@@ -76,4 +78,53 @@ test "a fan-out may reach the sum of what its machines reach, and no more" (seed
   :uncertain(possible) = check(tree, reached) else panic("expected an uncertain verdict")
   expect check(tree, too_many) is :mismatched(shortfall)
     and shortfall.partial.filled.size == possible.partial.filled.size
+}
+
+// How many more parts can be filled, if a span is to be related to each that was chosen before it.
+// `is_related` says which pairs of spans are, and `options` has those that are left for each part.
+fn most_filled(is_related: [List<Bool>], options: [List<Int>]) -> Int {
+  var most = 0
+  for chosen in options.first() else [] {
+    left = options[1..].map(spans => spans.filter(other => is_related[chosen][other]))
+    most = max(most, 1 + most_filled(is_related, left))
+    if most == options.size { break }
+  }
+
+  most
+}
+
+// The search only counts lanes when a group has many options, and the model can't try them all.
+test "a group on a crowded trace gets the verdict and the depth that trying each span does" (
+  seed: u64,
+) {
+  var rng = random.new(seed), run = random_run(edit rng, max_spans: 30)
+  if edit run.collected.first_where(one => one.id == run.actual[0].id) is some(root) {
+    root.name = "job"
+  }
+
+  (tree, world) = (run.tree(), run.observed())
+  job = world.spans.first_where(one => one.name == "job") else return
+  spans = world.spans.filter(one => world.is_under(one, job))
+  for is_order in [true, false] {
+    truths = spans.map(first => spans.map(second => world.timing(is_order, first, second)))
+    certain = truths.map(row => row.map(truth => truth == yes))
+    possible = truths.map(row => row.map(truth => truth != no))
+
+    names = List.filled_by(rng.between(3, 6), _ => if rng.chance(0.7) { "a" } else { "b" })
+    indexes = List.filled_by(spans.size, index => index)
+    options = names.map(name => indexes.filter(index => spans[index].name == name))
+    parts = names.map(name => op(name))
+    pattern = if is_order {
+      op("job").containing_in_order(parts)
+    } else {
+      op("job").containing_in_parallel(parts)
+    }
+
+    verdict = check(tree, pattern)
+    expect (verdict is :matched(_)) == (most_filled(certain, options) == names.size)
+    :uncertain(shortfall) | :mismatched(shortfall) = verdict else continue
+    depth = most_filled(possible, options)
+    expect shortfall.partial.filled.size == 1 + depth
+    expect (verdict is :mismatched(_)) == (depth < names.size and world.is_complete())
+  }
 }
