@@ -9,8 +9,8 @@ const few_roles = 12
 
 fn Search.is_long(self, top: RoleId) -> Bool { @goals[top].roles.size > few_roles }
 
-// `effort` is how many more spans may be looked at. It only runs out on going back over the same
-// ones, which is better left to the search.
+// `effort` is how much more work may be done. It only runs out on going back over the same spans,
+// which is better left to the search.
 type Guess { goal: read Goal, standard: Standard, chosen: Assignment, effort: Int }
 
 // Takes the same arguments as `find_under`, but may miss a match.
@@ -90,6 +90,7 @@ fn Search.try_children(self, edit guess: Guess, parent: RoleId, above: Position)
       places.push(place)
     } else if @span_if_tied(previous, :overlapping, child, guess.chosen) is not none {
       // Ending soonest suits a step in a sequence, but not a part that another has to overlap.
+      guess.effort -= queue.size * guess.goal.timings_of[child].size
       retry_from = places.pop().map(taken => taken + 1)
       @vacate(edit guess, children[places.size])
     } else {
