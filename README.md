@@ -172,12 +172,32 @@ traced to the noise that it may have run under, so it stays unless it has one of
 ## Speed
 Building a tree of 100,000 spans takes about 0.1 s, leaving operations out of it about 10 ms, and
 checking an ordinary pattern against it about 20 ms. Giving each of those spans its own reasons
-takes about 0.3 s. The problem is NP-complete, so some patterns cost much more, above all when they
-don't match, and a check has no time limit:
+takes about 0.3 s. These take under half a second too, whichever task made which span:
 
-- Showing that no 13 of 10,000 reads on 12 machines ran at once takes several seconds.
+- Showing that no two of 100,000 writes ran at once, or finding the two that did.
+- The same for a few parallel parts of different kinds, in whatever order they're listed.
+- Showing that a fan-out never ran one read more than its machines allow, at once or in order, with
+  up to 100 machines and a few thousand reads.
+- Matching a sequence of up to 1,000 steps, on up to 100,000 spans.
+
+The problem is NP-complete, so some patterns cost much more, above all when they don't match, and a
+check has no time limit. These are still slow:
+
+- Many parallel parts on a large trace. Finding the one moment when 32 of 100,000 reads ran at once
+  takes 15 s. The partial match for 11 reads at once, among 100,000 on ten machines, takes 3 s.
+- Overlaps among hundreds of machines can cost the spans times the machines. Showing that no three
+  of 100,000 writes on 1,000 machines ran at once takes 5 s, and finding three that did can take
+  over 20 s.
+- A long sequence on a large trace, unless giving each step the span that ends soonest matches it.
+  Time and memory then grow with the steps times the spans, and at worst with the steps squared. A
+  mismatch of 100 steps on 100,000 spans takes 4 s and 200 MB. A match that needs a less obvious
+  choice of spans can take minutes and gigabytes.
+- A sequence's memory is quadratic in its steps, at about 120 MB for 1,000 and 470 MB for 2,000. Two
+  sequences that compete for the same spans take 5 s to prepare, if each has 300 steps.
 - Asking for a sequence of three or more steps many times under one parent takes exponential time,
   if the trace has nearly enough. That can be 10 s for 30 spans. Repeated pairs are usually quick.
+  Large groups of parts that compete for the same spans can be exponential too, and so can one group
+  on many clocks that are bounded just well enough to order some of its spans.
 - A forbidden role that's timed against a required one is quadratic in the spans that fit them.
   Against two it's cubic: "no lock between a read and a write" can take 10 s with 1,000 of each.
   The same goes for a count or an "every". Counting 100,000 charges anew for each of 1,000 reserves
@@ -185,7 +205,6 @@ don't match, and a check has no time limit:
 - Time is quadratic in the depth of a recursion whose spans all fit a role, and gains about a power
   for each forbidden, counted or "every" part that's nested in another. `check_all` is like one more
   of those, and the counts that it reports there can take quadratic memory too.
-- A mismatch of a pattern with 100 roles takes about a second, and one with 200 can take over 20 s.
 - Memory is quadratic in the number of machines, at about 32 MB for 1,000. If those all call each
   other, building the tree takes several seconds.
 
@@ -202,7 +221,8 @@ These hold for any spans and any pattern, whenever a call returns. Two limits ap
 The rules are:
 
 - **A match fills every required role correctly.** Each has one of your spans, with the name,
-  machine and attributes that it asks for, and under the span of the role's parent.
+  machine and attributes that it asks for, and under the span of the role's parent. With more than
+  twelve roles a match is first guessed, and then this rule and the next are checked on every call.
 - **Clock error can't reverse a timing between required roles** that a match relies on, or that's
   blamed as `:mistimed`.
 - **`clock_skew`'s bounds hold the true difference between two clocks,** rounding and drift aside.
@@ -251,4 +271,5 @@ The tests compare verdicts with a model that tries every clock error and every c
 with what really happened in generated runs whose clocks were skewed or drifted and whose spans
 were lost. Those have up to 40 spans on three machines, with and without a tolerance, and their
 patterns use every call in the table of patterns. Some have operations left out. test/large.stet
-runs traces of up to 100,000 spans.
+runs traces of up to 100,000 spans, and test/limits.stet holds hard checks on such traces to 5
+seconds and about 500 MB each.
