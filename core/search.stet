@@ -162,6 +162,9 @@ pub fn Search.matching(
   wanted: Int? = none,
 ) -> List<Position> {
   claim is_ascending(result)
+  claim if standard == :certain and not @tree.is_complete() and @pattern.has_forbidden_under(top) {
+    result.is_empty()
+  }
 
   if @is_ruled_out(top, standard) { return [] }
   if @is_long(top) {
