@@ -9,7 +9,9 @@ import ./cases {
   Case, nested_case, noisy_run, padded_case, padded_run, quantified_case, random_case, random_names,
   random_run, repeated_case,
 }
-import ./model { Choice, Rule, Sketch, World, clean, happened, maybe, no, placements, timed, yes }
+import ./model {
+  Choice, Node, Rule, Sketch, World, clean, happened, maybe, no, placements, timed, yes,
+}
 
 const patterns_per_trace = 120
 const quantified_per_trace = 40
@@ -115,6 +117,36 @@ fn expect_tally(world: World, sketch: Sketch, tally: Tally, outer: Choice) {
   expect_honest_words(world, sketch, tally)
 }
 
+// How many spans have a node's name, whatever their machines and attributes.
+fn namesakes(world: World, node: Node, under: Filled?) -> Int {
+  world.spans.count(span => {
+    span.name == (node.name else span.name)
+      and (under.map(parent => world.is_under(span, parent.span)) else true)
+  })
+}
+
+// Expects a line that only speaks of `count` spans, which are those that fit a node, to call them
+// by the role's name, machine and attributes. `around` is the words on either side of those.
+fn expect_honest_line(
+  world: World,
+  sketch: Sketch,
+  line: Str,
+  around: (Str, Str),
+  role: Int,
+  under: Filled?,
+  count: Int,
+) {
+  node = sketch.nodes[role]
+  place = under.map(parent => " under {parent}") else ""
+
+  // A bare name says that no span of that name was passed over.
+  if line == "{around.0}{role}{place}{around.1}" { expect count == namesakes(world, node, under) }
+
+  var shown = node.attributes.map(((key, value)) => " with {key} = \"{value}\"")
+  if node.machine is some(machine) { shown.insert(0, " on {machine}") }
+  expect line == "{around.0}{role}{shown.join(",")}{place}{around.1}"
+}
+
 // Expects a count's words to show all that narrows it, and only to be bare if nothing does.
 fn expect_honest_words(world: World, sketch: Sketch, tally: Tally) {
   (top, node) = (part_of(tally), sketch.nodes[part_of(tally)])
@@ -124,9 +156,7 @@ fn expect_honest_words(world: World, sketch: Sketch, tally: Tally) {
   // Bare words say that every span of the name was counted.
   is_bare = words.contains(" of {top}: found ")
   if is_bare {
-    expect tally.certain.size == world.spans.count(span => {
-      span.name == (node.name else span.name) and world.is_under(span, tally.under.span)
-    })
+    expect tally.certain.size == namesakes(world, node, tally.under)
   }
 
   var shown = node.attributes.map(((key, value)) => "{key} = \"{value}\"")
@@ -159,8 +189,15 @@ fn expect_lapses(world: World, sketch: Sketch, lapses: Lapses, outer: Choice) {
   expect sketch.nodes[top].demand == :each_one and sketch.nodes[top].parent == node_of(lapses.under)
   expect outer[node_of(lapses.under)] == world.spans.find(lapses.under.span)
 
-  truths = model.each_recorded(world, sketch, top, outer).filter((_, truth) => truth != yes)
-  expect_trials(world, sketch, lapses.trials, top, outer, truths)
+  truths = model.each_recorded(world, sketch, top, outer)
+  expect_trials(world, sketch, lapses.trials, top, outer, truths.filter((_, truth) => truth != yes))
+
+  for (line, ending) in [
+    ("{Blocker.not_every(lapses)}", " matches"),
+    ("{Doubt.maybe_not_every(lapses)}", " is sure to match"),
+  ] {
+    expect_honest_line(world, sketch, line, ("not every ", ending), top, lapses.under, truths.size)
+  }
 }
 
 // Expects one trial for each span in `truths`.
@@ -271,6 +308,15 @@ fn expect_true_shortfall(
         spans = placements(world, sketch, [required[depth]], choice)
         expect spans.is_empty() == (blocker is :absent(_))
         expect spans.all(other => required.any(node => choice[node] == other[required[depth]]))
+
+        around = if spans.is_empty() {
+          ("found no span for ", "")
+        } else {
+          ("every span found for ", " fills another role")
+        }
+
+        line = "{blocker}"
+        expect_honest_line(world, sketch, line, around, required[depth], vacancy.under, spans.size)
       }
       :mistimed(pair) => {
         expect timing_of(world, pair) == no and sketch.rules.has(rule_of(pair))
@@ -329,14 +375,14 @@ fn expect_model_survey(tree: CallTree, world: World, case: Case) {
   Case { sketch, pattern } = case
   (survey, empty) = (check_all(tree, pattern), sketch.empty_choice())
   expect truth_of(survey.outcome) == model.happened_everywhere(world, sketch)
-  expect_trials(
-    world,
-    sketch,
-    survey.trials,
-    0,
-    empty,
-    model.each_recorded(world, sketch, 0, empty),
-  )
+  truths = model.each_recorded(world, sketch, 0, empty)
+  expect_trials(world, sketch, survey.trials, 0, empty, truths)
+
+  matched = truths.count((_, truth) => truth == yes)
+  opening = "tried {truths.size.with_noun("span")} for "
+  ending = if truths.is_empty() { ", as none was found" } else { ", of which {matched} matched" }
+  expect_honest_line(world, sketch, survey.reasons()[0], (opening, ending), 0, none, truths.size)
+
   if survey.outcome == :matched {
     expect assert_all_match(tree, pattern) == survey
   } else {
