@@ -18,6 +18,7 @@ pub type CallTree = trees.CallTree
 pub type Skew = clocks.Skew
 
 pub type Pattern = patterns.Pattern
+pub type Narrowing = patterns.Narrowing
 pub type PatternError = patterns.PatternError
 pub type Relation = timing.Relation
 pub type Bounds = counts.Bounds

@@ -11,6 +11,9 @@ pub type RoleId = Int
 // Says which spans are of interest. A field that's none accepts anything.
 pub data Selector { name: Text?, machine: Text? = none, attributes: List<(Text, Text)> = [] }
 
+// What a role asks of a span besides its name. A verdict has none for a role that's only a name.
+pub data Narrowing { machine: Text?, attributes: List<(Text, Text)> }
+
 // How many descendants have to match a clause: none, some number, or all that fit its top role.
 pub type Quantifier = forbidden | counted(Bounds) | universal
 
@@ -129,6 +132,11 @@ pub fn Selector.accepts(self, span: Span) -> Bool {
   if @name is some(name) and name != span.name { return false }
   if @machine is some(machine) and machine != span.machine { return false }
   @attributes.all(attribute => span.attributes.has(attribute))
+}
+
+pub fn Selector.narrowing(self) -> Frozen<Narrowing>? {
+  if @machine is none and @attributes.is_empty() { return none }
+  Frozen.of(Narrowing { machine: @machine, attributes: @attributes })
 }
 
 pub fn Timing.involves(self, role: RoleId) -> Bool { @first == role or @second == role }

@@ -7,7 +7,7 @@ import graph
 import ./goals { Clause, Goal, Group, Link, Tie, goals_for }
 import ./lanes
 import ./partners { Pairing }
-import ./patterns { Pattern, RoleId, Selector, Timing }
+import ./patterns { Narrowing, Pattern, RoleId, Selector, Timing }
 import ./timing { Certainty, Relation, Standard }
 import ./trees { CallTree, Position, is_ascending, narrows }
 
@@ -28,6 +28,9 @@ pub type Search {
   selected: List<Frozen<List<Position>>>,
   // The goal that each role is the top of.
   pub readonly goals: List<Goal>,
+  // What narrows each role, for every span's verdict to share. A search for a part of the pattern
+  // reports nothing, and leaves this empty. If the pattern held these, it couldn't be a constant.
+  pub readonly narrowings: List<Frozen<Narrowing>?> = [],
 }
   claim @selected.size == @pattern.roles.size and @goals.size == @pattern.roles.size
   claim every role, spans in @selected {
@@ -59,7 +62,13 @@ pub fn Search.new(tree: read CallTree, pattern: read Pattern) -> Search {
   }
 
   lists = selected.map(spans => Frozen.of(spans))
-  Search { tree, pattern, selected: firsts.map(first => lists[first]), goals: goals_for(pattern) }
+  Search {
+    tree,
+    pattern,
+    selected: firsts.map(first => lists[first]),
+    goals: goals_for(pattern),
+    narrowings: pattern.roles.map(role => role.selector.narrowing()),
+  }
 }
 
 fn first_like(pattern: Pattern, selector: Selector) -> RoleId {

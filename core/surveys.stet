@@ -10,8 +10,9 @@ pub data Trial { span: Span, verdict: Verdict }
 
 pub data Survey {
   outcome: Outcome,
-  // The name of the pattern's first role.
+  // The name of the pattern's first role, and its machine and attributes if it has any.
   role: Text,
+  narrowing: Frozen<Narrowing>? = none,
   // One for each span that fits that role, in the tree's order.
   trials: List<Trial>,
   missing_parents: List<Text>,
@@ -35,6 +36,7 @@ pub fn survey(tree: CallTree, pattern: Pattern) -> Survey {
   Survey {
     outcome: overall(tree, trials),
     role: pattern.roles[0].name,
+    narrowing: search.narrowings[0],
     trials,
     missing_parents: tree.missing_parents,
   }

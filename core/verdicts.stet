@@ -5,7 +5,7 @@ part meaning, surveys, wording
 import ./clocks { Skew }
 import ./counts { Bounds }
 import ./goals { Clause }
-import ./patterns { Pattern, RoleId, Timing }
+import ./patterns { Narrowing, Pattern, RoleId, Timing }
 import ./reality { ClockErrors, really }
 import ./search { Assignment, Search, span_in }
 import ./spans { Span, have_unique_ids, lies_under }
@@ -59,7 +59,7 @@ pub type Blocker =
   | not_every(Lapses)
 
 // A role that wasn't filled. `under` is its parent, which the pattern's root doesn't have.
-pub data Vacancy { role: Text, under: Filled? }
+pub data Vacancy { role: Text, narrowing: Frozen<Narrowing>? = none, under: Filled? }
 
 pub data Comparison {
   relation: Relation,
@@ -95,7 +95,12 @@ pub Tally is Equal
 
 // The descendants of `under` that fail an "every" or are in doubt, each with its own reasons. They
 // all fit the part's first role, which is `role`.
-pub data Lapses { role: Text, under: Filled, trials: List<Trial> }
+pub data Lapses {
+  role: Text,
+  narrowing: Frozen<Narrowing>? = none,
+  under: Filled,
+  trials: List<Trial>,
+}
 
 pub type Doubt =
   // Clock error could make this relation either hold or not.
@@ -222,7 +227,12 @@ fn vacancy_at(role: RoleId, search: Search, top: RoleId, reached: [Position?]) -
   claim result.blames_fairly(search.tree)
 
   under = search.pattern.roles[role].parent.map(parent => filled_role(search, reached, parent))
-  vacancy = Vacancy { role: search.pattern.roles[role].name, under }
+  vacancy = Vacancy {
+    role: search.pattern.roles[role].name,
+    narrowing: search.narrowings[role],
+    under,
+  }
+
   is_absent = search.candidates(role, reached).is_empty()
   blocker: Blocker = if is_absent { :absent(vacancy) } else { :all_taken(vacancy) }
   Shortfall { ..progress(search, top, reached), blockers: [blocker] }
@@ -291,7 +301,7 @@ fn tally_of(search: Search, clause: Clause, bounds: Bounds, chosen: [Position?])
   possible = search.matching(clause.top, :possible, chosen).filter(span => not counted.has(span))
   Tally {
     role: search.pattern.roles[clause.top].name,
-    conditions: conditions_on(search.pattern, clause.top),
+    conditions: conditions_on(search, clause.top),
     under: filled_role(search, chosen, clause.parent),
     bounds,
     certain: certain.map(span => search.tree.spans[span]),
@@ -314,6 +324,7 @@ fn lapses_of(search: Search, clause: Clause, chosen: [Position?]) -> Lapses {
   others = search.candidates(clause.top, chosen).filter(span => not passed.has(span))
   Lapses {
     role: search.pattern.roles[clause.top].name,
+    narrowing: search.narrowings[clause.top],
     under: filled_role(search, chosen, clause.parent),
     trials: others.map(span => trial_of(search, clause.top, chosen, span)),
   }

@@ -22,7 +22,7 @@ pub Survey is Shown {
 // Says how many spans were tried, and then spells out those that didn't match.
 pub fn Survey.reasons(self) -> List<Text> {
   matched = @trials.count(trial => trial.verdict is :matched(_))
-  tried = "tried {@trials.size.with_noun("span")} for {@role}"
+  tried = "tried {@trials.size.with_noun("span")} for {described(@role, phrases_for(@narrowing))}"
   summary = if @trials.is_empty() {
     "{tried}, as none was found"
   } else {
@@ -99,7 +99,7 @@ pub Blocker is Shown {
       :mistimed(pair) => "{pair.first} doesn't {pair.wording()}"
       :forbidden(seen) => "{seen.under} contains the forbidden {seen.found}"
       :miscounted(tally) => tally.wording()
-      :not_every(lapses) => "not every {lapses.role} under {lapses.under} matches"
+      :not_every(lapses) => "not every {lapses.wording()} matches"
     }
   }
 }
@@ -110,30 +110,42 @@ pub Doubt is Shown {
       :timing(pair) => "{pair.first} may or may not {pair.wording()}, as {pair.cause()}"
       :maybe_forbidden(seen) => "{seen.under} may contain the forbidden {seen.found}"
       :maybe_miscounted(tally) => tally.wording()
-      :maybe_not_every(lapses) => "not every {lapses.role} under {lapses.under} is sure to match"
+      :maybe_not_every(lapses) => "not every {lapses.wording()} is sure to match"
       :missing_parents(ids) => "spans were lost, including {ids.join(", ")}"
     }
   }
 }
 
 fn Vacancy.wording(self) -> Text {
-  if @under is some(parent) { "{@role} under {parent}" } else { @role }
+  kind = described(@role, phrases_for(@narrowing))
+  if @under is some(parent) { "{kind} under {parent}" } else { kind }
 }
 
+fn Lapses.wording(self) -> Text { "{described(@role, phrases_for(@narrowing))} under {@under}" }
+
 fn Tally.wording(self) -> Text {
-  var wanted = "{@under} should contain {@bounds} of {@role}"
-  if not @conditions.is_empty() { wanted.add(" {@conditions.join(", ")}") }
+  wanted = "{@under} should contain {@bounds} of {described(@role, @conditions)}"
   if @possible.is_empty() { return "{wanted}: found {listing(@certain)}" }
   "{wanted}: found {listing(@certain)} for certain, and possibly {listing(@possible)} besides"
 }
 
-// Whatever narrows the spans of its name that the part at `top` matches, as a phrase for each.
-fn conditions_on(pattern: Pattern, top: RoleId) -> List<Text> {
-  role = pattern.roles[top]
-  var conditions = List<Text>(), timed_parts = Set<Text>()
-  if role.selector.machine is some(machine) { conditions.push("on {machine}") }
-  for (key, value) in role.selector.attributes { conditions.push("with {key} = \"{value}\"") }
+// What a line calls all of the spans that fit a role. Without conditions, that's just its name.
+fn described(role: Str, conditions: [Text]) -> Text {
+  if conditions.is_empty() { role } else { "{role} {conditions.join(", ")}" }
+}
 
+fn phrases_for(narrowing: Frozen<Narrowing>?) -> List<Text> {
+  wanted = narrowing else return []
+  var phrases = List<Text>()
+  if wanted.machine is some(machine) { phrases.push("on {machine}") }
+  for (key, value) in wanted.attributes { phrases.push("with {key} = \"{value}\"") }
+  phrases
+}
+
+// Whatever narrows the spans of its name that the part at `top` matches, as a phrase for each.
+fn conditions_on(search: Search, top: RoleId) -> List<Text> {
+  pattern = search.pattern
+  var conditions = phrases_for(search.narrowings[top]), timed_parts = Set<Text>()
   for Timing { relation, first, second } in pattern.timings {
     (is_first_in, is_second_in) = (pattern.is_within(first, top), pattern.is_within(second, top))
     (first_name, second_name) = (pattern.roles[first].name, pattern.roles[second].name)
@@ -146,7 +158,7 @@ fn conditions_on(pattern: Pattern, top: RoleId) -> List<Text> {
     }
   }
 
-  if role.size > 1 {
+  if pattern.roles[top].size > 1 {
     timings = if timed_parts.is_empty() { "" } else { " ({timed_parts.keys().join(", ")})" }
     conditions.push("with parts of its own{timings}")
   }

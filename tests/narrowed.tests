@@ -1,6 +1,6 @@
 // The words for a role that a machine or an attribute narrows.
 
-import calltree { CallTree, Pattern, Span, any_op, check_all, op }
+import calltree { CallTree, Narrowing, Pattern, Span, any_op, check_all, op }
 import ./recordings { mismatch, uncertainty }
 
 fn step(id: Str, name: Str, start: Int, end: Int) -> Span {
@@ -102,6 +102,19 @@ test "what narrows a role is shown at any depth, but not beside one span" {
     "    charge (span 4 on web) is mismatched",
     "      blocked: found no span for log on audit under charge (span 4 on web)",
   ]
+}
+
+test "a caller can read a role's machine and attributes apart from its name" {
+  survey = check_all(CallTree(failed_charge()), ok_charge().on("pay"))
+  expect survey.narrowing?.value == Narrowing { machine: "pay", attributes: [("status", "ok")] }
+  expect check_all(CallTree(failed_charge()), op("charge")).narrowing is none
+}
+
+const remote_charge: Pattern = op("charge").on("pay")
+
+test "a narrowed pattern can be a constant" {
+  expect mismatch(failed_charge(), remote_charge).reasons()
+    == ["blocked: found no span for charge on pay"]
 }
 
 test "a forbidden span is named without what narrowed its role" {
