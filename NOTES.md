@@ -21,6 +21,8 @@ These hold for every pattern, and for a check of the whole recording too.
 10. After I leave operations out, a timing between two spans that remain is as certain, as doubtful
     or as broken as it was before.
 11. A count's words never read as if it counted every span of a name when it didn't.
+12. No reason reads as if it spoke of every span of a name, when a machine or an attribute narrowed
+    it.
 
 ## Other rules
 A *clause* is a forbidden part, a counted part or an "every".
@@ -90,6 +92,8 @@ A *clause* is a forbidden part, a counted part or an "every".
   spans that were supplied.
 - A count's words call the counted part by its role. They don't spell out its own parts, but they
   give each timing that mentions one.
+- Apart from a count, a line about all the spans that fit a role shows no timings or parts, since
+  those don't change which spans fit.
 - In words, each list shows ten spans at most: a count's certain spans, its possible ones, an
   "every"'s, and those that a check of the whole recording spells out. Spans that fail come before
   those that are in doubt.

@@ -129,6 +129,15 @@ An "every" is met if each span certainly matches, broken if one certainly doesn'
 uncertain. Its reason is a `Lapses`, with each span that fails or is in doubt, and that span's own
 verdict.
 
+A line about all the spans that fit a role shows the role's machine, and then its attributes in the
+order that you gave them. That goes for a role that isn't filled, an "every" and a check of the
+whole recording. A mention of one span, such as "charge (span 3 on web)", doesn't show them.
+
+    blocked: found no span for charge on pay, with status = "ok" under checkout (span 1 on web)
+
+In a `Vacancy`, a `Lapses` or a `Survey`, `role` is the name by itself. `narrowing` has the
+`machine` and `attributes`, or is none if the role has neither.
+
 A lost span that had no children leaves no sign, so collect all of the spans before you check.
 
 ## The whole recording
@@ -256,7 +265,8 @@ The proofs would all hold of a search that never found anything. So these are on
 - That forbidden parts are found, or are left in doubt when their timings are.
 - That a count finds the right spans, each once, and so that it's met or broken whatever the clocks'
   errors were when it's said to be.
-- That a count's words show all that narrows it.
+- That a count's words show all that narrows it, and that any other line about all the spans that
+  fit a role shows its machine and attributes.
 - That an "every" never passes while a span that it covers fails or is in doubt, and that it reports
   just those spans, with true reasons.
 - That a partial match is the deepest, that its other blockers are true, and that no blocker or
