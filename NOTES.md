@@ -7,93 +7,73 @@ None.
 These hold for every pattern, and for a check of the whole recording too.
 
 1. No span fills two roles in one match.
-2. The order in which I supply the spans never changes the verdict.
+2. The order in which I supply the spans never changes the verdict, or which match is returned.
 3. If clock error could reverse a timing relation, I'm told that it's uncertain. That includes
    rounding and drift, up to the tolerance that I give.
 4. While a parent is missing, I'm never told that something didn't happen.
-5. If my spans contain a match, it's found, however much unrelated work surrounds it.
-6. If they don't, I get the deepest partial match, and a true reason why it went no further.
-7. If I'm told that a count is met or broken, that's true whatever the clocks' errors were, and no
+5. If my spans contain a match, it's found, however much unrelated work surrounds it. If they don't,
+   I get the deepest partial match, and a true reason why it went no further.
+6. If I'm told that a count is met or broken, that's true whatever the clocks' errors were, and no
    span was counted twice.
-8. "Every" never passes while a span that it covers fails or is in doubt.
-9. A span that I left out, or one that's under it, never fills a role, is never counted and is never
+7. "Every" never passes while a span that it covers fails or is in doubt.
+8. A span that I left out, or one that's under it, never fills a role, is never counted and is never
    blamed. "Under" goes by the parent links of the spans that I supplied.
-10. After I leave operations out, a timing between two spans that remain is as certain, as doubtful
-    or as broken as it was before.
-11. A count's words never read as if it counted every span of a name when it didn't.
-12. No reason reads as if it spoke of every span of a name, when a machine or an attribute narrowed
-    it.
+9. After I leave operations out, a timing between two spans that remain is as certain, as doubtful
+   or as broken as it was before.
+10. No reason reads as if it spoke of every span of a name when a machine or an attribute narrowed
+    it, or when it's a count that anything else narrowed.
 
 ## Other rules
-A *clause* is a forbidden part, a counted part or an "every".
+These are the ones that neither SPEC.md nor README.md gives. A *clause* is a forbidden part, a
+counted part or an "every".
 
 ### Spans and clocks
 - A span that's supplied twice counts once. Two different spans with one id are refused, even if
   they're from different traces, or only list their attributes in another order.
 - A `parent` of `""` is an id like any other, so it's a missing parent and doesn't make a root.
-- If no constant error for each clock can put every child inside its parent, to within the
-  tolerance, the spans are refused, since any bound drawn from them could be wrong. That's so even
-  on one machine, where it could mean that the clock was stepped.
-- The tolerance is allowed for between each child and its own parent. So a deep descendant may stick
-  out of its ancestor by several tolerances, even on one machine, and still be accepted.
+- A child that sticks out of its parent by more than the tolerance is refused even on one machine,
+  where it could mean that the clock was stepped. Spans are refused before any can be left out, so
+  that goes for noise too.
 - A span that ends just as another starts is before it, and doesn't overlap it. Two instants at the
   same time are in neither relation, and no span is in a relation with itself.
-- A tolerance applies within one machine too: two times that are within it of each other could be in
-  either order.
 - Between two machines, the tolerance counts in the bounds on their clocks and again in the timing.
   So two spans may have to be several tolerances apart before their order is certain.
 - Each timing is judged by itself. So a verdict is uncertain if two relations could each hold but
   not under the same clock errors, or if each clock error gives some other match.
+- `clock_skew` answers for a machine whose spans were all left out.
 
 ### Patterns
 - A second `on` replaces the first, but a second `with_attribute` asks for both.
 - Roles may share a name, but a timing can't refer to a shared one, and `Match.span` gives the
   first.
-- "Before" between required roles means some spans, and others of the same name are unrelated work.
 - A clause looks at all descendants, including those that fill required roles, and adds no role to
   the match. Each descendant is judged by itself, so two may rest on the same span below them.
 - A timing can't relate roles in two separate clauses.
 - If one choice of spans for the required roles fails a clause, the other choices are still tried.
-- Which of several equally good matches is returned isn't promised, but it doesn't depend on the
-  order of the spans.
-- A check never gives up, however long it takes.
+- Which of several equally good matches is returned isn't promised.
 - A count's bound adds no work of its own: the work is limited by the spans that could count. A
   small bound may still be quicker, since counting stops once the answer is plain.
 
 ### Missing parents
-- One missing parent affects the whole set of spans, since the lost span could have been anything,
-  anywhere. Nothing is then a mismatch, not even one span's own verdict.
-- A pattern with a forbidden part, an upper bound or an "every" anywhere in it is then uncertain,
-  even if that's inside a count of "at least zero". A lower bound alone can still be met.
+- While a parent is missing, a lower bound can still be met, unless its part has a forbidden part,
+  an upper bound or an "every" in it. That's uncertain even in a count of "at least zero".
 - A count with too few spans, and any "every", is then a doubt and not a blocker. A count that
   certainly has too many is still a blocker.
 - A verdict or a check of the whole recording names all of the missing parents. Each span's own
   verdict inside it repeats only the first ten.
 
-### Leaving operations out
-- A span whose parent is missing still fills a role, unless it has one of the names. It may really
-  have run under something that's left out, but nothing shows that. So if the span between a probe
-  and its checkout is lost, `check` can match that checkout with "probe" left out.
-- A parent that was missing stays missing, even if every span that named it is left out. The lost
-  span was above the noise, and could have had other children, so rule 4 still applies.
-- `clock_skew` still answers for a machine whose spans were all left out.
-- Spans are refused before any can be left out, so noise that sticks out of its parent still needs
-  `is_detached` or a tolerance.
-
 ### Reasons
-- The deepest partial match fills the most roles in the order that they're written, stopping at the
-  first that can't be filled. So if no checkout has the first part, an empty checkout may be
-  reported, and not one that has all of the other parts.
-- If the next role can't be filled because of its timings, the blockers are all of those that one
-  span for it breaks.
+- A partial match stops at the first role that can't be filled. So if no checkout has the first
+  part, an empty checkout may be reported, and not one that has all of the other parts.
+- If that role can't be filled because of its timings, the blockers are all of those that one span
+  for it breaks.
 - Clauses are only reported once every required role is filled. The reasons are then all of the
   clauses that are broken or in doubt under one such choice of spans.
 - A count's `possible` spans leave out its `certain` ones, and are those that may match with the
   spans that were supplied.
 - A count's words call the counted part by its role. They don't spell out its own parts, but they
-  give each timing that mentions one.
-- Apart from a count, a line about all the spans that fit a role shows no timings or parts, since
-  those don't change which spans fit.
+  give each timing that mentions one. Any other line about all the spans that fit a role shows no
+  timings or parts, since those don't change which spans fit.
 - In words, each list shows ten spans at most: a count's certain spans, its possible ones, an
   "every"'s, and those that a check of the whole recording spells out. Spans that fail come before
   those that are in doubt.

@@ -499,7 +499,7 @@ test "with operations left out, a definite verdict agrees with what really happe
 
     verdict = check(tree, pattern)
     if verdict is :matched(found) and reality.left_out.any(span => span.id == found.span("0")?.id) {
-      // Only a lost span can hide that a match ran under noise. NOTES.md allows for that.
+      // Only a lost span can hide that a match ran under noise. README.md allows for that.
       lost = run.actual.filter(span => tree.missing_parents.has(span.id))
       expect lost.any(span => {
         reality.left_out.has(span) and whole.is_under(found.filled[0].span, span)
