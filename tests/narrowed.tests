@@ -1,18 +1,13 @@
 // The words for a role that a machine or an attribute narrows.
 
 import calltree { CallTree, Narrowing, Pattern, Span, any_op, check_all, op }
-import ./recordings { mismatch, uncertainty }
-
-fn step(id: Str, name: Str, start: Int, end: Int) -> Span {
-  Span { id, parent: "1", name, machine: "web", start, end }
-}
+import ./recordings { checkout_with, mismatch, step, uncertainty }
 
 fn failed_charge() -> List<Span> {
-  [
-    Span { id: "1", name: "checkout", machine: "web", start: 0, end: 100 },
+  checkout_with([
     step("2", "reserve", 10, 20),
     Span { ..step("3", "charge", 30, 40), attributes: [("status", "error")] },
-  ]
+  ])
 }
 
 fn retried_charge() -> List<Span> {

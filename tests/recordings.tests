@@ -49,6 +49,16 @@ pub fn job_of(count: Size, name: Str) -> List<Span> {
   [span("job", "", 0, count)] + List.filled_by(count, n => span("{name} {n}", "job", n, n + 1))
 }
 
+// A checkout whose id is 1, and some other spans.
+pub fn checkout_with(others: [Span]) -> List<Span> {
+  [Span { id: "1", name: "checkout", machine: "web", start: 0, end: 100 }] + others
+}
+
+// A child of that checkout.
+pub fn step(id: Str, name: Str, start: Int, end: Int) -> Span {
+  Span { id, parent: "1", name, machine: "web", start, end }
+}
+
 pub fn verdict_on(spans: [Span], pattern: Pattern) -> Verdict { check(CallTree(spans), pattern) }
 
 pub fn mismatch(spans: [Span], pattern: Pattern) -> Shortfall {
