@@ -281,5 +281,5 @@ The tests compare verdicts with a model that tries every clock error and every c
 with what really happened in generated runs whose clocks were skewed or drifted and whose spans
 were lost. Those have up to 40 spans on three machines, with and without a tolerance, and their
 patterns use every call in the table of patterns. Some have operations left out. test/large.stet
-runs traces of up to 100,000 spans, and test/limits.sh holds hard checks on such traces to 5 seconds
-and about 500 MB each, in an optimized build.
+runs traces of up to 100,000 spans, and test/limits.sh holds hard checks on such traces to 2.5 seconds
+and about 500 MB each, in an optimized build. Finding four writes at once is allowed 5 seconds.

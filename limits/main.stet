@@ -1,10 +1,14 @@
-// Runs checks that are hard for a search, and holds each to 5 seconds and 500 MB.
+// Runs checks that are hard for a search, and holds each to a time limit and 500 MB.
 
 import calltree { CallTree, Match, Outcome, Pattern, Span, Verdict, check, op }
 import random { Rng }
 import tasks
 
 const end_of_time = 1_000_000
+
+// Finding four writes at once takes a few times as long as any other check.
+const usual_limit = 2.5s
+const four_writes_limit = 5s
 
 fn span(name: Str, number: Int, parent: Str?, start: Int, end: Int, machine: Str = "web") -> Span {
   Span { id: "{name} {number}", parent, name, machine, start, end }
@@ -15,9 +19,14 @@ fn request_with(name: Str) -> List<Span> {
   [span("request", 0, none, 0, end_of_time), span(name, 0, "request 0", 0, end_of_time)]
 }
 
-fn verdict_on(title: Str, tree: CallTree, pattern: Pattern) -> Verdict {
+fn verdict_on(
+  title: Str,
+  tree: CallTree,
+  pattern: Pattern,
+  limit: Duration = usual_limit,
+) -> Verdict {
   began = Clock.monotonic()
-  limits = tasks.Limits { cpu: :total(5s), memory: 500_000_000 }
+  limits = tasks.Limits { cpu: :total(limit), memory: 500_000_000 }
   verdict = tasks.isolated(limits, () => check(tree, pattern)) catch tasks.StopReport(report) {
     panic("{title} was stopped: {report}")
   }
@@ -30,8 +39,14 @@ fn verdict_on(title: Str, tree: CallTree, pattern: Pattern) -> Verdict {
 fn ids_below(found: Match) -> List<Text> { found.filled[1..].map(filled => filled.span.id) }
 
 // Forbids `part` in a request, which should find just these spans below the part's first role.
-fn confirm_culprits(title: Str, tree: CallTree, part: Pattern, expected: [Text]) {
-  verdict = verdict_on(title, tree, op("request").without(part))
+fn confirm_culprits(
+  title: Str,
+  tree: CallTree,
+  part: Pattern,
+  expected: [Text],
+  limit: Duration = usual_limit,
+) {
+  verdict = verdict_on(title, tree, op("request").without(part), limit)
   is_right = if expected.is_empty() {
     verdict is :matched(_)
   } else {
@@ -129,7 +144,8 @@ fn scattered_writes(edit rng: Rng, machines: Int, has_late_write: Bool) {
 
   title = "{most + 1} scattered writes on {machines.with_noun("machine")}"
   tree = scattered(edit rng, "checkout", writes, machines)
-  confirm_culprits(title, tree, writes_at_once(most + 1), culprits)
+  limit = if culprits.size == 4 { four_writes_limit } else { usual_limit }
+  confirm_culprits(title, tree, writes_at_once(most + 1), culprits, limit)
 }
 
 // No read overlaps a write, though each overlaps much else. The parts are listed in a random order.
