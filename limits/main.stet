@@ -2,17 +2,13 @@
 
 import calltree { CallTree, Match, Outcome, Pattern, Span, Verdict, check, op }
 import random { Rng }
-import tasks
+import ./harness { confirm, span, timed }
 
 const end_of_time = 1_000_000
 
 // Finding four writes at once takes a few times as long as any other check.
 const usual_limit = 2.5s
 const four_writes_limit = 5s
-
-fn span(name: Str, number: Int, parent: Str?, start: Int, end: Int, machine: Str = "web") -> Span {
-  Span { id: "{name} {number}", parent, name, machine, start, end }
-}
 
 // A request with one child, whose id is its name and 0.
 fn request_with(name: Str) -> List<Span> {
@@ -25,14 +21,7 @@ fn verdict_on(
   pattern: Pattern,
   limit: Duration = usual_limit,
 ) -> Verdict {
-  began = Clock.monotonic()
-  limits = tasks.Limits { cpu: :total(limit), memory: 500_000_000 }
-  verdict = tasks.isolated(limits, () => check(tree, pattern)) catch tasks.StopReport(report) {
-    panic("{title} was stopped: {report}")
-  }
-
-  Console.print("{title}: {verdict.outcome().name} in {Clock.monotonic() - began}")
-  verdict
+  timed(title, limit, () => check(tree, pattern))
 }
 
 // The ids of the spans below the first role.
@@ -55,7 +44,7 @@ fn confirm_culprits(
       and ids_below(seen.found).sorted() == expected.sorted()
   }
 
-  if not is_right { panic("{title} should find {expected}, but is {verdict}") }
+  confirm(title, is_right, "the culprits {expected}", verdict)
 }
 
 fn writes_at_once(count: Size) -> Pattern {
@@ -109,9 +98,13 @@ fn reads_in_order(asked: Size, recorded: Size) {
   title = "{asked} of {recorded} reads in order"
   pattern = op("job").containing_in_order(List.filled(asked, op("read")))
   verdict = verdict_on(title, CallTree([span("job", 0, none, 0, end_of_time)] + reads), pattern)
-  :matched(found) = verdict else panic("{title} is {verdict}")
-  starts = found.filled[1..].map(filled => filled.span.start)
-  if Set.of(starts).size != asked or not starts.is_sorted() { panic("{title} is {verdict}") }
+  starts = if verdict is :matched(found) {
+    found.filled[1..].map(filled => filled.span.start)
+  } else {
+    []
+  }
+
+  confirm(title, Set.of(starts).size == asked and starts.is_sorted(), "a match in order", verdict)
 }
 
 // Puts each span under a random worker of a request's child, so that the tree's order says nothing
@@ -212,7 +205,8 @@ fn a_long_sequence(edit rng: Rng) {
     ("of every job", request.where_every(sequence), Outcome.matched),
   ] {
     title = "{asked} of {recorded} steps, {place}"
-    if verdict_on(title, tree, pattern).outcome() != expected { panic("{title} is wrong") }
+    verdict = verdict_on(title, tree, pattern)
+    confirm(title, verdict.outcome() == expected, expected.name, verdict)
   }
 }
 

@@ -2,41 +2,32 @@
 
 import calltree { CallTree, Pattern, Span, any_op, check, check_all, op }
 import random
+import ../limits/harness { confirm, span, timed }
 
 const size = 10_000
-
-fn span(name: Str, number: Int, parent: Str?, start: Int, end: Int, machine: Str = "web") -> Span {
-  Span { id: "{name} {number}", parent, name, machine, start, end }
-}
 
 fn job() -> List<Span> { [span("job", 0, none, 0, 1 << 50)] }
 
 fn build(title: Str, spans: [Span]) -> CallTree {
-  began = Clock.monotonic()
-  tree = CallTree(spans)
-  Console.print("{title}: {spans.size} spans, built in {Clock.monotonic() - began}")
-  tree
+  timed("{title}, building {spans.size} spans", none, () => CallTree(spans))
 }
 
-fn confirm(title: Str, tree: CallTree, pattern: Pattern, expected: Str) {
-  began = Clock.monotonic()
-  verdict = "{check(tree, pattern)}"
-  if not verdict.starts_with(expected) { panic("{title} should be {expected}, but is {verdict}") }
-  Console.print("  {title}: {expected} in {Clock.monotonic() - began}")
-}
-
-// Runs a check, puts its answer into words, and looks for each of these in them.
-fn confirm_words(title: Str, expected: [Str], limit: Duration?, words: fn() -> Text) -> Text {
-  began = Clock.monotonic()
-  text = words()
-  took = Clock.monotonic() - began
-  if not text.starts_with(expected[0]) or not expected.all(part => text.contains(part)) {
-    panic("{title} should say {expected}, but says {text}")
-  }
-
-  if limit is some(most) and took > most { panic("{title} took {took}") }
-  Console.print("  {title}: {expected[0]} in {took}")
+// Runs a check and puts its answer into words, which have to start with the first of these and
+// contain the rest.
+fn confirm_words(
+  title: Str,
+  expected: [Str],
+  limit: Duration?,
+  words: concurrent fn() -> Text,
+) -> Text {
+  text = timed("  {title}", limit, words)
+  is_right = text.starts_with(expected[0]) and expected.all(part => text.contains(part))
+  confirm(title, is_right, "the words {expected}", text)
   text
+}
+
+fn confirm_outcome(title: Str, tree: CallTree, pattern: Pattern, expected: Str) {
+  _ = confirm_words(title, [expected], none, () => "{check(tree, pattern)}")
 }
 
 fn reads_at_once(count: Size) -> Pattern {
@@ -58,15 +49,15 @@ fn many_checkouts() {
 
   tree = build("many checkouts", spans)
   pattern = op("checkout").containing_in_order([op("reserve"), op("charge")])
-  confirm("the last one", tree, pattern.without(op("refund")), "matched")
-  confirm("none of them", tree, pattern.containing(op("refund")), "mismatched")
+  confirm_outcome("the last one", tree, pattern.without(op("refund")), "matched")
+  confirm_outcome("none of them", tree, pattern.containing(op("refund")), "mismatched")
 }
 
 fn one_read_at_a_time() {
   spans = List.filled_by(size, n => span("read", n, "job 0", n * 10, n * 10 + 9))
   tree = build("one read at a time", job() + spans)
-  confirm("two at once", tree, reads_at_once(2), "mismatched")
-  confirm(
+  confirm_outcome("two at once", tree, reads_at_once(2), "mismatched")
+  confirm_outcome(
     "ten in order",
     tree,
     op("job").containing_in_order(List.filled(10, op("read"))),
@@ -74,7 +65,7 @@ fn one_read_at_a_time() {
   )
 
   last = op("job").containing(op("read")).without(op("read").named("later"))
-  confirm("the last read", tree, last.where_before("read", "later"), "matched")
+  confirm_outcome("the last read", tree, last.where_before("read", "later"), "matched")
 }
 
 // Each worker has a clock of its own, and starts a read as soon as its last one has returned.
@@ -91,21 +82,31 @@ fn pool(workers: Size) {
   }
 
   tree = build("a pool of {workers} workers", spans)
-  confirm("all at once", tree, reads_at_once(workers), "matched")
-  confirm("one too many", tree, reads_at_once(workers + 1), "mismatched")
+  confirm_outcome("all at once", tree, reads_at_once(workers), "matched")
+  confirm_outcome("one too many", tree, reads_at_once(workers + 1), "mismatched")
 }
 
 fn deep_recursion() {
   spans = List.filled_by(2000, n => span("job", n + 1, "job {n}", n, 2 * size - n))
   tree = build("deep recursion", job() + spans)
   nested = op("job").containing(op("job").containing(op("job")))
-  confirm("three levels", tree, nested, "matched")
-  confirm("two in order", tree, op("job").containing_in_order([any_op(), any_op()]), "mismatched")
+  confirm_outcome("three levels", tree, nested, "matched")
+  confirm_outcome(
+    "two in order",
+    tree,
+    op("job").containing_in_order([any_op(), any_op()]),
+    "mismatched",
+  )
 }
 
 fn many_machines() {
   spans = List.filled_by(1000, n => span("read", n, "job 0", n, n + 10, "db {n}"))
-  confirm("two at once", build("many machines", job() + spans), reads_at_once(2), "uncertain")
+  confirm_outcome(
+    "two at once",
+    build("many machines", job() + spans),
+    reads_at_once(2),
+    "uncertain",
+  )
 }
 
 fn one_busy_job() {
@@ -117,14 +118,19 @@ fn one_busy_job() {
 
   few = job_op.containing_at_most(50, query)
   text = confirm_words("at most 50", ["mismatched", "99,990 more"], 1s, () => "{check(tree, few)}")
-  if text.count("span query") != 10 { panic("ten queries should be shown, in {text}") }
+  confirm("at most 50", text.count("span query") == 10, "ten queries", text)
 
-  timed = job_op.containing_between(100_000, 1 << 60, query).where_overlapping("job", "query")
-  confirm("a vast bound on a timed part", tree, timed, "matched")
+  vast = job_op.containing_between(100_000, 1 << 60, query).where_overlapping("job", "query")
+  confirm_outcome("a vast bound on a timed part", tree, vast, "matched")
 
   logged = query.containing(op("log"))
-  confirm("every query passes", tree, job_op.where_every(query.without(op("log"))), "matched")
-  confirm("every query fails", tree, job_op.where_every(logged), "mismatched")
+  confirm_outcome(
+    "every query passes",
+    tree,
+    job_op.where_every(query.without(op("log"))),
+    "matched",
+  )
+  confirm_outcome("every query fails", tree, job_op.where_every(logged), "mismatched")
   _ = confirm_words("each query fails", ["mismatched", "99,990 more"], none, () => {
     "{check_all(tree, logged)}"
   })
@@ -143,7 +149,7 @@ fn one_wasteful_checkout() {
   thrifty = op("checkout").containing_at_most(99, op("query"))
   expected = ["mismatched", "tried 1,000 spans", "(span checkout 617 on web) is mismatched"]
   text = confirm_words("at most 99 each", expected, 1s, () => "{check_all(tree, thrifty)}")
-  if text.lines().size != 4 { panic("only one checkout should be spelled out, in {text}") }
+  confirm("at most 99 each", text.lines().size == 4, "only one checkout", text)
 
   logged = op("checkout").where_every(op("query").containing(op("log")))
   _ = confirm_words("every query of each", ["mismatched", "990 more"], none, () => {
