@@ -1,4 +1,5 @@
 import ./core/helpers { span }
+import ./tests/recordings { mismatch, uncertainty, verdict_on }
 
 fn checkout_spans() -> List<Span> {
   [
@@ -13,23 +14,11 @@ fn checkout_spans() -> List<Span> {
   ]
 }
 
-fn verdict_on(spans: [Span], pattern: Pattern) -> Verdict { check(CallTree(spans), pattern) }
-
 fn ids(found: Match) -> List<Text> { found.filled.map(filled => filled.span.id) }
 
 fn matched_ids(spans: [Span], pattern: Pattern) -> List<Text> {
   :matched(found) = verdict_on(spans, pattern) else panic("expected a match")
   ids(found)
-}
-
-fn mismatch(spans: [Span], pattern: Pattern) -> Shortfall {
-  :mismatched(shortfall) = verdict_on(spans, pattern) else panic("expected a mismatch")
-  shortfall
-}
-
-fn uncertainty(spans: [Span], pattern: Pattern) -> Shortfall {
-  :uncertain(shortfall) = verdict_on(spans, pattern) else panic("expected an uncertain verdict")
-  shortfall
 }
 
 test "descendants are found at any depth, among unrelated work" {

@@ -130,7 +130,7 @@ test "a count's words give its bounds, and ten spans at most" {
 }
 
 // The only charge fails, and starts before the reserve ends.
-fn failed_charge() -> List<Span> {
+fn declined_during_reserve() -> List<Span> {
   [
     span("checkout", "", 0, 100),
     span("reserve", "checkout", 10, 30),
@@ -142,10 +142,10 @@ fn one_of(part: Pattern) -> Pattern { op("checkout").containing_exactly(1, part)
 
 test "a count's words show the timing that narrows it, whether it's broken or in doubt" {
   wanted = "checkout (span checkout on web) should contain exactly 1 of charge after reserve"
-  expect mismatch(failed_charge(), after_reserve(charges(1, 1))).reasons()
+  expect mismatch(declined_during_reserve(), after_reserve(charges(1, 1))).reasons()
     == ["blocked: {wanted}: found none"]
 
-  remote = failed_charge()[..2] + [span("charge", "checkout", 5020, 5025, "pay")]
+  remote = declined_during_reserve()[..2] + [span("charge", "checkout", 5020, 5025, "pay")]
   expect uncertainty(remote, after_reserve(charges(1, 1))).reasons()
     == ["in doubt: {wanted}: found none for certain, and possibly 1 (span charge on pay) besides"]
 }
@@ -159,7 +159,7 @@ test "a count's words show its attributes, its machine and that it has parts" {
     (charges(2, 2), "2 of charge: found 1 (span charge on web)"),
   )
 
-  expect mismatch(failed_charge(), pattern).reasons()
+  expect mismatch(declined_during_reserve(), pattern).reasons()
     == ["blocked: checkout (span checkout on web) should contain exactly {words}"]
 }
 
@@ -169,7 +169,7 @@ test "a count's words show each of several conditions, and the timings of its pa
     .where_overlapping("checkout", "charge")
     .where_before("reserve", "log")
 
-  expect mismatch(failed_charge(), pattern).reasons() == [
+  expect mismatch(declined_during_reserve(), pattern).reasons() == [
     "blocked: checkout (span checkout on web) should contain exactly 1 of charge on web, "
       + "after reserve, overlapping checkout, "
       + "with parts of its own (check before log, reserve before log): found none",

@@ -1,22 +1,24 @@
 // Everyday patterns that plain backtracking would take years to refute, and matches that a search
 // would miss if it cut corners.
 
-import calltree { CallTree, Pattern, Relation, Span, Verdict, check, op }
+import calltree { Pattern, Relation, Span, Verdict, op }
 import random
 import ../core/helpers { span }
+import ./recordings { verdict_on }
 
 // Makes `count` spans under "job", each starting `step` after the last.
 fn series(name: Str, count: Size, step: Int, length: Int) -> List<Span> {
   List.filled_by(count, n => span("{name} {n}", "job", n * step, n * step + length))
 }
 
-fn verdict_on(spans: [Span], pattern: Pattern) -> Verdict {
-  check(CallTree(spans + [span("job", "", 0, 1_000_000)]), pattern)
+// Adds the job that the spans are under.
+fn verdict_in_job(spans: [Span], pattern: Pattern) -> Verdict {
+  verdict_on(spans + [span("job", "", 0, 1_000_000)], pattern)
 }
 
 // How many roles the deepest partial match fills, if the verdict is a mismatch.
 fn mismatch_depth(spans: [Span], pattern: Pattern) -> Int? {
-  if verdict_on(spans, pattern) is :mismatched(shortfall) {
+  if verdict_in_job(spans, pattern) is :mismatched(shortfall) {
     shortfall.partial.filled.size
   } else {
     none
@@ -56,20 +58,20 @@ test "a part that never matches isn't tried for every way to fill the others" {
 
 test "thirty roles can't share twenty-nine spans" {
   expect mismatch_depth(series("read", 29, 10, 5), job_with(30, op("read"))) == 30
-  expect verdict_on(series("read", 30, 10, 5), job_with(30, op("read"))) is :matched(_)
+  expect verdict_in_job(series("read", 30, 10, 5), job_with(30, op("read"))) is :matched(_)
 }
 
 test "ten batches don't have eleven steps in order" {
   spans = List.filled_by(300, n => span("read {n}", "job", n / 30 * 10, n / 30 * 10 + 5))
   expect mismatch_depth(spans, op("job").containing_in_order(List.filled(11, op("read")))) == 11
-  expect verdict_on(spans, op("job").containing_in_order(List.filled(10, op("read"))))
+  expect verdict_in_job(spans, op("job").containing_in_order(List.filled(10, op("read"))))
     is :matched(_)
 }
 
 test "a pool of nineteen workers never runs twenty reads at once" {
   spans = series("read", 300, 10, 190)
   expect mismatch_depth(spans, op("job").containing_in_parallel(List.filled(20, op("read")))) == 20
-  expect verdict_on(spans, op("job").containing_in_parallel(List.filled(19, op("read"))))
+  expect verdict_in_job(spans, op("job").containing_in_parallel(List.filled(19, op("read"))))
     is :matched(_)
 }
 
@@ -78,7 +80,8 @@ test "the one span that will do is found, wherever it is among its rivals" {
   spans = series("read", 50, 10, 5)
     + series("write", 50, 10, 5).filter(write => write.id != "write {clear}")
   pattern = op("job").containing(op("read")).without(op("write")).where_overlapping("read", "write")
-  expect verdict_on(spans, pattern) is :matched(found) and found.span("read")?.id == "read {clear}"
+  expect verdict_in_job(spans, pattern) is :matched(found)
+    and found.span("read")?.id == "read {clear}"
 }
 
 test "the one root that will do is found, wherever it is among its rivals" {
@@ -91,7 +94,7 @@ test "the one root that will do is found, wherever it is among its rivals" {
   }
 
   pattern = op("item").containing_in_order([op("read"), op("write")])
-  expect verdict_on(spans, pattern) is :matched(found)
+  expect verdict_in_job(spans, pattern) is :matched(found)
     and found.span("item")?.id == "item {in_order}"
 }
 
@@ -102,7 +105,7 @@ test "eleven reads and eleven writes aren't tried in every pairing" {
     span("{if steps[n] == 'r' { "read" } else { "write" }} {n}", "job", n * 10, n * 10 + 5)
   })
 
-  expect verdict_on(spans, job_with_pairs(10, :before)) is :matched(_)
+  expect verdict_in_job(spans, job_with_pairs(10, :before)) is :matched(_)
   expect mismatch_depth(spans, job_with_pairs(11, :before)) == 22
 }
 
@@ -122,8 +125,8 @@ test "a pair of steps is matched as often as the spans allow, and no more" (seed
     unpaired_reads = max(unpaired_reads - writes, 0) + reads
   }
 
-  expect verdict_on(spans, job_with_pairs(ordered, :before)) is :matched(_)
-  expect verdict_on(spans, job_with_pairs(ordered + 1, :before)) is :mismatched(_)
-  expect verdict_on(spans, job_with_pairs(overlapping, :overlapping)) is :matched(_)
-  expect verdict_on(spans, job_with_pairs(overlapping + 1, :overlapping)) is :mismatched(_)
+  expect verdict_in_job(spans, job_with_pairs(ordered, :before)) is :matched(_)
+  expect verdict_in_job(spans, job_with_pairs(ordered + 1, :before)) is :mismatched(_)
+  expect verdict_in_job(spans, job_with_pairs(overlapping, :overlapping)) is :matched(_)
+  expect verdict_in_job(spans, job_with_pairs(overlapping + 1, :overlapping)) is :mismatched(_)
 }

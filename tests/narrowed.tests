@@ -1,7 +1,7 @@
 // The words for a role that a machine or an attribute narrows.
 
 import calltree { CallTree, Narrowing, Pattern, Span, any_op, check_all, op }
-import ./recordings { checkout_with, mismatch, step, uncertainty }
+import ./recordings { checkout_with, mismatch, step, uncertainty, with_lost_parent }
 
 fn failed_charge() -> List<Span> {
   checkout_with([
@@ -12,10 +12,6 @@ fn failed_charge() -> List<Span> {
 
 fn retried_charge() -> List<Span> {
   failed_charge() + [Span { ..step("4", "charge", 50, 60), attributes: [("status", "ok")] }]
-}
-
-fn with_lost_ping(spans: [Span]) -> List<Span> {
-  spans + [Span { ..step("5", "ping", 70, 71), parent: "9" }]
 }
 
 fn ok_charge() -> Pattern { op("charge").with_attribute("status", "ok") }
@@ -61,7 +57,7 @@ test "a check of the whole recording shows what narrowed the spans that it tried
     (failed_charge(), "mismatched", `0 spans for charge with status = "ok", as none was found`),
     (retried_charge(), "matched", `1 span for charge with status = "ok", of which 1 matched`),
     (
-      with_lost_ping(retried_charge()),
+      with_lost_parent(retried_charge()),
       "uncertain",
       `1 span for charge with status = "ok", of which 1 matched`,
     ),
@@ -82,7 +78,7 @@ test "an every shows what narrows it, whether it's broken or in doubt" {
   ]
   expect shortfall.blockers is [:not_every(lapses)] and lapses.role == "charge"
 
-  expect uncertainty(with_lost_ping(retried_charge()), pattern).reasons()[..2] == [
+  expect uncertainty(with_lost_parent(retried_charge()), pattern).reasons()[..2] == [
     `in doubt: not every charge with status = "ok" under checkout (span 1 on web) is sure to match`,
     "  charge (span 4 on web) is uncertain",
   ]

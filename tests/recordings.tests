@@ -1,4 +1,4 @@
-// Small recordings that several files of tests check patterns against.
+// Small recordings that several files of tests share, and ways to check a pattern against one.
 
 import calltree { CallTree, Pattern, Shortfall, Span, Verdict, check }
 import ../core/helpers { span }
