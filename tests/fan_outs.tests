@@ -4,7 +4,7 @@
 import calltree { CallTree, Pattern, Span, check, op }
 import random
 import ../core/helpers { span }
-import ./cases { random_run }
+import ./generators { random_run }
 import ./model { no, yes }
 import ./recordings { mismatch, uncertainty, verdict_on }
 

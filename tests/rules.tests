@@ -5,7 +5,7 @@ import calltree {
   Shortfall, Sighting, Tally, Verdict, Trial, assert_all_match, assert_match, check, check_all,
 }
 import random { Rng }
-import ./cases {
+import ./generators {
   Case, nested_case, noisy_run, padded_case, padded_run, quantified_case, random_case, random_names,
   random_run, repeated_case,
 }
