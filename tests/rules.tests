@@ -7,7 +7,7 @@ import ./generators {
   Case, nested_case, noisy_run, padded_case, padded_run, quantified_case, random_case, random_names,
   random_run, repeated_case,
 }
-import ./model { happened, maybe }
+import ./model { World, happened, maybe }
 
 const patterns_per_trace = 120
 const quantified_per_trace = 40
@@ -20,70 +20,72 @@ fn mixed_cases(edit rng: Rng) -> List<Case> {
     + List.filled_by(10, _ => nested_case(edit rng))
 }
 
-test "the verdict is the model's, and all that's reported with it is true" (seed: u64) {
+type RunKind = plain | crowded | padded
+
+// A generated run, as the package and the model each see it. `rng` goes on to draw its cases.
+type Scene { rng: Rng, tree: CallTree, world: World }
+
+fn Scene.new(seed: u64, kind: RunKind = :plain) -> Scene {
   var rng = random.new(seed)
-  run = random_run(edit rng)
-  (tree, world) = (run.tree(), run.observed())
-  for _ in 0..patterns_per_trace {
-    expect_model_verdict(tree, world, random_case(edit rng, max_roles))
+  run = match kind {
+    :plain => random_run(edit rng)
+    :crowded => random_run(edit rng, max_spans: 40)
+    :padded => padded_run(edit rng)
   }
+
+  Scene { rng, tree: run.tree(), world: run.observed() }
+}
+
+fn Scene.expect_verdict(self, case: Case) { expect_model_verdict(@tree, @world, case) }
+
+fn Scene.expect_survey(self, case: Case) { expect_model_survey(@tree, @world, case) }
+
+test "the verdict is the model's, and all that's reported with it is true" (seed: u64) {
+  var scene = Scene(seed)
+  for _ in 0..patterns_per_trace { scene.expect_verdict(random_case(edit scene.rng, max_roles)) }
 }
 
 test "the verdict is the model's on a pattern with counts and everys" (seed: u64) {
-  var rng = random.new(seed)
-  run = random_run(edit rng)
-  (tree, world) = (run.tree(), run.observed())
+  var scene = Scene(seed)
   for _ in 0..quantified_per_trace {
-    expect_model_verdict(tree, world, quantified_case(edit rng, max_roles))
+    scene.expect_verdict(quantified_case(edit scene.rng, max_roles))
   }
 }
 
 test "the verdict is the model's on clauses inside clauses" (seed: u64) {
-  var rng = random.new(seed)
-  run = random_run(edit rng)
-  (tree, world) = (run.tree(), run.observed())
+  var scene = Scene(seed)
   for _ in 0..20 {
-    case = nested_case(edit rng)
-    expect_model_verdict(tree, world, case)
-    expect_model_survey(tree, world, case)
+    case = nested_case(edit scene.rng)
+    scene.expect_verdict(case)
+    scene.expect_survey(case)
   }
 }
 
 test "a check of the whole recording gives each span the model's verdict" (seed: u64) {
-  var rng = random.new(seed)
-  run = random_run(edit rng)
-  (tree, world) = (run.tree(), run.observed())
+  var scene = Scene(seed)
   for _ in 0..20 {
-    expect_model_survey(tree, world, random_case(edit rng, max_roles))
-    expect_model_survey(tree, world, quantified_case(edit rng, max_roles))
+    scene.expect_survey(random_case(edit scene.rng, max_roles))
+    scene.expect_survey(quantified_case(edit scene.rng, max_roles))
   }
 }
 
 // The search only rules out options in groups when a role has many.
 test "the verdict is the model's on a crowded trace" (seed: u64) {
-  var rng = random.new(seed)
-  run = random_run(edit rng, max_spans: 40)
-  (tree, world) = (run.tree(), run.observed())
-  for _ in 0..10 { expect_model_verdict(tree, world, random_case(edit rng, 3)) }
-  for _ in 0..4 {
-    expect_model_verdict(tree, world, quantified_case(edit rng, 3))
-  }
+  var scene = Scene(seed, :crowded)
+  for _ in 0..10 { scene.expect_verdict(random_case(edit scene.rng, 3)) }
+  for _ in 0..4 { scene.expect_verdict(quantified_case(edit scene.rng, 3)) }
 }
 
 // The search tries the passes of a loop in only one order.
 test "the verdict is the model's on a pattern that repeats itself" (seed: u64) {
-  var rng = random.new(seed)
-  run = random_run(edit rng)
-  (tree, world) = (run.tree(), run.observed())
-  for _ in 0..30 { expect_model_verdict(tree, world, repeated_case(edit rng)) }
+  var scene = Scene(seed)
+  for _ in 0..30 { scene.expect_verdict(repeated_case(edit scene.rng)) }
 }
 
 // The search takes a shortcut first, if there are many roles.
 test "the verdict is the model's on a pattern with many roles" (seed: u64) {
-  var rng = random.new(seed)
-  run = padded_run(edit rng)
-  (tree, world) = (run.tree(), run.observed())
-  for _ in 0..20 { expect_model_verdict(tree, world, padded_case(edit rng)) }
+  var scene = Scene(seed, :padded)
+  for _ in 0..20 { scene.expect_verdict(padded_case(edit scene.rng)) }
 }
 
 test "a definite verdict agrees with what really happened, on true clocks with no span lost" (
