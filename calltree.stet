@@ -55,7 +55,7 @@ pub fn check(tree: CallTree, pattern: Pattern) -> Verdict {
 
   // While a parent is missing, nothing is said not to have happened.
   claim if not tree.missing_parents.is_empty() {
-    result is :uncertain(_) or (result is :matched(_) and not pattern.forbids_something())
+    result is :uncertain(_) or (result is :matched(_) and not pattern.needs_all_spans())
   }
 
   verdicts.decide(tree, pattern)
@@ -71,8 +71,8 @@ pub NoMatch is Shown {
 
 // For a test that should only pass on a certain match. Its failure explains itself.
 pub fn assert_match(tree: CallTree, pattern: Pattern) -> ignorable Match fails NoMatch {
-  // While a parent is missing, an assertion that something never happened fails.
-  claim if pattern.forbids_something() and not tree.missing_parents.is_empty() { fails }
+  // While a parent is missing, an assertion that one more span could break fails.
+  claim if pattern.needs_all_spans() and not tree.missing_parents.is_empty() { fails }
   claim if succeeds { result.is_match(tree, pattern) }
 
   verdict = check(tree, pattern)

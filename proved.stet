@@ -4,11 +4,11 @@ import ./calltree { CallTree, Match, Pattern, Span, SpanError, Survey, Verdict, 
 import ./core/reality { ClockErrors, ran_inside_parents, really, true_end, true_start }
 import ./core/spans
 
-pub type Outcome = built(CallTree) | refused(SpanError)
+pub type BuildResult = built(CallTree) | refused(SpanError)
 
 // The order in which spans are supplied changes nothing about the tree, which is all that a check
 // is given of them, or about why they're refused.
-pub fn build_both(a: [Span], b: [Span], tolerance: Duration) -> (Outcome, Outcome) {
+pub fn build_both(a: [Span], b: [Span], tolerance: Duration) -> (BuildResult, BuildResult) {
   require tolerance >= 0s
   claim if is_permutation(a, b) { identical(result.0, result.1) }
 
@@ -19,7 +19,7 @@ pub fn build_both(a: [Span], b: [Span], tolerance: Duration) -> (Outcome, Outcom
   (build(a, tolerance), build(b, tolerance))
 }
 
-fn build(supplied: [Span], tolerance: Duration) -> Outcome {
+fn build(supplied: [Span], tolerance: Duration) -> BuildResult {
   require tolerance >= 0s
 
   :built(CallTree(supplied, tolerance) catch e { return :refused(e) })
@@ -82,7 +82,7 @@ spec fn avoids(found: Match, tree: CallTree, names: [Str]) -> Bool {
 }
 
 // Once a pattern has a forbidden part, an upper bound or an "every", no later call loses it.
-pub proof fn forbidding_is_kept(
+pub proof fn need_for_all_spans_is_kept(
   pattern: Pattern,
   other: Pattern,
   parts: [Pattern],
@@ -90,21 +90,21 @@ pub proof fn forbidding_is_kept(
   b: Str,
   least: Int,
 ) {
-  require pattern.forbids_something()
-  claim pattern.named(a).forbids_something()
-  claim pattern.on(a).forbids_something()
-  claim pattern.with_attribute(a, b).forbids_something()
-  claim pattern.containing(other).forbids_something()
-  claim other.containing(pattern).forbids_something()
-  claim if pattern.containing_at_least(least, other) returns outer { outer.forbids_something() }
-  claim if other.containing_at_least(least, pattern) returns outer { outer.forbids_something() }
-  claim pattern.containing_in_order(parts).forbids_something()
-  claim pattern.containing_in_parallel(parts).forbids_something()
-  claim if any part in parts { part.forbids_something() } {
-    other.containing_in_order(parts).forbids_something()
-      and other.containing_in_parallel(parts).forbids_something()
+  require pattern.needs_all_spans()
+  claim pattern.named(a).needs_all_spans()
+  claim pattern.on(a).needs_all_spans()
+  claim pattern.with_attribute(a, b).needs_all_spans()
+  claim pattern.containing(other).needs_all_spans()
+  claim other.containing(pattern).needs_all_spans()
+  claim if pattern.containing_at_least(least, other) returns outer { outer.needs_all_spans() }
+  claim if other.containing_at_least(least, pattern) returns outer { outer.needs_all_spans() }
+  claim pattern.containing_in_order(parts).needs_all_spans()
+  claim pattern.containing_in_parallel(parts).needs_all_spans()
+  claim if any part in parts { part.needs_all_spans() } {
+    other.containing_in_order(parts).needs_all_spans()
+      and other.containing_in_parallel(parts).needs_all_spans()
   }
 
-  claim if pattern.where_before(a, b) returns timed { timed.forbids_something() }
-  claim if pattern.where_overlapping(a, b) returns timed { timed.forbids_something() }
+  claim if pattern.where_before(a, b) returns timed { timed.needs_all_spans() }
+  claim if pattern.where_overlapping(a, b) returns timed { timed.needs_all_spans() }
 }

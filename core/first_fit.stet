@@ -156,14 +156,14 @@ fn Search.is_answer(
 
   chosen.size == outer.size
     and every role in 0..chosen.size { goal.roles.has(role) or chosen[role] == outer[role] }
-    and goal.roles.all(role => @is_in_place(goal, role, chosen))
+    and goal.roles.all(role => @is_rightly_filled(goal, role, chosen))
     and goal.timings.all(
       timing => @judge(timing, chosen) is some(found) and standard.accepts(found)
     )
 }
 
 // Whether a role has a span to itself that fits it, under its parent's.
-fn Search.is_in_place(self, goal: Goal, role: RoleId, chosen: [Position?]) -> Bool {
+fn Search.is_rightly_filled(self, goal: Goal, role: RoleId, chosen: [Position?]) -> Bool {
   span = chosen[role] else return false
   if not @pattern.roles[role].selector.accepts(@tree.spans[span]) { return false }
   if is_shared(goal, role, chosen) { return false }

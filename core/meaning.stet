@@ -93,7 +93,7 @@ pub spec fn Trial.is_sound(self, tree: CallTree, pattern: Pattern) -> Bool {
   match @verdict {
     :matched(found) => found.is_match(tree, pattern)
       and found.filled.first()?.span == @span
-      and (is_whole or not pattern.forbids_something())
+      and (is_whole or not pattern.needs_all_spans())
     :uncertain(shortfall) => shortfall.blames_fairly(tree)
     :mismatched(shortfall) => is_whole and shortfall.blames_fairly(tree)
   }

@@ -38,13 +38,13 @@ pub type Pattern {
   internal readonly timings: Set<Timing> = Set(),
 }
   claim not @roles.is_empty() and @roles[0].size == @roles.size
-  claim every id in 0..@roles.size { is_in_place(@roles, id) }
+  claim every id in 0..@roles.size { is_within_parent(@roles, id) }
   claim every timing in @timings {
     0 <= timing.first < @roles.size and 0 <= timing.second < @roles.size
   }
 
 // A role is within its parent's range.
-spec fn is_in_place(roles: [Role], id: RoleId) -> Bool {
+spec fn is_within_parent(roles: [Role], id: RoleId) -> Bool {
   role = roles.get(id) else return false
   is_linked(roles, id)
     and if role.parent is some(parent) {
@@ -69,8 +69,9 @@ pub spec fn Pattern.required_roles(self) -> [RoleId] {
   range_list(0, @roles.size).filter(role => @scope_of(role) == 0)
 }
 
-// Whether it has a forbidden part, an upper bound or an "every", at any depth.
-pub spec fn Pattern.forbids_something(self) -> Bool {
+// Whether it has a forbidden part, an upper bound or an "every", at any depth. One more span could
+// break any of those, so they can't be met while a span is missing.
+pub spec fn Pattern.needs_all_spans(self) -> Bool {
   any role in @roles { sets_a_limit(role.quantifier) }
 }
 
@@ -79,9 +80,8 @@ spec fn sets_a_limit(quantifier: Quantifier?) -> Bool {
   quantifier is some(asked) and asked is not :counted(Bounds { most: none, .. })
 }
 
-// Whether one more span could break the role's clause, so that it can't be met while any is
-// missing.
-fn Role.forbids(self) -> Bool {
+// Whether one more span could break the role's clause.
+fn Role.needs_all_spans(self) -> Bool {
   claim result == sets_a_limit(@quantifier)
 
   quantifier = @quantifier else return false
@@ -172,7 +172,7 @@ pub fn Pattern.containing(take self, part: Pattern) -> Pattern {
 // Forbids any descendant that matches `part`, even one that fills a required role. A timing that
 // mentions one of the part's roles narrows what's forbidden, as in "no charge before the reserve".
 pub fn Pattern.without(take self, part: Pattern) -> Pattern {
-  claim result.forbids_something()
+  claim result.needs_all_spans()
 
   @nest_clause(:forbidden, part)
   self
@@ -184,7 +184,7 @@ pub fn Pattern.without(take self, part: Pattern) -> Pattern {
 pub fn Pattern.containing_exactly(take self, count: Int, part: Pattern) -> Pattern
     fails PatternError {
   claim fails == (count < 0)
-  claim if succeeds { result.forbids_something() }
+  claim if succeeds { result.needs_all_spans() }
 
   @containing_between(count, count, part)
 }
@@ -202,7 +202,7 @@ pub fn Pattern.containing_at_least(take self, least: Int, part: Pattern) -> Patt
 pub fn Pattern.containing_at_most(take self, most: Int, part: Pattern) -> Pattern
     fails PatternError {
   claim fails == (most < 0)
-  claim if succeeds { result.forbids_something() }
+  claim if succeeds { result.needs_all_spans() }
 
   @containing_between(0, most, part)
 }
@@ -211,7 +211,7 @@ pub fn Pattern.containing_at_most(take self, most: Int, part: Pattern) -> Patter
 pub fn Pattern.containing_between(take self, least: Int, most: Int, part: Pattern) -> Pattern
     fails PatternError {
   claim succeeds == (0 <= least <= most)
-  claim if succeeds { result.forbids_something() }
+  claim if succeeds { result.needs_all_spans() }
 
   @nest_counted(Bounds { least, most }, part)
   self
@@ -221,7 +221,7 @@ pub fn Pattern.containing_between(take self, least: Int, most: Int, part: Patter
 // none fits. A timing that mentions one of the part's roles is asked of each of them, as in "the
 // reserve is before every charge".
 pub fn Pattern.where_every(take self, part: Pattern) -> Pattern {
-  claim result.forbids_something()
+  claim result.needs_all_spans()
 
   @nest_clause(:universal, part)
   self
@@ -255,8 +255,8 @@ pub fn Pattern.where_overlapping(take self, first: Str, second: Str) -> Pattern 
 // Relates every pair. With only neighbors, a middle span on a loosely bounded clock would hide that
 // the first and the last are plainly in the wrong order.
 fn Pattern.nest_related(edit self, relation: Relation, parts: [Pattern]) {
-  claim if (old self).forbids_something() or parts.any(part => part.forbids_something()) {
-    @forbids_something()
+  claim if (old self).needs_all_spans() or parts.any(part => part.needs_all_spans()) {
+    @needs_all_spans()
   }
 
   var earlier = List<RoleId>()
@@ -296,8 +296,8 @@ fn Pattern.nest_counted(edit self, bounds: Bounds, part: Pattern) {
 }
 
 fn Pattern.nest_clause(edit self, quantifier: Quantifier, part: Pattern) {
-  claim if sets_a_limit(quantifier) or (old self).forbids_something() or part.forbids_something() {
-    @forbids_something()
+  claim if sets_a_limit(quantifier) or (old self).needs_all_spans() or part.needs_all_spans() {
+    @needs_all_spans()
   }
 
   top = @nest(part)
@@ -336,17 +336,17 @@ internal fn Pattern.is_within(self, role: RoleId, top: RoleId) -> Bool {
   top <= role < top + @roles[top].size
 }
 
-internal spec fn Pattern.has_forbidden_under(self, top: RoleId) -> Bool {
+internal spec fn Pattern.needs_all_spans_under(self, top: RoleId) -> Bool {
   @roles.get(top) is some(role) and any id in top + 1..top + role.size {
     @roles.get(id) is some(inner) and sets_a_limit(inner.quantifier)
   }
 }
 
-// Whether a clause that forbids something is nested in `top`.
-internal fn Pattern.forbids_within(self, top: RoleId) -> Bool {
-  claim result == @has_forbidden_under(top)
+// Whether a forbidden part, an upper bound or an "every" is nested in `top`.
+internal fn Pattern.part_needs_all_spans(self, top: RoleId) -> Bool {
+  claim result == @needs_all_spans_under(top)
 
-  @roles[top + 1..top + @roles[top].size].any(role => role.forbids())
+  @roles[top + 1..top + @roles[top].size].any(role => role.needs_all_spans())
 }
 
 // An overlap counts whichever way round it was given.

@@ -93,7 +93,9 @@ pub fn Search.find_under(
   outer: [Position?],
   pin: Position? = none,
 ) -> Assignment? {
-  claim if standard == :certain and not @tree.is_complete() and @pattern.has_forbidden_under(top) {
+  claim if standard == :certain
+      and not @tree.is_complete()
+      and @pattern.needs_all_spans_under(top) {
     result is none
   }
 
@@ -171,7 +173,9 @@ pub fn Search.matching(
   wanted: Int? = none,
 ) -> List<Position> {
   claim is_ascending(result)
-  claim if standard == :certain and not @tree.is_complete() and @pattern.has_forbidden_under(top) {
+  claim if standard == :certain
+      and not @tree.is_complete()
+      and @pattern.needs_all_spans_under(top) {
     result.is_empty()
   }
 
@@ -210,7 +214,7 @@ fn passing(spans: [Position], wanted: Int?, is_match: fn(Position) -> Bool) -> L
 
 // A lost span could be a forbidden one, one too many, or one that fails an "every".
 fn Search.is_ruled_out(self, top: RoleId, standard: Standard) -> Bool {
-  standard == :certain and not @tree.is_complete() and @pattern.forbids_within(top)
+  standard == :certain and not @tree.is_complete() and @pattern.part_needs_all_spans(top)
 }
 
 // Where a search of the scope at `top` starts from. Returns none if it plainly can't succeed.

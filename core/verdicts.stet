@@ -122,7 +122,7 @@ pub fn Match.span(self, role: Str) -> Span? {
 pub fn decide(tree: CallTree, pattern: Pattern) -> Verdict {
   // While spans are missing, the pattern is never ruled out, and no limit is said to be kept.
   claim if not tree.missing_parents.is_empty() { result is not :mismatched(_) }
-  claim if not tree.missing_parents.is_empty() and pattern.forbids_something() {
+  claim if not tree.missing_parents.is_empty() and pattern.needs_all_spans() {
     result is :uncertain(_)
   }
 
@@ -143,7 +143,7 @@ fn verdict_on(search: Search, top: RoleId, outer: [Position?], pin: Position?) -
   spec pattern = search.pattern
   proved require search.stops_before(top, outer)
   claim if not tree.is_complete() { result is not :mismatched(_) }
-  claim if not tree.is_complete() and pattern.has_forbidden_under(top) { result is :uncertain(_) }
+  claim if not tree.is_complete() and pattern.needs_all_spans_under(top) { result is :uncertain(_) }
   claim if top == 0 and result is :matched(found) {
     found.is_match(tree, pattern)
       and if pin is some(span) { found.filled.first()?.span == tree.spans.get(span) }

@@ -54,7 +54,7 @@ fn spelled_out(role: Str, trials: [Trial]) -> List<Text> {
     }
   }
 
-  lines + left_out(count)
+  lines + and_more(count)
 }
 
 fn indented(lines: [Text]) -> List<Text> { lines.map(line => "  {line}") }
@@ -176,11 +176,11 @@ table converse_of(relation: Relation) -> Str {
 fn listing(spans: [Span]) -> Text {
   if spans.is_empty() { return "none" }
   shown = spans.first_items(most_shown).map(span => whereabouts(span))
-  "{spans.size.with_commas()} ({(shown + left_out(spans.size)).join(", ")})"
+  "{spans.size.with_commas()} ({(shown + and_more(spans.size)).join(", ")})"
 }
 
 // The last item of a list of this size, if it's too long to show.
-fn left_out(size: Size) -> List<Text> {
+fn and_more(size: Size) -> List<Text> {
   if size > most_shown { ["and {(size - most_shown).with_commas()} more"] } else { [] }
 }
 
