@@ -28,6 +28,9 @@ pub data Period { start: Int, end: Int }
 // How much a clock's error may vary from one reading to another.
 pub type Tolerance = Duration where it >= 0s
 
+// A tolerance in the unit of the spans' times. The claims work this out for themselves.
+pub fn nanoseconds_of(tolerance: Duration) -> i128 { i128(tolerance.micros()) * 1000 }
+
 // What rounding or drift added to a span's times, in nanoseconds, beyond its clock's constant
 // error. That constant is taken from the clock's slowest reading, so a wobble is never negative.
 pub data Wobble { start: i128, end: i128 }
@@ -84,7 +87,7 @@ pub fn judge(
 
   least = skew.least else i128.min_value()
   most = skew.most else i128.max_value()
-  slack = i128(tolerance.micros()) * 1000
+  slack = nanoseconds_of(tolerance)
   (may_from, may_to) = leads_that_keep(relation, first, second, slack)
   if max(least, may_from) > min(most, may_to) { return :impossible }
 

@@ -5,7 +5,7 @@ import ./reality { ClockErrors, error_on, ran_inside_parents, really }
 import ./spans {
   Span, SpanError, canonical, have_unique_ids, is_left_out, is_within_levels, lies_under,
 }
-import ./timing { Certainty, Period, Relation, Tolerance }
+import ./timing { Certainty, Period, Relation, Tolerance, nanoseconds_of }
 
 // A span's place in a depth-first walk of the tree. Its descendants take the places just after it.
 pub type Position = Int
@@ -107,7 +107,7 @@ fn rebuild(spans: [Span], tolerance: Tolerance) -> CallTree {
   ordered = order.map(index => spans[index])
   (machine_named, machines) = number_machines(spans)
 
-  slack = i128(tolerance.micros()) * 1000
+  slack = nanoseconds_of(tolerance)
   var evidence = Evidence {}
   for index in order {
     invariant every errors: ClockErrors {
@@ -571,7 +571,7 @@ internal fn CallTree.period(self, position: Position) -> Period {
 internal fn CallTree.outer_times(self, position: Position, reference: Position) -> (i128, i128) {
   Skew { least, most } = @skew_between(reference, position)
   Period { start, end } = @period(position)
-  slack = i128(@tolerance.micros()) * 1000
+  slack = nanoseconds_of(@tolerance)
   (
     most.map(lead => start - lead) else i128.min_value(),
     least.map(lead => end - lead + slack) else i128.max_value(),

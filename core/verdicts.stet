@@ -9,7 +9,7 @@ import ./patterns { Narrowing, Pattern, RoleId, Timing }
 import ./reality { ClockErrors, really }
 import ./search { Assignment, Search, span_in }
 import ./spans { Span, have_unique_ids, lies_under }
-import ./timing { Certainty, Relation }
+import ./timing { Certainty, Relation, nanoseconds_of }
 import ./trees { CallTree, Position }
 
 // Each span's own verdict names only this many missing parents. If every trace has lost its root,

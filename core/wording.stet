@@ -197,7 +197,7 @@ fn Comparison.wording(self) -> Text {
 // Why the relation is open.
 fn Comparison.cause(self) -> Text {
   if @tolerance == 0s { return @clocks() }
-  wobble = "times may be off by {amount(i128(@tolerance.micros()) * 1000)}"
+  wobble = "times may be off by {amount(nanoseconds_of(@tolerance))}"
   if @first.span.machine == @second.span.machine { wobble } else { "{@clocks()}, and {wobble}" }
 }
 
