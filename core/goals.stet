@@ -1,8 +1,8 @@
 // Splits a pattern into goals, each of which is one search's work.
 
+import ./ascending { is_ascending }
 import ./patterns { Pattern, Quantifier, RoleId, Timing }
 import ./timing { Relation }
-import ./trees { is_ascending }
 import ./twins { twins_among }
 
 // Roles to fill together with different spans, and the conditions on them. A condition may also

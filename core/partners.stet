@@ -1,8 +1,9 @@
 // Finds which of many spans have a partner in a timing relation among many others, without
 // comparing every pair.
 
+import ./ascending { is_ascending, is_subsequence }
 import ./timing { Period, Relation, Standard }
-import ./trees { CallTree, Position, is_ascending, narrows }
+import ./trees { CallTree, Position }
 
 // Below this many partners, it's quicker to try each than to rule them out in groups.
 const few_partners = 8
@@ -12,7 +13,7 @@ pub data Pairing { tree: read CallTree, relation: Relation, is_first: Bool, stan
 
 // The spans that have at least one partner. Both lists are in ascending order.
 pub fn Pairing.paired(self, spans: [Position], partners: [Position]) -> List<Position> {
-  claim if is_ascending(spans) { narrows(result, spans) }
+  claim if is_ascending(spans) { is_subsequence(result, spans) }
 
   if partners.size <= few_partners or spans.size == 1 {
     return spans.filter(span => @has_partner(span, partners))

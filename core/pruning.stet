@@ -15,7 +15,7 @@ const few_spare_options = 24
 // Returns false if that shows that the goal can't be met.
 fn Search.prune(self, edit attempt: Attempt, edit options: Options, shrunk: [RoleId]) -> Bool {
   claim identical(attempt.goal, old attempt.goal) and attempt.standard == old attempt.standard
-  claim are_narrowed(options, old options)
+  claim are_subsequences(options, old options)
 
   roles = attempt.goal.roles
   var is_pending = List.filled(options.size, false)
@@ -57,9 +57,9 @@ fn is_worth_following(link: Link, sources: [Position], is_halved: Bool) -> Bool 
   not link.is_indirect or sources.size == 1 or (is_halved and link.tie is :timed(:before, _))
 }
 
-spec fn are_narrowed(left: Options, options: Options) -> Bool {
+spec fn are_subsequences(left: Options, options: Options) -> Bool {
   left.size == options.size and every role in 0..options.size {
-    if is_ascending(options[role]) { narrows(left[role], options[role]) }
+    if is_ascending(options[role]) { is_subsequence(left[role], options[role]) }
   }
 }
 
@@ -71,7 +71,7 @@ fn Search.supported(
   targets: [Position],
   sources: [Position],
 ) -> List<Position> {
-  claim if is_ascending(targets) { narrows(result, targets) }
+  claim if is_ascending(targets) { is_subsequence(result, targets) }
 
   match tie {
     :contains => targets.filter(target => not @tree.under(target, sources).is_empty())
@@ -90,12 +90,12 @@ fn Search.supported(
 }
 
 fn Search.under_any(self, ancestors: [Position], spans: [Position]) -> List<Position> {
-  claim if is_ascending(spans) { narrows(result, spans) }
+  claim if is_ascending(spans) { is_subsequence(result, spans) }
 
   var found = List<Position>(), covered_to = 0
   for ancestor in ancestors {
     invariant if is_ascending(spans) {
-      narrows(found, spans) and found.all(span => span < covered_to)
+      is_subsequence(found, spans) and found.all(span => span < covered_to)
     }
 
     if ancestor < covered_to { continue }

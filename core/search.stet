@@ -4,12 +4,13 @@
 part first_fit, pruning, soundness
 
 import graph
+import ./ascending { is_ascending, is_subsequence }
 import ./goals { Clause, Goal, Group, Link, Tie, goals_for }
 import ./lanes
 import ./partners { Pairing }
 import ./patterns { Narrowing, Pattern, RoleId, Selector, Timing }
 import ./timing { Certainty, Relation, Standard }
-import ./trees { CallTree, Position, is_ascending, narrows }
+import ./trees { CallTree, Position }
 
 // The span that fills each role, if one does.
 pub type Assignment = List<Position?>
@@ -200,7 +201,7 @@ pub fn Search.matching(
 
 // The spans that pass a test. It stops once it has as many as are `wanted`, or can't have.
 fn passing(spans: [Position], wanted: Int?, is_match: fn(Position) -> Bool) -> List<Position> {
-  claim if is_ascending(spans) { narrows(result, spans) }
+  claim if is_ascending(spans) { is_subsequence(result, spans) }
 
   var found = List<Position>()
   for index, span in spans {
@@ -392,7 +393,9 @@ fn Search.fill_rest(
 // Splits spans into those that start early and those that start late. Half of the tree might have
 // spans from all of the recording, and so rule out no partner.
 fn Search.halves_in_time(self, spans: [Position]) -> [List<Position>; 2] {
-  claim if is_ascending(spans) { narrows(result[0], spans) and narrows(result[1], spans) }
+  claim if is_ascending(spans) {
+    is_subsequence(result[0], spans) and is_subsequence(result[1], spans)
+  }
 
   ranks = spans.map(span => @tree.start_rank(span))
   middle = ((ranks.min() else 0) + (ranks.max() else 0)) / 2

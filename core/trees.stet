@@ -1,6 +1,8 @@
 // Rebuilds the call tree from the spans' parent links, and bounds the clocks' errors from it.
 
-import ./clocks { Clocks, Limit, Machine, Skew, true_lead }
+import ./ascending { is_ascending, is_subsequence }
+import ./clocks { Clocks, Machine, Skew }
+import ./evidence { Evidence }
 import ./reality { ClockErrors, error_on, ran_inside_parents, really }
 import ./spans {
   Span, SpanError, canonical, have_unique_ids, is_left_out, is_within_levels, lies_under,
@@ -108,7 +110,7 @@ fn rebuild(spans: [Span], tolerance: Tolerance) -> CallTree {
   (machine_named, machines) = number_machines(spans)
 
   slack = nanoseconds_of(tolerance)
-  var evidence = Evidence {}
+  var evidence = Evidence()
   for index in order {
     invariant every errors: ClockErrors {
       if ran_inside_parents(spans, errors, tolerance) {
@@ -284,54 +286,6 @@ fn depth_first_order(spans: [Span], parents: [Int?]) -> List<Int> {
   order
 }
 
-// The tightest limit that's been seen for each ordered pair of machines, and the child that set it.
-type Evidence { tightest: Map<(Machine, Machine), (i128, Text)> = Map() }
-
-spec fn Evidence.allows(self, errors: [i128]) -> Bool {
-  every pair, limit in @tightest { true_lead(errors, pair.0, pair.1) <= limit.0 }
-}
-
-// A child starts after its parent does, which limits how far ahead its clock is. It also ends
-// before its parent does, which limits how far behind.
-fn Evidence.add_call(
-  edit self,
-  parent: Span,
-  caller: Machine,
-  child: Span,
-  callee: Machine,
-  tolerance: i128,
-) {
-  @add(caller, callee, i128(child.start) - parent.start + tolerance, child.id)
-  if not child.is_detached {
-    @add(callee, caller, i128(parent.end) - child.end + tolerance, child.id)
-  }
-}
-
-fn Evidence.add(edit self, from: Machine, to: Machine, lead: i128, child: Str) {
-  claim every errors: List<i128> {
-    if (old self).allows(errors) and true_lead(errors, from, to) <= lead { @allows(errors) }
-  }
-
-  if @tightest.get((from, to)) is some((known, _)) and known <= lead { return }
-  @tightest[(from, to)] = (lead, child)
-}
-
-fn Evidence.to_clocks(self, machine_count: Size) -> Clocks {
-  claim if succeeds {
-    every errors: List<i128> {
-      if @allows(errors) { result.allow(errors) }
-    }
-  }
-
-  limits = @tightest.map(((from, to), (lead, _)) => Limit { from, to, lead })
-  Clocks(machine_count, limits) catch contradiction {
-    children = @tightest.map((_, (_, child)) => child)
-    var ids = contradiction.limits.map(index => children[index]).sorted()
-    ids.dedup()
-    fail SpanError.outside_parent(ids)
-  }
-}
-
 // The same tree without the spans that have one of these names, or any of their descendants.
 pub fn CallTree.leaving_out(self, names: [Str]) -> CallTree {
   // Just the spans that have one of the names, or lie under one that has, are gone.
@@ -472,21 +426,10 @@ proof fn climb(spans: [Span], position: Position, top: Position, end: Position, 
   }
 }
 
-pub spec fn is_ascending(positions: [Position]) -> Bool {
-  every i in 0..positions.size {
-    every j in 0..i { positions[j] < positions[i] }
-  }
-}
-
-// Whether `kept` has some of the positions, and is still in ascending order.
-pub spec fn narrows(kept: [Position], positions: [Position]) -> Bool {
-  is_ascending(kept) and every position in kept { positions.has(position) }
-}
-
 // Picks out a span's descendants from a list of positions in ascending order.
 internal fn CallTree.under(self, ancestor: Position, positions: [Position]) -> [Position] {
   claim if is_ascending(positions) {
-    narrows(result, positions) and every position in result { @is_under(position, ancestor) }
+    is_subsequence(result, positions) and every position in result { @is_under(position, ancestor) }
   }
 
   first = positions.partition_point(position => position <= ancestor)
