@@ -6,7 +6,9 @@ part of trees
 // The position just after the last of a span's descendants.
 internal fn CallTree.subtree_end(self, position: Position) -> Position { @subtree_ends[position] }
 
-// Orders all spans by a guess at their true starts. It only guides the search, and decides nothing.
+// Orders all spans by a guess at their true starts. A bad guess can't change a verdict's outcome,
+// but a tie could. Twins have to take spans in rising order of rank, so the search would miss a
+// match that needs two spans of one rank.
 internal fn CallTree.start_rank(self, position: Position) -> Int { @start_ranks[position] }
 
 internal fn CallTree.by_start(self, positions: [Position]) -> List<Position> {

@@ -76,6 +76,7 @@ fn Search.supported(
   match tie {
     :contains => targets.filter(target => not @tree.under(target, sources).is_empty())
     :is_under => @under_any(sources, targets)
+    // These lose no match, since no two spans have the same rank.
     :earlier_twin => {
       latest = sources.map(source => @tree.start_rank(source)).max() else return []
       targets.filter(target => @tree.start_rank(target) < latest)

@@ -27,6 +27,7 @@ pub type CallTree {
   // Each span's machine, by position.
   machines: List<Machine>,
   clocks: Clocks,
+  // No two spans have the same rank. See `start_rank` for why that matters.
   start_ranks: List<Int>,
 }
   claim have_unique_ids(@spans) and has_parents_first(@spans)

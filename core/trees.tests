@@ -117,6 +117,14 @@ test "spans are compared after allowing for their clocks" {
   expect tree.judge(:overlapping, query, query) == :impossible
 }
 
+test "spans with the same times get different ranks, even after others are left out" {
+  reads = List.filled_by(4, n => span("read {n}", "job", 0, 9, "db {n / 2}"))
+  whole = CallTree([span("job", "", 0, 9), span("audit", "job", 0, 9)] + reads)
+  for tree in [whole, whole.leaving_out(["audit"])] {
+    expect Set.of(tree.start_ranks).size == tree.spans.size
+  }
+}
+
 test "any spans at all are either built into a tree or refused" (spans: List<Span>) {
   tree = CallTree(spans) catch _ { return }
   expect Set.of(tree.spans) == Set.of(spans)
