@@ -8,7 +8,7 @@ import ./ascending { is_ascending, is_subsequence }
 import ./goals { Clause, Goal, Group, Link, Tie, goals_for }
 import ./lanes
 import ./partners { Pairing }
-import ./patterns { Narrowing, Pattern, RoleId, Selector, Timing }
+import ./patterns { Pattern, RoleId, Selector, Timing }
 import ./timing { Certainty, Relation, Standard }
 import ./trees { CallTree, Position }
 
@@ -29,9 +29,6 @@ pub type Search {
   selected: List<Frozen<List<Position>>>,
   // The goal that each role is the top of.
   pub readonly goals: List<Goal>,
-  // What narrows each role, for every span's verdict to share. A search for a part of the pattern
-  // reports nothing, and leaves this empty. If the pattern held these, it couldn't be a constant.
-  pub readonly narrowings: List<Frozen<Narrowing>?> = [],
 }
   claim @selected.size == @pattern.roles.size and @goals.size == @pattern.roles.size
   claim every role, spans in @selected {
@@ -63,13 +60,7 @@ pub fn Search.new(tree: read CallTree, pattern: read Pattern) -> Search {
   }
 
   lists = selected.map(spans => Frozen.of(spans))
-  Search {
-    tree,
-    pattern,
-    selected: firsts.map(first => lists[first]),
-    goals: goals_for(pattern),
-    narrowings: pattern.roles.map(role => role.selector.narrowing()),
-  }
+  Search { tree, pattern, selected: firsts.map(first => lists[first]), goals: goals_for(pattern) }
 }
 
 fn first_like(pattern: Pattern, selector: Selector) -> RoleId {
@@ -78,7 +69,7 @@ fn first_like(pattern: Pattern, selector: Selector) -> RoleId {
 }
 
 // A search for a pattern that has some of this one's roles.
-fn Search.narrowed_to(self, pattern: read Pattern) -> Search {
+fn Search.for_part(self, pattern: read Pattern) -> Search {
   selected = pattern.roles.map(role => @selected[first_like(@pattern, role.selector)])
   Search { tree: @tree, pattern, selected, goals: goals_for(pattern) }
 }
@@ -136,7 +127,7 @@ pub fn Search.find_first(
 
   var stage = @pattern.first_roles(top, count)
   if not is_last_timed { stage = stage.without_timings_of(top + count - 1) }
-  search = @narrowed_to(stage)
+  search = @for_part(stage)
   (roles, stage_roles) = (@goals[top].roles, search.goals[top].roles)
 
   dropped = @pattern.roles.size - stage.roles.size

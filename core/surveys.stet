@@ -30,24 +30,24 @@ pub fn survey(tree: CallTree, pattern: Pattern) -> Survey {
   claim result.covers(tree, pattern) and result.adds_up(tree)
   claim every trial in result.trials { trial.is_sound(tree, pattern) }
 
-  search = Search(tree, pattern)
+  reporter = Reporter(tree, pattern)
   unfilled = Assignment.filled(pattern.roles.size, none)
-  trials = search.candidates(0, unfilled).map(span => trial_of(search, 0, unfilled, span))
+  trials = reporter.search.candidates(0, unfilled).map(span => reporter.trial_of(0, unfilled, span))
   Survey {
     outcome: overall(tree, trials),
     role: pattern.roles[0].name,
-    narrowing: search.narrowings[0],
+    narrowing: reporter.narrowings[0],
     trials,
     missing_parents: tree.missing_parents,
   }
 }
 
-fn trial_of(search: Search, top: RoleId, outer: [Position?], span: Position) -> Trial {
-  proved require search.stops_before(top, outer)
-  claim result.span == search.tree.spans[span]
-  claim if top == 0 { result.is_sound(search.tree, search.pattern) }
+fn Reporter.trial_of(self, top: RoleId, outer: [Position?], span: Position) -> Trial {
+  proved require @search.stops_before(top, outer)
+  claim result.span == @search.tree.spans[span]
+  claim if top == 0 { result.is_sound(@search.tree, @search.pattern) }
 
-  Trial { span: search.tree.spans[span], verdict: verdict_on(search, top, outer, span) }
+  Trial { span: @search.tree.spans[span], verdict: @verdict_on(top, outer, span) }
 }
 
 fn overall(tree: CallTree, trials: [Trial]) -> Outcome {

@@ -114,6 +114,24 @@ pub type Doubt =
   // Spans name these ids as their parents, so some of the trace was lost.
   | missing_parents(List<Text>)
 
+// What one check needs to give its verdicts.
+type Reporter {
+  search: Search,
+  // What narrows each role, for every span's verdict to share. If the pattern held these, it
+  // couldn't be a constant.
+  narrowings: List<Frozen<Narrowing>?>,
+}
+  claim @narrowings.size == @search.pattern.roles.size
+
+fn Reporter.new(tree: read CallTree, pattern: read Pattern) -> Reporter {
+  claim identical(result.search.tree, tree) and identical(result.search.pattern, pattern)
+
+  Reporter {
+    search: Search(tree, pattern),
+    narrowings: pattern.roles.map(role => role.selector.narrowing()),
+  }
+}
+
 // The span that fills the first role with this name.
 pub fn Match.span(self, role: Str) -> Span? {
   @filled.first_where(filled => filled.role == role)?.span
@@ -133,15 +151,15 @@ pub fn decide(tree: CallTree, pattern: Pattern) -> Verdict {
 
   claim if result is :mismatched(shortfall) { not shortfall.blockers.is_empty() }
 
-  verdict_on(Search(tree, pattern), 0, Assignment.filled(pattern.roles.size, none), none)
+  Reporter(tree, pattern).verdict_on(0, Assignment.filled(pattern.roles.size, none), none)
 }
 
 // The verdict on the scope at `top`. `outer` fills the roles of the scopes that enclose it.
 // With a `pin`, it's that span's own verdict, as the one that fills `top`.
-fn verdict_on(search: Search, top: RoleId, outer: [Position?], pin: Position?) -> Verdict {
-  spec tree = search.tree
-  spec pattern = search.pattern
-  proved require search.stops_before(top, outer)
+fn Reporter.verdict_on(self, top: RoleId, outer: [Position?], pin: Position?) -> Verdict {
+  spec tree = @search.tree
+  spec pattern = @search.pattern
+  proved require @search.stops_before(top, outer)
   claim if not tree.is_complete() { result is not :mismatched(_) }
   claim if not tree.is_complete() and pattern.needs_all_spans_under(top) { result is :uncertain(_) }
   claim if top == 0 and result is :matched(found) {
@@ -155,22 +173,22 @@ fn verdict_on(search: Search, top: RoleId, outer: [Position?], pin: Position?) -
 
   claim if result is :mismatched(shortfall) { not shortfall.blockers.is_empty() }
 
-  if search.find_under(top, :certain, outer, pin) is some(chosen) {
-    found = match_of(search, top, chosen)
+  if @search.find_under(top, :certain, outer, pin) is some(chosen) {
+    found = match_of(@search, top, chosen)
     prove if top == 0 { found.is_match(tree, pattern) } by {
-      reports_a_match(search, chosen, found)
+      reports_a_match(@search, chosen, found)
     }
 
     return :matched(found)
   }
 
-  var shortfall = match search.find_under(top, :possible, outer, pin) {
-    some(chosen) => shortfall_of(search, top, chosen)
-    none => deepest_partial_match(search, top, outer, pin)
+  var shortfall = match @search.find_under(top, :possible, outer, pin) {
+    some(chosen) => @shortfall_of(top, chosen)
+    none => @deepest_partial_match(top, outer, pin)
   }
 
-  if not search.tree.is_complete() {
-    missing = search.tree.missing_parents
+  if not @search.tree.is_complete() {
+    missing = @search.tree.missing_parents
     named = if pin is none { missing[..] } else { missing.first_items(most_parents_repeated) }
     shortfall.doubts.push(:missing_parents(named))
     return :uncertain(shortfall)
@@ -181,20 +199,20 @@ fn verdict_on(search: Search, top: RoleId, outer: [Position?], pin: Position?) -
 
 // Finds how many of the scope's roles the spans can supply, by doubling and then by bisection. If
 // they supply all of them, then a clause is in the way.
-fn deepest_partial_match(
-  search: Search,
+fn Reporter.deepest_partial_match(
+  self,
   top: RoleId,
   outer: [Position?],
   pin: Position?,
 ) -> Shortfall {
-  proved require search.stops_before(top, outer)
-  claim result.blames_fairly(search.tree)
+  proved require @search.stops_before(top, outer)
+  claim result.blames_fairly(@search.tree)
 
-  roles = search.goals[top].roles
+  roles = @search.goals[top].roles
   var reached = copy outer, depth = 0, too_deep = roles.size + 1
   while depth + 1 < too_deep {
     count = min(max(2 * depth, 1), (depth + too_deep) / 2)
-    if search.find_first(top, count, true, outer, pin) is some(chosen) {
+    if @search.find_first(top, count, true, outer, pin) is some(chosen) {
       reached = chosen
       depth = count
     } else {
@@ -202,12 +220,12 @@ fn deepest_partial_match(
     }
   }
 
-  role = roles.get(depth) else return shortfall_of(search, top, reached)
-  if search.goals[top].timings_of[role].is_empty() { return vacancy_at(role, search, top, reached) }
-  untimed = search.find_first(top, depth + 1, false, outer, pin)
-    else return vacancy_at(role, search, top, reached)
+  role = roles.get(depth) else return @shortfall_of(top, reached)
+  if @search.goals[top].timings_of[role].is_empty() { return @vacancy_at(role, top, reached) }
+  untimed = @search.find_first(top, depth + 1, false, outer, pin)
+    else return @vacancy_at(role, top, reached)
 
-  mistiming_at(role, search, top, untimed)
+  mistiming_at(role, @search, top, untimed)
 }
 
 // Says why a role can't be filled, if `chosen` only fills it by breaking its timings.
@@ -222,20 +240,16 @@ fn mistiming_at(role: RoleId, search: Search, top: RoleId, chosen: [Position?]) 
 }
 
 // Says why a role can't be filled, if it has no span at all. `reached` fills the earlier roles.
-fn vacancy_at(role: RoleId, search: Search, top: RoleId, reached: [Position?]) -> Shortfall {
-  proved require search.has_own_spans(top, reached)
-  claim result.blames_fairly(search.tree)
+fn Reporter.vacancy_at(self, role: RoleId, top: RoleId, reached: [Position?]) -> Shortfall {
+  proved require @search.has_own_spans(top, reached)
+  claim result.blames_fairly(@search.tree)
 
-  under = search.pattern.roles[role].parent.map(parent => filled_role(search, reached, parent))
-  vacancy = Vacancy {
-    role: search.pattern.roles[role].name,
-    narrowing: search.narrowings[role],
-    under,
-  }
+  under = @search.pattern.roles[role].parent.map(parent => filled_role(@search, reached, parent))
+  vacancy = Vacancy { role: @search.pattern.roles[role].name, narrowing: @narrowings[role], under }
 
-  is_absent = search.candidates(role, reached).is_empty()
+  is_absent = @search.candidates(role, reached).is_empty()
   blocker: Blocker = if is_absent { :absent(vacancy) } else { :all_taken(vacancy) }
-  Shortfall { ..progress(search, top, reached), blockers: [blocker] }
+  Shortfall { ..progress(@search, top, reached), blockers: [blocker] }
 }
 
 // The spans that were chosen for the scope at `top`, and the timings that are open between them.
@@ -251,29 +265,29 @@ fn progress(search: Search, top: RoleId, chosen: [Position?]) -> Shortfall {
 
 // What's broken or open in the scope at `top`, once all of its roles are filled.
 // allow(may-not-terminate): each call goes one clause deeper into the pattern.
-fn shortfall_of(search: Search, top: RoleId, chosen: [Position?]) -> Shortfall {
-  proved require search.has_own_spans(top, chosen) and search.stops_at(top, chosen)
+fn Reporter.shortfall_of(self, top: RoleId, chosen: [Position?]) -> Shortfall {
+  proved require @search.has_own_spans(top, chosen) and @search.stops_at(top, chosen)
   claim every blocker in result.blockers { blocker is not :mistimed(_) }
 
-  var shortfall = progress(search, top, chosen)
-  for clause in search.goals[top].clauses {
+  var shortfall = progress(@search, top, chosen)
+  for clause in @search.goals[top].clauses {
     match clause.quantifier {
-      :forbidden => if search.find_under(clause.top, :certain, chosen) is some(culprits) {
-        shortfall.blockers.push(:forbidden(sighting(search, clause, culprits)))
-      } else if search.find_under(clause.top, :possible, chosen) is some(suspects) {
-        shortfall.doubts.push(:maybe_forbidden(sighting(search, clause, suspects)))
-        shortfall.doubts.append(shortfall_of(search, clause.top, suspects).doubts)
+      :forbidden => if @search.find_under(clause.top, :certain, chosen) is some(culprits) {
+        shortfall.blockers.push(:forbidden(sighting(@search, clause, culprits)))
+      } else if @search.find_under(clause.top, :possible, chosen) is some(suspects) {
+        shortfall.doubts.push(:maybe_forbidden(sighting(@search, clause, suspects)))
+        shortfall.doubts.append(@shortfall_of(clause.top, suspects).doubts)
       }
       :counted(bounds) => {
-        tally = tally_of(search, clause, bounds, chosen)
-        match tally.judge(search.tree) {
+        tally = @tally_of(clause, bounds, chosen)
+        match tally.judge(@search.tree) {
           :impossible => shortfall.blockers.push(:miscounted(tally))
           :uncertain => shortfall.doubts.push(:maybe_miscounted(tally))
           :certain => {}
         }
       }
       :universal => {
-        lapses = lapses_of(search, clause, chosen)
+        lapses = @lapses_of(clause, chosen)
         if lapses.trials.any(trial => trial.verdict is :mismatched(_)) {
           shortfall.blockers.push(:not_every(lapses))
         } else if not lapses.trials.is_empty() {
@@ -295,17 +309,17 @@ fn sighting(search: Search, clause: Clause, chosen: [Position?]) -> Sighting {
   }
 }
 
-fn tally_of(search: Search, clause: Clause, bounds: Bounds, chosen: [Position?]) -> Tally {
-  certain = search.matching(clause.top, :certain, chosen)
+fn Reporter.tally_of(self, clause: Clause, bounds: Bounds, chosen: [Position?]) -> Tally {
+  certain = @search.matching(clause.top, :certain, chosen)
   counted = Set.of(certain)
-  possible = search.matching(clause.top, :possible, chosen).filter(span => not counted.has(span))
+  possible = @search.matching(clause.top, :possible, chosen).filter(span => not counted.has(span))
   Tally {
-    role: search.pattern.roles[clause.top].name,
-    conditions: conditions_on(search, clause.top),
-    under: filled_role(search, chosen, clause.parent),
+    role: @search.pattern.roles[clause.top].name,
+    conditions: conditions_on(@search.pattern, clause.top, @narrowings[clause.top]),
+    under: filled_role(@search, chosen, clause.parent),
     bounds,
-    certain: certain.map(span => search.tree.spans[span]),
-    possible: possible.map(span => search.tree.spans[span]),
+    certain: certain.map(span => @search.tree.spans[span]),
+    possible: possible.map(span => @search.tree.spans[span]),
   }
 }
 
@@ -317,16 +331,16 @@ fn Tally.judge(self, tree: CallTree) -> Certainty {
   )
 }
 
-fn lapses_of(search: Search, clause: Clause, chosen: [Position?]) -> Lapses {
-  proved require search.stops_before(clause.top, chosen)
+fn Reporter.lapses_of(self, clause: Clause, chosen: [Position?]) -> Lapses {
+  proved require @search.stops_before(clause.top, chosen)
 
-  passed = Set.of(search.matching(clause.top, :certain, chosen))
-  others = search.candidates(clause.top, chosen).filter(span => not passed.has(span))
+  passed = Set.of(@search.matching(clause.top, :certain, chosen))
+  others = @search.candidates(clause.top, chosen).filter(span => not passed.has(span))
   Lapses {
-    role: search.pattern.roles[clause.top].name,
-    narrowing: search.narrowings[clause.top],
-    under: filled_role(search, chosen, clause.parent),
-    trials: others.map(span => trial_of(search, clause.top, chosen, span)),
+    role: @search.pattern.roles[clause.top].name,
+    narrowing: @narrowings[clause.top],
+    under: filled_role(@search, chosen, clause.parent),
+    trials: others.map(span => @trial_of(clause.top, chosen, span)),
   }
 }
 

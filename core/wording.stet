@@ -143,9 +143,8 @@ fn phrases_for(narrowing: Frozen<Narrowing>?) -> List<Text> {
 }
 
 // Whatever narrows the spans of its name that the part at `top` matches, as a phrase for each.
-fn conditions_on(search: Search, top: RoleId) -> List<Text> {
-  pattern = search.pattern
-  var conditions = phrases_for(search.narrowings[top]), timed_parts = Set<Text>()
+fn conditions_on(pattern: Pattern, top: RoleId, narrowing: Frozen<Narrowing>?) -> List<Text> {
+  var conditions = phrases_for(narrowing), timed_parts = Set<Text>()
   for Timing { relation, first, second } in pattern.timings {
     (is_first_in, is_second_in) = (pattern.is_within(first, top), pattern.is_within(second, top))
     (first_name, second_name) = (pattern.roles[first].name, pattern.roles[second].name)
