@@ -4,8 +4,9 @@ part meaning, surveys, wording
 
 import ./clocks { Skew }
 import ./counts { Bounds }
+import ./descriptions { conditions_on, described, with_conditions }
 import ./goals { Clause }
-import ./patterns { Narrowing, Pattern, RoleId, Timing }
+import ./patterns { Narrowing, Pattern, RoleId }
 import ./reality { ClockErrors, really }
 import ./search { Assignment, Search, span_in }
 import ./spans { Span, have_unique_ids, lies_under }

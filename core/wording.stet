@@ -22,7 +22,7 @@ pub Survey is Shown {
 // Says how many spans were tried, and then spells out those that didn't match.
 pub fn Survey.reasons(self) -> List<Text> {
   matched = @trials.count(trial => trial.verdict is :matched(_))
-  tried = "tried {@trials.size.with_noun("span")} for {described(@role, phrases_for(@narrowing))}"
+  tried = "tried {@trials.size.with_noun("span")} for {described(@role, @narrowing)}"
   summary = if @trials.is_empty() {
     "{tried}, as none was found"
   } else {
@@ -117,58 +117,16 @@ pub Doubt is Shown {
 }
 
 fn Vacancy.wording(self) -> Text {
-  kind = described(@role, phrases_for(@narrowing))
+  kind = described(@role, @narrowing)
   if @under is some(parent) { "{kind} under {parent}" } else { kind }
 }
 
-fn Lapses.wording(self) -> Text { "{described(@role, phrases_for(@narrowing))} under {@under}" }
+fn Lapses.wording(self) -> Text { "{described(@role, @narrowing)} under {@under}" }
 
 fn Tally.wording(self) -> Text {
-  wanted = "{@under} should contain {@bounds} of {described(@role, @conditions)}"
+  wanted = "{@under} should contain {@bounds} of {with_conditions(@role, @conditions)}"
   if @possible.is_empty() { return "{wanted}: found {listing(@certain)}" }
   "{wanted}: found {listing(@certain)} for certain, and possibly {listing(@possible)} besides"
-}
-
-// What a line calls all of the spans that fit a role. Without conditions, that's just its name.
-fn described(role: Str, conditions: [Text]) -> Text {
-  if conditions.is_empty() { role } else { "{role} {conditions.join(", ")}" }
-}
-
-fn phrases_for(narrowing: Frozen<Narrowing>?) -> List<Text> {
-  wanted = narrowing else return []
-  var phrases = List<Text>()
-  if wanted.machine is some(machine) { phrases.push("on {machine}") }
-  for (key, value) in wanted.attributes { phrases.push("with {key} = \"{value}\"") }
-  phrases
-}
-
-// Whatever narrows the spans of its name that the part at `top` matches, as a phrase for each.
-fn conditions_on(pattern: Pattern, top: RoleId, narrowing: Frozen<Narrowing>?) -> List<Text> {
-  var conditions = phrases_for(narrowing), timed_parts = Set<Text>()
-  for Timing { relation, first, second } in pattern.timings {
-    (is_first_in, is_second_in) = (pattern.is_within(first, top), pattern.is_within(second, top))
-    (first_name, second_name) = (pattern.roles[first].name, pattern.roles[second].name)
-    if first == top and not is_second_in {
-      conditions.push("{relation.name} {second_name}")
-    } else if second == top and not is_first_in {
-      conditions.push("{converse_of(relation)} {first_name}")
-    } else if is_first_in or is_second_in {
-      timed_parts.add("{first_name} {relation.name} {second_name}")
-    }
-  }
-
-  if pattern.roles[top].size > 1 {
-    timings = if timed_parts.is_empty() { "" } else { " ({timed_parts.keys().join(", ")})" }
-    conditions.push("with parts of its own{timings}")
-  }
-
-  conditions
-}
-
-// What the second span of a relation is to the first.
-table converse_of(relation: Relation) -> Str {
-  :before      => "after"
-  :overlapping => "overlapping"
 }
 
 // How many spans there are, and which come first.
