@@ -4,11 +4,6 @@
 
 part of search
 
-// Up to this many roles, the search is quick enough by itself.
-const few_roles = 12
-
-fn Search.is_long(self, top: RoleId) -> Bool { @goals[top].roles.size > few_roles }
-
 // `effort` is how much more work may be done. It only runs out on going back over the same spans,
 // which is better left to the search.
 type Guess { goal: read Goal, standard: Standard, chosen: Assignment, effort: Int }

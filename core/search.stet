@@ -74,6 +74,26 @@ fn Search.for_part(self, pattern: read Pattern) -> Search {
   Search { tree: @tree, pattern, selected, goals: goals_for(pattern) }
 }
 
+// How a scope is searched. `find_under` and `matching` both go by this.
+type Approach =
+  // It can't certainly match, since a lost span could be a forbidden one, one too many, or one that
+  // fails an "every".
+  | give_up
+  // It has so many roles that listing their options is only worth it once a guess has failed.
+  | guess_first
+  | backtrack
+
+// Up to this many roles, backtracking is quick enough by itself.
+const few_roles = 12
+
+fn Search.approach_to(self, top: RoleId, standard: Standard) -> Approach {
+  if standard == :certain and not @tree.is_complete() and @pattern.part_needs_all_spans(top) {
+    return :give_up
+  }
+
+  if @goals[top].roles.size > few_roles { :guess_first } else { :backtrack }
+}
+
 // Fills the scope that starts at `top`. `outer` fills the roles that it needs of enclosing scopes.
 // With a `pin`, only that span may fill `top`.
 // allow(may-not-terminate): each call fills a role, halves a role's options or enters a
@@ -98,16 +118,11 @@ pub fn Search.find_under(
   claim if result is some(chosen) and @stops_before(top, outer) { @stops_at(top, chosen) }
   claim if result is some(chosen) and pin is not none { span_in(chosen, top) == pin }
 
-  if @is_ruled_out(top, standard) { return none }
-  if @is_long(top) and @first_fit(top, standard, outer, pin) is some(chosen) { return chosen }
-
-  options = try @options_for(top, standard, outer, pin)
-  var attempt = @attempt(top, standard)
-  for span in options[top] {
-    if @fill_with(edit attempt, top, span, options, outer) is some(chosen) { return chosen }
+  match @approach_to(top, standard) {
+    :give_up => none
+    :guess_first => @first_fit(top, standard, outer, pin) else @backtrack(top, standard, outer, pin)
+    :backtrack => @backtrack(top, standard, outer, pin)
   }
-
-  none
 }
 
 // Fills only the first `count` roles of the scope at `top`, with no timing plainly broken, and pays
@@ -171,23 +186,16 @@ pub fn Search.matching(
     result.is_empty()
   }
 
-  if @is_ruled_out(top, standard) { return [] }
-  if @is_long(top) {
-    spans = @candidates(top, outer)
-    return passing(spans, wanted, span => @find_under(top, standard, outer, span) is not none)
-  }
-
-  options = @options_for(top, standard, outer, none) else return []
-  var attempt = @attempt(top, standard), chosen = copy outer
-  passing(options[top], wanted, span => {
-    // With only one role there's nothing to search for, and skipping that is several times as fast.
-    chosen[top] = span
-    if attempt.goal.roles.size == 1 {
-      @keeps_conditions(attempt.goal, top, standard, chosen)
-    } else {
-      @fill_with(edit attempt, top, span, options, outer) is not none
+  match @approach_to(top, standard) {
+    :give_up => []
+    :guess_first => passing(@candidates(top, outer), wanted, span => {
+      @find_under(top, standard, outer, span) is not none
+    })
+    :backtrack => {
+      options = @options_for(top, standard, outer, none) else return []
+      @viable(top, standard, options, outer, wanted)
     }
-  })
+  }
 }
 
 // The spans that pass a test. It stops once it has as many as are `wanted`, or can't have.
@@ -204,9 +212,27 @@ fn passing(spans: [Position], wanted: Int?, is_match: fn(Position) -> Bool) -> L
   found
 }
 
-// A lost span could be a forbidden one, one too many, or one that fails an "every".
-fn Search.is_ruled_out(self, top: RoleId, standard: Standard) -> Bool {
-  standard == :certain and not @tree.is_complete() and @pattern.part_needs_all_spans(top)
+// Takes the same arguments as `find_under`, and tries each option for `top` until one works.
+fn Search.backtrack(
+  self,
+  top: RoleId,
+  standard: Standard,
+  outer: [Position?],
+  pin: Position?,
+) -> Assignment? {
+  claim if result is some(chosen) and @goals[top].roles.all(role => span_in(outer, role) is none) {
+    @meets(@goals[top], standard, chosen, outer)
+  }
+
+  claim if result is some(chosen) and pin is not none { span_in(chosen, top) == pin }
+
+  options = try @options_for(top, standard, outer, pin)
+  var attempt = @attempt(top, standard)
+  for span in options[top] {
+    if @fill_with(edit attempt, top, span, options, outer) is some(chosen) { return chosen }
+  }
+
+  none
 }
 
 // Where a search of the scope at `top` starts from. Returns none if it plainly can't succeed.
@@ -232,13 +258,37 @@ fn Search.options_for(
     invariant @are_selected(options) and is_pinned(options, top, pin)
 
     if @goals[role].is_unconditional() { continue }
-    var attempt = @attempt(role, standard)
-    options[role] = options[role].filter(span => {
-      @fill_with(edit attempt, role, span, options, outer) is not none
-    })
+    options[role] = @viable(role, standard, options, outer, none)
   }
 
   options
+}
+
+// Those of a role's options with which the goal that it's the top of can be met. `wanted` is as for
+// `matching`.
+fn Search.viable(
+  self,
+  role: RoleId,
+  standard: Standard,
+  options: Options,
+  outer: [Position?],
+  wanted: Int?,
+) -> List<Position> {
+  claim if is_ascending(options[role]) { is_subsequence(result, options[role]) }
+
+  // With only one role there's nothing to search for, and skipping that is several times as fast.
+  if @goals[role].roles.size == 1 {
+    var chosen = copy outer
+    return passing(options[role], wanted, span => {
+      chosen[role] = span
+      @keeps_conditions(@goals[role], role, standard, chosen)
+    })
+  }
+
+  var attempt = @attempt(role, standard)
+  passing(options[role], wanted, span => {
+    @fill_with(edit attempt, role, span, options, outer) is not none
+  })
 }
 
 // The spans of the right kind for a role, in the part of the tree where the scope at `top` may be.
