@@ -4,9 +4,33 @@
 
 part of search
 
-// `effort` is how much more work may be done. It only runs out on going back over the same spans,
-// which is better left to the search.
-type Guess { goal: read Goal, standard: Standard, chosen: Assignment, effort: Int }
+// How much more work a guess may do, counted in spans looked at. It only runs out on going back
+// over the same spans, which is better left to backtracking.
+type Effort { left: Int }
+
+// A pass that never goes back sorts each span in a role's reach once, and tries it once, at most.
+// Only that much is granted, so that a guess which fails wastes little.
+fn Effort.for_one_pass(spans_in_reach: Int) -> Effort { Effort { left: 2 * spans_in_reach } }
+
+fn Effort.charge_sorting(edit self, spans: Size) { @left -= spans }
+
+fn Effort.charge_try(edit self) { @left -= 1 }
+
+// A try counts as one, however many timings it tests. Going back can repeat a whole queue's tries
+// for each span of the role before, so it pays for those timings too. Otherwise a large group that
+// never overlaps would take ten times as long to refute.
+fn Effort.charge_going_back(edit self, spans: Size, timings: Size) { @left -= spans * timings }
+
+fn Effort.is_spent(self) -> Bool { @left < 0 }
+
+type Guess { goal: read Goal, standard: Standard, chosen: Assignment, effort: Effort }
+
+// The spans of each kind that a role's children could take, in order of their ends.
+type Queues = Map<Selector, List<Position>>
+
+// A child that's to be filled after its `previous` sibling. It has been through the spans of its
+// queue that come before `next`.
+type Turn { role: RoleId, previous: RoleId?, next: Int = 0 }
 
 // Takes the same arguments as `find_under`, but may miss a match.
 fn Search.first_fit(
@@ -24,7 +48,7 @@ fn Search.first_fit(
   counts = goal.roles.map(role => @within_reach(top, role, outer, pin).size)
   if counts.has(0) { return none }
 
-  var guess = Guess { goal, standard, chosen: outer, effort: 2 * counts.sum() }
+  var guess = Guess { goal, standard, chosen: outer, effort: Effort.for_one_pass(counts.sum()) }
   for span in @within_reach(top, top, outer, pin) {
     if @try_span(edit guess, top, span) { break }
   }
@@ -36,9 +60,9 @@ fn Search.first_fit(
 // Gives a span to a role, and fills the roles under it. If it can't, it leaves them all empty.
 // allow(may-not-terminate): each call goes one role deeper into the pattern.
 fn Search.try_span(self, edit guess: Guess, role: RoleId, span: Position) -> Bool {
-  guess.effort -= 1
+  guess.effort.charge_try()
   guess.chosen[role] = span
-  if guess.effort >= 0
+  if not guess.effort.is_spent()
       and @keeps_conditions(guess.goal, role, guess.standard, guess.chosen)
       and not is_shared(guess.goal, role, guess.chosen)
       and @try_children(edit guess, role, span) {
@@ -58,36 +82,12 @@ fn Search.vacate(self, edit guess: Guess, role: RoleId) {
 }
 
 fn Search.try_children(self, edit guess: Guess, parent: RoleId, above: Position) -> Bool {
-  children = @children_in_order(guess.goal, parent)
-
-  // The spans of each kind, in order of their ends, and each filled child's place among those.
-  var queues = Map<Selector, List<Position>>(), places = List<Int>(), retry_from: Int? = none
-  while children.get(places.size) is some(child) {
-    queue = queues.get_or_insert_by(@pattern.roles[child].selector, () => {
-      spans = @candidates(child, guess.chosen)
-      guess.effort -= spans.size
-      spans.sorted_by(span => @finish_of(span, above))
-    })
-
-    previous = children.get(places.size - 1)
-    var place = retry_from.take() else 0
-    if @span_if_tied(previous, :before, child, guess.chosen) is some(last) {
-      finish = @finish_of(last, above)
-      place = max(place, queue.partition_point(span => @finish_of(span, above) <= finish))
-    }
-
-    while place < queue.size and not @try_span(edit guess, child, queue[place]) {
-      if guess.effort < 0 { return false }
-      place += 1
-    }
-
-    if place < queue.size {
-      places.push(place)
-    } else if @span_if_tied(previous, :overlapping, child, guess.chosen) is not none {
-      // Ending soonest suits a step in a sequence, but not a part that another has to overlap.
-      guess.effort -= queue.size * guess.goal.timings_of[child].size
-      retry_from = places.pop().map(taken => taken + 1)
-      @vacate(edit guess, children[places.size])
+  var turns = @turns_under(guess.goal, parent), queues = Queues(), filled = 0
+  while filled < turns.size {
+    if @take_turn(edit guess, edit turns[filled], edit queues, above) {
+      filled += 1
+    } else if @go_back(edit guess, edit turns[filled]) {
+      filled -= 1
     } else {
       return false
     }
@@ -96,16 +96,57 @@ fn Search.try_children(self, edit guess: Guess, parent: RoleId, above: Position)
   true
 }
 
+// Gives a child the next span in its queue that will do.
+fn Search.take_turn(
+  self,
+  edit guess: Guess,
+  edit turn: Turn,
+  edit queues: Queues,
+  above: Position,
+) -> Bool {
+  queue = queues.get_or_insert_by(@pattern.roles[turn.role].selector, () => {
+    spans = @candidates(turn.role, guess.chosen)
+    guess.effort.charge_sorting(spans.size)
+    spans.sorted_by(span => @finish_of(span, above))
+  })
+
+  if @span_if_tied(turn, :before, guess.chosen) is some(last) {
+    finish = @finish_of(last, above)
+    turn.next = max(turn.next, queue.partition_point(span => @finish_of(span, above) <= finish))
+  }
+
+  while turn.next < queue.size and not guess.effort.is_spent() {
+    turn.next += 1
+    if @try_span(edit guess, turn.role, queue[turn.next - 1]) { return true }
+  }
+
+  false
+}
+
+// Ending soonest suits a step in a sequence, but not a part that another has to overlap. So if a
+// child finds no span to overlap its previous sibling's, this frees that sibling to try its next.
+fn Search.go_back(self, edit guess: Guess, edit turn: Turn) -> Bool {
+  previous = turn.previous else return false
+  if guess.effort.is_spent() or @span_if_tied(turn, :overlapping, guess.chosen) is none {
+    return false
+  }
+
+  guess.effort.charge_going_back(turn.next, guess.goal.timings_of[turn.role].size)
+  turn.next = 0
+  @vacate(edit guess, previous)
+  true
+}
+
 // A role's children as they're written, except that each comes after those that have to end first.
-fn Search.children_in_order(self, goal: Goal, parent: RoleId) -> List<RoleId> {
+fn Search.turns_under(self, goal: Goal, parent: RoleId) -> List<Turn> {
   // A role is met twice: to put its earlier siblings on top of it, and then to list it.
-  var ordered = List<RoleId>(), seen = Set<RoleId>(), pending = List<(RoleId, Bool)>()
+  var turns = List<Turn>(), seen = Set<RoleId>(), pending = List<(RoleId, Bool)>()
   for link in reverse goal.links[parent] {
     if link.tie is :is_under { pending.push((link.target, false)) }
   }
 
   while pending.pop() is some((role, is_ready)) {
-    if is_ready { ordered.push(role) }
+    if is_ready { turns.push(Turn { role, previous: turns.last()?.role }) }
     if seen.has(role) { continue }
     seen.add(role)
     pending.push((role, true))
@@ -118,20 +159,18 @@ fn Search.children_in_order(self, goal: Goal, parent: RoleId) -> List<RoleId> {
     }
   }
 
-  ordered
+  turns
 }
 
-// The span of a role's previous sibling, if a timing puts that first in this relation with the
-// role.
-fn Search.span_if_tied(
-  self,
-  previous: RoleId?,
-  relation: Relation,
-  role: RoleId,
-  chosen: [Position?],
-) -> Position? {
-  first = try previous
-  if @pattern.has_timing(Timing { relation, first, second: role }) { chosen[first] } else { none }
+// The span of a child's previous sibling, if a timing puts that first in this relation with the
+// child.
+fn Search.span_if_tied(self, turn: Turn, relation: Relation, chosen: [Position?]) -> Position? {
+  first = try turn.previous
+  if @pattern.has_timing(Timing { relation, first, second: turn.role }) {
+    chosen[first]
+  } else {
+    none
+  }
 }
 
 // Orders spans by the latest that they may have ended, on the clock of one that's above them.
