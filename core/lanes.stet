@@ -2,8 +2,9 @@
 // eleven that ran at once. It deals them into lanes, in each of which no two are in that relation.
 // A match could take only one span from each lane.
 
+import ./batches { Batch }
 import ./clocks { Machine }
-import ./partners { Batch, Pairing }
+import ./partners { Pairing }
 import ./timing { Relation, Standard }
 import ./trees { CallTree, Position }
 

@@ -1,8 +1,9 @@
 // Finds which of many spans have a partner in a timing relation among many others, without
-// comparing every pair.
+// comparing every pair. A span is *unpaired* while no partner has been found for it.
 
 import ./ascending { is_ascending, is_subsequence }
-import ./timing { Period, Relation, Standard }
+import ./batches { Batch }
+import ./timing { Relation, Standard }
 import ./trees { CallTree, Position }
 
 // Below this many partners, it's quicker to try each than to rule them out in groups.
@@ -20,35 +21,35 @@ pub fn Pairing.paired(self, spans: [Position], partners: [Position]) -> List<Pos
   }
 
   // A partner is usually a neighbor in the tree or in time, so those are tried first.
-  unplaced = @unpaired_nearby(spans, partners, span => span)
-  if unplaced.is_empty() { return spans }
+  var unpaired = @lacking_neighbor(spans, partners, span => span)
+  if unpaired.is_empty() { return spans }
 
   in_time = @tree.by_start(partners)
-  lonely = @unpaired_nearby(@tree.by_start(unplaced), in_time, span => @tree.start_rank(span))
-  unpaired = @unpaired(lonely, in_time)
+  unpaired = @lacking_neighbor(@tree.by_start(unpaired), in_time, span => @tree.start_rank(span))
+  unpaired = @lacking_partner(unpaired, in_time)
   if unpaired.size == spans.size { return [] }
 
-  lonely_set = Set.of(unpaired)
-  spans.filter(span => not lonely_set.has(span))
+  unpaired_set = Set.of(unpaired)
+  spans.filter(span => not unpaired_set.has(span))
 }
 
 // The spans with no partner beside them or at either end of the list. Both lists are sorted by
 // `place`.
-fn Pairing.unpaired_nearby(
+fn Pairing.lacking_neighbor(
   self,
   spans: [Position],
   partners: [Position],
   place: fn(Position) -> Int,
 ) -> List<Position> {
-  var lonely = List<Position>(), next = 0
+  var unpaired = List<Position>(), next = 0
   for span in spans {
     while next < partners.size and place(partners[next]) < place(span) { next += 1 }
     neighbors = partners[max(next - 1, 0)..min(next + 2, partners.size)]
     ends = [partners[0], partners[partners.size - 1]]
-    if not @has_partner(span, neighbors) and not @has_partner(span, ends) { lonely.push(span) }
+    if not @has_partner(span, neighbors) and not @has_partner(span, ends) { unpaired.push(span) }
   }
 
-  lonely
+  unpaired
 }
 
 fn Pairing.has_partner(self, span: Position, partners: [Position]) -> Bool {
@@ -60,7 +61,7 @@ fn Pairing.has_partner(self, span: Position, partners: [Position]) -> Bool {
 
 // The spans that have no partner, in no particular order. The partners are in order of their
 // starts, so that a run of them covers only a short time, wherever they are in the tree.
-fn Pairing.unpaired(self, spans: [Position], partners: [Position]) -> List<Position> {
+fn Pairing.lacking_partner(self, spans: [Position], partners: [Position]) -> List<Position> {
   decreases partners.size
 
   if spans.is_empty() or partners.size <= few_partners {
@@ -76,17 +77,22 @@ fn Pairing.unpaired(self, spans: [Position], partners: [Position]) -> List<Posit
     (first, second) = (@stretch_of(early), @stretch_of(late))
     if 2 * spans.count(span => @is_near(span, first) and @is_near(span, second)) <= spans.size {
       (near, far) = split(spans, span => @is_near(span, first))
-      (still_near, apart) = split(far + @unpaired(near, early), span => @is_near(span, second))
-      return apart + @unpaired(still_near, late)
+      unpaired = far + @lacking_partner(near, early)
+      (near_late, far_late) = split(unpaired, span => @is_near(span, second))
+      return far_late + @lacking_partner(near_late, late)
     }
   }
 
-  var lonely = copy spans
-  for _, group in groups { lonely = @unpaired_on_one_machine(lonely, group) }
-  lonely
+  var unpaired = copy spans
+  for _, group in groups { unpaired = @lacking_partner_on_one_machine(unpaired, group) }
+  unpaired
 }
 
-fn Pairing.unpaired_on_one_machine(self, spans: [Position], group: [Position]) -> List<Position> {
+fn Pairing.lacking_partner_on_one_machine(
+  self,
+  spans: [Position],
+  group: [Position],
+) -> List<Position> {
   decreases group.size
 
   if group.size <= few_partners or spans.size <= 1 {
@@ -96,10 +102,10 @@ fn Pairing.unpaired_on_one_machine(self, spans: [Position], group: [Position]) -
   var batch = Batch.of(@tree, group[0])
   for partner in group { batch.add(@tree.period(partner)) }
 
-  (hopeful, hopeless) = split(spans, span => @may_pair(span, batch))
+  (near, far) = split(spans, span => @may_pair(span, batch))
   middle = group.size / 2
-  left = @unpaired_on_one_machine(hopeful, group[..middle])
-  hopeless + @unpaired_on_one_machine(left, group[middle..])
+  unpaired = @lacking_partner_on_one_machine(near, group[..middle])
+  far + @lacking_partner_on_one_machine(unpaired, group[middle..])
 }
 
 // The spans that pass a test, and those that don't.
@@ -112,7 +118,9 @@ fn split(spans: [Position], passes: fn(Position) -> Bool) -> (List<Position>, Li
   (passed, failed)
 }
 
-// Covers the times of some spans, as `times_of` gives them.
+// Covers the times of spans from any number of machines, as `times_of` gives them. A Batch can't do
+// that, since its times are on one machine's clock. But a Stretch only rules out overlaps, and a
+// loose clock widens it for all of its spans, so each machine's spans are then tried as a Batch.
 type Stretch { reference: Position, start: i128, end: i128 }
 
 // Puts a span on a common clock, such that it has no partner whose times don't overlap its own.
@@ -139,30 +147,9 @@ fn Pairing.is_near(self, span: Position, stretch: Stretch) -> Bool {
   start < stretch.end and stretch.start < end
 }
 
-// Stands for some spans from one machine, of which `member` is one. `whole` runs from their
-// earliest start to their latest end.
-pub type Batch { member: Position, whole: Period, first_to_end: Period, last_to_start: Period }
-
-pub fn Batch.of(tree: CallTree, span: Position) -> Batch {
-  period = tree.period(span)
-  Batch { member: span, whole: period, first_to_end: period, last_to_start: period }
-}
-
-pub fn Batch.add(edit self, period: Period) {
-  Period { start, end } = period
-  @whole = Period { start: min(@whole.start, start), end: max(@whole.end, end) }
-  if (end, start) < (@first_to_end.end, @first_to_end.start) { @first_to_end = period }
-  if (start, end) > (@last_to_start.start, @last_to_start.end) { @last_to_start = period }
-}
-
-// Returns false only if the span has no partner in the batch. It tries a period that would make at
-// least as good a partner as any of them.
+// Returns false only if the span has no partner in the batch.
 pub fn Pairing.may_pair(self, span: Position, batch: Batch) -> Bool {
-  best = match @relation {
-    :before => if @is_first { batch.last_to_start } else { batch.first_to_end }
-    :overlapping => batch.whole
-  }
-
+  best = batch.best_partner(@relation, @is_first)
   (first, second, skew) = if @is_first {
     (@tree.period(span), best, @tree.skew_between(span, batch.member))
   } else {
