@@ -24,16 +24,14 @@ These hold for every pattern, and for a check of the whole recording too.
     it, or when it's a count that anything else narrowed.
 
 ## Other rules
-These are the ones that neither SPEC.md nor README.md gives. A *clause* is a forbidden part, a
-counted part or an "every".
+These are the ones that neither SPEC.md nor README.md gives.
 
 ### Spans and clocks
 - A span that's supplied twice counts once. Two different spans with one id are refused, even if
   they're from different traces, or only list their attributes in another order.
 - A `parent` of `""` is an id like any other, so it's a missing parent and doesn't make a root.
-- A child that sticks out of its parent by more than the tolerance is refused even on one machine,
-  where it could mean that the clock was stepped. Spans are refused before any can be left out, so
-  that goes for noise too.
+- Spans that no clock errors explain are refused even on one machine, where it could mean that the
+  clock was stepped. That happens before any can be left out, so it goes for noise too.
 - A span that ends just as another starts is before it, and doesn't overlap it. Two instants at the
   same time are in neither relation, and no span is in a relation with itself.
 - Between two machines, the tolerance counts in the bounds on their clocks and again in the timing.
@@ -47,9 +45,8 @@ counted part or an "every".
 - Roles may share a name, but a timing can't refer to a shared one, and `Match.span` gives the
   first.
 - A clause looks at all descendants, including those that fill required roles, and adds no role to
-  the match. Each descendant is judged by itself, so two may rest on the same span below them.
+  the match.
 - A timing can't relate roles in two separate clauses.
-- If one choice of spans for the required roles fails a clause, the other choices are still tried.
 - Which of several equally good matches is returned isn't promised.
 - A count's bound adds no work of its own: the work is limited by the spans that could count. A
   small bound may still be quicker, since counting stops once the answer is plain.

@@ -1,4 +1,5 @@
-// Checks that pass, or fail, when their author might not expect them to.
+// Checks that pass, or fail, when their author might not expect them to. README.md lists those that
+// pass.
 
 import calltree { CallTree, Pattern, Skew, Span, assert_match, op }
 import ./recordings { checkout_with, mismatch, step, uncertainty, verdict_on }
@@ -52,6 +53,15 @@ test "a misspelled name passes in a forbidden part or an every, but not in a req
   expect verdict_on(spans, checkout.where_every(op("refnd").containing(op("log")))) is :matched(_)
   expect mismatch(spans, checkout.containing(op("Refund"))).reasons()
     == ["blocked: found no span for Refund under checkout (span 1 on web)"]
+}
+
+test "an attribute on an every narrows it, and isn't asked of each span" {
+  spans = checkout_with([Span { ..step("2", "charge", 10, 20), attributes: [("status", "error")] }])
+  (checkout, charge) = (op("checkout"), op("charge"))
+  expect verdict_on(spans, checkout.where_every(charge.with_attribute("status", "ok")))
+    is :matched(_)
+  expect verdict_on(spans, checkout.without(charge.with_attribute("status", "error")))
+    is :mismatched(_)
 }
 
 test "a second machine replaces the first" {
