@@ -72,7 +72,7 @@ fn Search.for_part(self, pattern: read Pattern) -> Search {
 type Approach =
   // It can't certainly match, since a lost span could be a forbidden one, one too many, or one that
   // fails an "every".
-  | give_up
+  | ruled_out
   // It has so many roles that listing their options is only worth it once a guess has failed.
   | guess_first
   | backtrack
@@ -82,7 +82,7 @@ const few_roles = 12
 
 fn Search.approach_to(self, top: RoleId, standard: Standard) -> Approach {
   if standard == :certain and not @tree.is_complete() and @pattern.part_needs_all_spans(top) {
-    return :give_up
+    return :ruled_out
   }
 
   if @goals[top].roles.size > few_roles { :guess_first } else { :backtrack }
@@ -113,7 +113,7 @@ pub fn Search.find_under(
   claim if result is some(chosen) and pin is not none { span_in(chosen, top) == pin }
 
   match @approach_to(top, standard) {
-    :give_up => none
+    :ruled_out => none
     :guess_first => @first_fit(top, standard, outer, pin) else @backtrack(top, standard, outer, pin)
     :backtrack => @backtrack(top, standard, outer, pin)
   }
@@ -181,7 +181,7 @@ pub fn Search.matching(
   }
 
   match @approach_to(top, standard) {
-    :give_up => []
+    :ruled_out => []
     :guess_first => passing(@candidates(top, outer), wanted, span => {
       @find_under(top, standard, outer, span) is not none
     })
