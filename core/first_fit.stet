@@ -1,4 +1,4 @@
-// A shortcut for a goal with many roles. The search keeps a list of options for each role at each
+// A shortcut for a goal with many roles. Backtracking keeps a list of options for each role at each
 // step, which is far too much for hundreds of roles that plainly match. So each role is first just
 // given the span that ends soonest, of those that will do. If that fails, it shows nothing.
 

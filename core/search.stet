@@ -1,5 +1,5 @@
-// Finds spans to fill a pattern's roles. The problem is NP-complete, so the search
-// is arranged to find out early, and only once, that some part of a pattern can't be matched.
+// Finds spans to fill a pattern's roles. The problem is NP-complete, so the search is arranged to
+// find out early, and only once, that some part of a pattern can't be matched.
 
 part backtracking, first_fit, pruning, soundness
 
